@@ -1,0 +1,16 @@
+# Notes
+
+## Open questions
+- **What if someone changes teams during a trial?** "Teammates get the same wording" and "nobody's wording changes" can't both hold for someone who moves after delivery. They keep what they got, and count for the team that they got it in. Anyone who hasn't got the notice yet gets their new team's wording.
+- **Must a winner beat every other wording, or just the default?** Just the default. Otherwise two good wordings would cancel out, and everyone would get the worst one.
+- **What if the waiting period would run past the final sending date?** The notice is refused. The period is fixed, so it's never cut short.
+- **Can a mistaken record of completion be withdrawn?** Not today. A person who is wrongly recorded as done is left out of the final sending.
+
+## Rules that must always hold
+1. Teammates get the same wording.
+2. Nobody's wording changes after delivery, and nobody gets a notice twice.
+3. A task completed before delivery never counts as a success.
+4. Everyone who still needs the notice gets it by the final sending date, even when the trial is inconclusive.
+5. The default is only passed over for a wording that did convincingly better, judged once, after the whole waiting period.
+6. Trial groups are made of whole teams, and are balanced by site and size.
+7. An employee can't read anyone else's inbox, or say who has done the task.
