@@ -1,0 +1,30 @@
+import server/scenarios { anonymous }
+import ./scenes { Team, even_teams, put_roster, with_server }
+
+with scenarios
+
+test "an admin uploads the roster, and a stranger can't" {
+  with_server(() => {
+    expect put_roster(even_teams(3, 2)).body == `{"teams":3,"people":6}`
+    expect anonymous().put("/roster", `{"teams":[]}`).status() == 401
+  })
+}
+
+test "a roster lists each team and each person once" {
+  with_server(() => {
+    red = Team { name: "red", members: ["ann"] }
+    expect put_roster([red, Team { ..red, members: ["bo"] }]).text_at("error") == "repeated_team"
+    expect put_roster([red, Team { ..red, name: "blue" }]).text_at("error") == "repeated_employee"
+  })
+}
+
+test "an empty roster, an empty team and an id that no path could hold are refused" {
+  with_server(() => {
+    expect put_roster([]).text_at("error") == "roster_size"
+    expect put_roster(even_teams(1, 0)).text_at("field") == "teams[0].members"
+    for id in ["", "..", "a/b", "a b", "a".repeat(101)] {
+      reply = put_roster([Team { name: "red", members: [id] }])
+      expect reply.status() == 400 and reply.text_at("field") == "teams[0].members[0]"
+    }
+  })
+}
