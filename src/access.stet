@@ -1,13 +1,40 @@
-// Who is calling, and what they may do.
+// Who is calling, and what they may do. A handler names one of the callers here as its first
+// parameter, and only runs for someone whom that caller admits.
+import codec
+import error
 import server/auth
 import server/config
-import server/http
-import server/verbs
+import server/http { SignedIn }
+import server/verbs { NoDatabase }
+import ./state { database, Role }
 
-const admin_role = 1
-
-pub type Admin = verbs.HasRole<Text, admin_role>
-
+// Admins' tokens are in a setting, and the tokens that they issue are in the store.
 pub fn sign_in(admins: config.Tokens, request: http.SignInRequest) -> auth.SignIn<Text> {
-  auth.by_proof(auth.verify_token(request.bearer(), admins), admin_role)
+  if auth.verify_token(request.bearer(), admins) is some(proof) {
+    return auth.by_proof(proof, Role.admin.code)
+  }
+
+  auth.by_hash(request.bearer(), hash => {
+    (_, token) = database.state().tokens.find(it => it.hash, codec.hex(hash)) else return :unknown
+    :found(caller_id(token.role, token.name), token.role.code)
+  })
+}
+
+fn caller_id(role: Role, name: Str) -> Text { "{role.name}:{name}" }
+
+fn permit(caller: SignedIn<Text>, roles: [Role]) {
+  claim succeeds == roles.any(role => role.code == caller.role)
+
+  if not roles.any(role => role.code == caller.role) { fail error.forbidden(code: "not_allowed") }
+}
+
+pub check Admin { pub caller: SignedIn<Text> }
+
+pub Admin is verbs.Caller<Text> {
+  checks = ["admin"]
+
+  fn admit(take by: SignedIn<Text>, _given: (), edit _tx: NoDatabase) -> Admin {
+    permit(by, [:admin])
+    Admin { caller: by }
+  }
 }

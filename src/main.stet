@@ -10,9 +10,11 @@ import server/saved_state
 import ./access
 import ./roster
 import ./state { database }
+import ./tokens
 
 fn add_routes(edit router: http.Router<Text>) {
   roster.add_routes(edit router)
+  tokens.add_routes(edit router)
   router.health("/healthz", () => true)
 }
 

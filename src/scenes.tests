@@ -14,6 +14,14 @@ pub fn admin() -> TestClient {
   as_user("root").with_header("authorization", "Bearer {admin_token}")
 }
 
+pub fn issue_token(role: Str, name: Str) -> Reply {
+  admin().post("/tokens", json.object().put("role", role).put("name", name).finish())
+}
+
+pub fn signed_in(role: Str, name: Str = "desk") -> TestClient {
+  as_user("{role} {name}").with_login(issue_token(role, name))
+}
+
 pub data Team { name: Text, site: Text = "north", members: List<Text> }
 pub Team is Json
 
