@@ -1,0 +1,83 @@
+type Site = Int where 0 <= it <= 4
+type SmallHeadcount = Int where 1 <= it <= 200
+type FewGroups = Int where 2 <= it <= 5
+
+fn named(shapes: [(Site, SmallHeadcount)]) -> List<Team> {
+  List.filled_by(shapes.size, at => Team {
+    name: "t{at}",
+    site: "s{shapes[at].0}",
+    size: shapes[at].1,
+  })
+}
+
+fn at_one_site(sizes: [SmallHeadcount]) -> List<Team> {
+  List.filled_by(sizes.size, at => Team { name: "t{at}", site: "north", size: sizes[at] })
+}
+
+fn drawn(teams: [Team], groups: GroupCount, percent: TrialPercent, seed: Int) -> List<List<Team>> {
+  var rng = random.new(seed)
+  draw_sets(teams, groups, percent, edit rng)
+}
+
+fn sizes_in(sets: [List<Team>]) -> Text {
+  "{sets.map(set => set.map(team => team.size).sorted()).sorted()}"
+}
+
+test "groups have equally many teams, share none, and are within one team at every site" (
+  shapes: List<(Site, SmallHeadcount)>,
+  groups: FewGroups,
+  percent: TrialPercent,
+  seed: Int,
+) {
+  teams = named(shapes)
+  sets = drawn(teams, groups, percent, seed)
+  expect sets.all(set => set.size == groups and set.all(team => teams.has(team)))
+  expect Set.of(sets.flat_map(set => set.map(team => team.name))).size == sets.size * groups
+  expect sets.size <= 1 or sets.size * groups * 100 <= teams.size * percent
+
+  for site in 0..=4 {
+    counts = List.filled_by(groups, group => sets.count(set => set[group].site == "s{site}"))
+    expect counts.all(one => counts.all(other => one - other <= 1))
+  }
+}
+
+test "teams are matched with those nearest in size" (seed: Int) {
+  teams = at_one_site([50, 3, 11, 200, 10, 48, 3])
+  expect sizes_in(drawn(teams, 2, 100, seed)) == "[[3, 3], [10, 11], [48, 50]]"
+}
+
+test "a poor match is used only if the trial's share needs it" (seed: Int) {
+  teams = at_one_site([1, 50, 50, 200])
+  expect sizes_in(drawn(teams, 2, 50, seed)) == "[[50, 50]]"
+  expect sizes_in(drawn(teams, 2, 100, seed)) == "[[1, 200], [50, 50]]"
+}
+
+test "sites with one team each are matched with each other" (seed: Int) {
+  teams = named([(0, 5), (1, 40), (2, 5), (3, 41)])
+  expect sizes_in(drawn(teams, 2, 100, seed)) == "[[5, 5], [40, 41]]"
+}
+
+test "the smallest share still gets a set, if there are teams enough for one" {
+  expect drawn(at_one_site([5, 5, 5]), 3, 1, 0).size == 1
+  expect drawn(at_one_site([5, 5]), 3, 100, 0).is_empty()
+}
+
+test "in a company of 300 uneven teams, the groups' headcounts are within a tenth" {
+  for seed in 0..20 {
+    var rng = random.new(seed), teams = List<Team>()
+    for at in 0..300 {
+      teams.push(Team { name: "t{at}", site: "s{rng.below(6)}", size: rng.between(2, 40) })
+    }
+
+    sets = drawn(teams, 3, 30, seed)
+    people = List.filled_by(3, group => sets.sum(set => Int(set[group].size)))
+    expect sets.size == 30 and people.all(one => people.all(other => one * 10 <= other * 11))
+  }
+}
+
+test "the larger team of a set is as likely to get either wording" {
+  teams = at_one_site([9, 10])
+  times_first =
+    List.filled_by(1_000, seed => drawn(teams, 2, 100, seed)[0][0].size).count(size => size == 10)
+  expect 450 <= times_first <= 550
+}
