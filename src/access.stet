@@ -38,3 +38,26 @@ pub Admin is verbs.Caller<Text> {
     Admin { caller: by }
   }
 }
+
+pub check Author { pub caller: SignedIn<Text> }
+
+pub Author is verbs.Caller<Text> {
+  checks = ["author"]
+
+  fn admit(take by: SignedIn<Text>, _given: (), edit _tx: NoDatabase) -> Author {
+    permit(by, [:author])
+    Author { caller: by }
+  }
+}
+
+// Anyone who works at the service desk.
+pub check Desk {}
+
+pub Desk is verbs.Caller<Text> {
+  checks = ["desk"]
+
+  fn admit(take by: SignedIn<Text>, _given: (), edit _tx: NoDatabase) -> Desk {
+    permit(by, [:admin, :author, :technician])
+    Desk {}
+  }
+}

@@ -3,7 +3,8 @@ import error
 import json { Json }
 import server/http { Request, Response }
 import server/verbs { Verbs }
-import ./access { Admin }
+import ./access { Admin, Desk }
+import ./matching
 import ./state { database, Employee, EmployeeId, Name, State }
 
 // A notice goes to the whole roster in one change to the store, and this keeps that change short.
@@ -14,6 +15,7 @@ pub const bulk_upload = http.Options { max_body: 10 << 20, cpu: 5s }
 
 pub fn add_routes(edit router: http.Router<Text>) {
   router.with(bulk_upload, group => group.write("PUT /roster", replace_roster))
+  router.read("GET /roster", show)
 }
 
 type Members = List<EmployeeId> where not it.is_empty(), "can't be empty"
@@ -28,6 +30,10 @@ fn replace_roster(admin: Admin, request: Request, roster: Roster) -> Response {
     for id, employee in staff { state.staff.put(id, employee) }
     http.json_of(200, RosterSize { teams: roster.teams.size, people: staff.size })
   })
+}
+
+fn show(_: Desk, request: Request) -> Roster {
+  database.read(request, state => Roster { teams: listed_teams(state) })
 }
 
 // Fails unless each team and each person is listed once.
@@ -56,4 +62,18 @@ fn Roster.staff(self) -> Map<Text, Employee> {
   }
 
   staff
+}
+
+pub fn teams(state: State) -> List<matching.Team> {
+  listed_teams(state)
+    .map(team => matching.Team { name: team.name, site: team.site, size: team.members.size })
+}
+
+fn listed_teams(state: State) -> List<ListedTeam> {
+  by_team = state.staff.all().to_list().group_by(((_, employee)) => employee)
+  by_team.map((place, rows) => ListedTeam {
+    name: place.team,
+    site: place.site,
+    members: rows.map(((id, _)) => id),
+  })
 }

@@ -1,5 +1,5 @@
 import server/scenarios { anonymous }
-import ./scenes { Team, even_teams, put_roster, with_server }
+import ./scenes { Team, admin, even_teams, put_roster, with_server }
 
 with scenarios
 
@@ -26,5 +26,13 @@ test "an empty roster, an empty team and an id that no path could hold are refus
       reply = put_roster([Team { name: "red", members: [id] }])
       expect reply.status() == 400 and reply.text_at("field") == "teams[0].members[0]"
     }
+  })
+}
+
+test "a new roster replaces the old one" {
+  with_server(() => {
+    _ = put_roster(even_teams(3, 3))
+    _ = put_roster(even_teams(2, 2))
+    expect admin().get("/roster").json_at("teams") == json.encode(even_teams(2, 2))
   })
 }

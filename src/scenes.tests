@@ -1,7 +1,7 @@
 // Steps that the scenario tests share. Those run the real server on a simulated network, disk and
 // clock.
 import json { Json }
-import server/scenarios { Reply, TestClient, as_user }
+import server/scenarios { Reply, TestClient, as_user, checkpoint }
 import ./main
 
 const admin_token = "a-token-that-only-tests-use"
@@ -35,4 +35,43 @@ pub fn even_teams(count: Size, size: Size) -> List<Team> {
 
 pub fn put_roster(teams: [Team]) -> Reply {
   admin().put("/roster", json.object().put("teams", teams).finish())
+}
+
+pub fn server_time() -> Moment { Moment.from_ms(checkpoint().at) }
+
+pub data ServiceDesk { author: TestClient, technician: TestClient }
+
+pub fn open_desk(teams: [Team]) -> ServiceDesk {
+  expect put_roster(teams).status() == 200
+  ServiceDesk { author: signed_in("author"), technician: signed_in("technician") }
+}
+
+pub data Draft {
+  labels: List<Text> = ["plain", "urgent"],
+  wait_seconds: Int = 3_600,
+  send_in: Duration = 24h,
+  trial_percent: Int = 50,
+}
+
+data SentWording is Json { label: Text, subject: Text, body: Text }
+
+pub fn Draft.body(self) -> Text {
+  wordings =
+    @labels.map(label => SentWording { label, subject: "{label} subject", body: "{label} body" })
+  json.object()
+    .put("title", "Update your laptop")
+    .put("wordings", wordings)
+    .put("wait_seconds", @wait_seconds)
+    .put("send_by", server_time() + @send_in)
+    .put("trial_percent", @trial_percent)
+    .finish()
+}
+
+pub fn ServiceDesk.post(self, draft: Draft) -> Reply { @author.post("/notices", draft.body()) }
+
+pub data Delivered is Json { employee: Text, team: Text, wording: Text, delivered_at: Moment }
+
+pub fn deliveries(desk: ServiceDesk, id: Str) -> List<Delivered> {
+  reply = desk.author.get("/notices/{id}/deliveries?limit=1000")
+  json.try_decode<List<Delivered>>(reply.json_at("items")) else panic("unreadable deliveries")
 }

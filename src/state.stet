@@ -1,5 +1,6 @@
 // The stored data, and the rules that every change to it has to follow.
 import error
+import json { Json }
 import server/saved_state { Tx }
 import server/store
 
@@ -38,14 +39,66 @@ pub TokenIndexes is store.Indexes<Text, Token> {
   fn add_keys(edit self, _id: Text, token: Token) { @hash.add_unique(token.hash) }
 }
 
+pub type Title = Text
+  where not it.is_blank() and it.size <= 300, "must have 1 to 300 bytes, and not be blank"
+
+pub type Body = Text
+  where not it.is_blank() and it.size <= 10_000, "must have 1 to 10,000 bytes, and not be blank"
+
+// The label is for the service desk, and employees don't see it.
+pub data Wording is Json { label: Name, subject: Title, body: Body }
+
+// The first is the default. Elsewhere, a `wording` that's a number is a position in this list.
+pub type Wordings = List<Wording>
+  where 2 <= it.size <= 8 and has_distinct_labels(it), "must be 2 to 8, each with its own label"
+
+fn has_distinct_labels(wordings: [Wording]) -> Bool {
+  wordings.all(one => wordings.count(other => other.label == one.label) == 1)
+}
+
+// A trial ends at least this long before the final sending date, since sending isn't instant.
+pub const sending_time = 60s
+
+pub data Notice {
+  title: Title,
+  wordings: Wordings,
+  sets: Size,  // how many matched sets of teams are in its trial
+  posted_at: Moment,
+  trial_ends: Moment,
+  send_by: Moment,
+} where posted_at < trial_ends and trial_ends + sending_time <= send_by
+
+pub fn Notice.label(self, wording: Size) -> Text { @wordings[wording].label }
+
+// A team in a trial, as it was when the trial began.
+pub data TrialTeam { set: Size, wording: Size, site: Text, size: Size }
+
+// A notice in someone's inbox. `team` is the one that they were in when it arrived.
+pub data Delivery { team: Text, wording: Size, at: Moment }
+
+// A notice's id, and then a team's name or an employee's id.
+pub type UnderNotice = (Text, Text)
+
 pub type State {
   pub tokens: store.Table<Text, Token, store.InMemory, TokenIndexes> = store.Table(),  // by id
   pub staff: store.Table<Text, Employee> = store.Table(),  // by employee id
+  pub notices: store.Table<Text, Notice> = store.Table(),  // by id
+  pub trial_teams: store.Table<UnderNotice, TrialTeam> = store.Table(),
+  pub deliveries: store.Table<UnderNotice, Delivery> = store.Table(),
 }
 
 pub State is store.Tables
 
 pub const database = saved_state.Database<State>.new()
+
+// Returns none for a team that isn't in the trial.
+pub fn State.wording_for(self, notice: Str, team: Str) -> Size? {
+  @trial_teams.get((notice, team))?.wording
+}
+
+pub fn State.needs_notice(self, notice: Str, employee: Str) -> Bool {
+  not @deliveries.has((notice, employee))
+}
 
 pub State is saved_state.Stored {
   // A token may be revoked while a request that used it is still running.
@@ -54,5 +107,38 @@ pub State is saved_state.Stored {
     if @tokens.find(it => it.hash, hash) is none { fail error.new(401, code: "token_revoked") }
   }
 
-  fn rules(_before: State, after: State, edit _tx: Tx) { State { tokens: _, staff: _ } = after }
+  // This runs after every change, and if a rule is broken, nothing is saved. Each rule is also
+  // proved for every route and job.
+  fn rules(before: State, after: State, edit tx: Tx) {
+    State { tokens: _, staff, notices, trial_teams, deliveries } = after
+
+    is_unchanged = deliveries.all_old_rows(before.deliveries, _ => false)
+      and notices.all_old_rows(before.notices, _ => false)
+    kept_unchanged = tx.keeps_rule("nobody's wording changes after delivery", is_unchanged)
+    proved require kept_unchanged
+
+    teams_are_fixed = trial_teams.all_changes(before.trial_teams, ((notice, _), old_team, _) => {
+      old_team is none and notices.has(notice) and not before.notices.has(notice)
+    })
+
+    kept_teams = tx.keeps_rule("a trial's teams are fixed when it's posted", teams_are_fixed)
+    proved require kept_teams
+
+    has_team_wording = deliveries.all_changes(
+      before.deliveries,
+      ((notice, id), _, new_delivery) => {
+        delivery = new_delivery else return true
+        staff.get(id) is some(employee)
+          and delivery.team == employee.team
+          and after.wording_for(notice, employee.team) == delivery.wording
+      },
+    )
+
+    kept_team_wording = tx.keeps_rule("teammates get the same wording", has_team_wording)
+    proved require kept_team_wording
+
+    is_dated_now = deliveries.all_new_values(before.deliveries, row => row.at, at => at == tx.now)
+    kept_dates = tx.keeps_rule("a delivery can't be backdated", is_dated_now)
+    proved require kept_dates
+  }
 }

@@ -1,0 +1,59 @@
+import server/scenarios { day, kill, start }
+import ./scenes { Draft, deliveries, even_teams, open_desk, with_server }
+
+with scenarios
+
+test "a new notice goes to whole teams, equally many for each wording, and survives a crash" {
+  with_server(() => {
+    desk = open_desk(even_teams(20, 3))
+    id = desk.post(Draft { labels: ["plain", "urgent", "kind"], trial_percent: 30 }).text_at("id")
+    kill()
+    start([])
+
+    sent = deliveries(desk, id)
+    expect sent.size == 18 and desk.author.get("/notices/{id}").int_at("delivered") == 18
+    for _, group in sent.group_by(row => row.wording) { expect group.size == 6 }
+    for _, team in sent.group_by(row => row.team) {
+      expect team.size == 3 and team.all(row => row.wording == team[0].wording)
+    }
+
+    expect desk.technician.get("/notices/{id}/teams").int_at("items.size") == 6
+  })
+}
+
+test "a waiting period has to end in time for the final sending date" {
+  with_server(() => {
+    desk = open_desk(even_teams(2, 1))
+    for late in [
+      Draft { wait_seconds: 3_600, send_in: 1h },
+      Draft { send_in: day * -1 },
+      Draft { wait_seconds: Int.max_value() },
+    ] {
+      expect desk.post(late).text_at("error") == "no_time_to_send"
+    }
+
+    expect desk.post(Draft { wait_seconds: 0 }).text_at("field") == "wait_seconds"
+    expect desk.post(Draft { wait_seconds: 3_600, send_in: 62m }).status() == 201
+  })
+}
+
+test "a trial needs several wordings with their own labels, and a team for each" {
+  with_server(() => {
+    desk = open_desk(even_teams(2, 1))
+    expect desk.post(Draft { labels: ["a"] }).text_at("field") == "wordings"
+    expect desk.post(Draft { labels: ["a", "a"] }).text_at("field") == "wordings"
+    expect desk.post(Draft { labels: ["a", "b", "c"] }).text_at("error") == "too_few_teams"
+    expect desk.author.get("/notices").int_at("items.size") == 0
+  })
+}
+
+test "notices are listed newest first, a page at a time" {
+  with_server(() => {
+    desk = open_desk(even_teams(2, 1))
+    (older, newer) = (desk.post(Draft {}).text_at("id"), desk.post(Draft {}).text_at("id"))
+    first = desk.author.get("/notices?limit=1")
+    last = desk.author.get("/notices?limit=1&from={first.text_at("next")}")
+    expect first.text_at("items.0.id") == newer and last.text_at("items.0.id") == older
+    expect last.json_at("next") == "null"
+  })
+}

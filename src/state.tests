@@ -1,0 +1,69 @@
+// These tests break each rule in `State.rules` on purpose. The routes never do, so nothing else
+// would notice if a rule were weakened or removed.
+
+const posted = Moment.epoch()
+
+fn new_notice() -> Notice {
+  wording = Wording { label: "plain", subject: "Update", body: "Please update." }
+  Notice {
+    title: "Laptops",
+    wordings: [wording, Wording { ..wording, label: "urgent" }],
+    sets: 1,
+    posted_at: posted,
+    trial_ends: posted + 1h,
+    send_by: posted + 2h,
+  }
+}
+
+const red_on_trial = TrialTeam { set: 0, wording: 1, site: "north", size: 1 }
+
+// Ann has notice n, since her team is in its trial. Bo has joined that team since, and Cy's team
+// isn't in the trial.
+fn on_trial() -> State {
+  var state = State {}
+  for (id, team) in [("ann", "red"), ("bo", "red"), ("cy", "blue")] {
+    state.staff.insert(id, Employee { team, site: "north" })
+  }
+
+  state.notices.insert("n", new_notice())
+  state.trial_teams.insert(("n", "red"), red_on_trial)
+  state.hand_to("ann", "red", 1)
+  state
+}
+
+fn State.hand_to(edit self, employee: Str, team: Str, wording: Size, at: Moment = posted) {
+  @deliveries.put(("n", employee), Delivery { team, wording, at })
+}
+
+fn is_allowed(elapsed: Duration, make_edit: fn(edit State)) -> Bool {
+  before = on_trial()
+  var after = copy before, tx = saved_state.fake_tx("", posted + elapsed)
+  make_edit(edit after)
+  saved_state.run_rules(before, after, edit tx)
+  tx.broken_rule is none
+}
+
+test "teammates get the same wording" {
+  expect is_allowed(0s, state => state.hand_to("bo", "red", 1))
+  expect not is_allowed(0s, state => state.hand_to("bo", "red", 0))
+  expect not is_allowed(0s, state => state.hand_to("cy", "red", 1))
+  expect not is_allowed(0s, state => state.hand_to("cy", "blue", 0))
+}
+
+test "a delivery can't be backdated" {
+  expect not is_allowed(1s, state => state.hand_to("bo", "red", 1))
+}
+
+test "nobody's wording changes after delivery" {
+  expect not is_allowed(0s, state => state.hand_to("ann", "red", 0))
+  expect not is_allowed(0s, state => state.deliveries.remove(("n", "ann")))
+  expect not is_allowed(0s, state => {
+    notice = new_notice()
+    state.notices.put("n", Notice { ..notice, wordings: notice.wordings.reversed() })
+  })
+}
+
+test "a trial's teams are fixed when it's posted" {
+  expect not is_allowed(0s, state => state.trial_teams.insert(("n", "blue"), red_on_trial))
+  expect not is_allowed(0s, state => state.trial_teams.remove(("n", "red")))
+}
