@@ -15,7 +15,9 @@ pub fn sign_in(admins: config.Tokens, request: http.SignInRequest) -> auth.SignI
   }
 
   auth.by_hash(request.bearer(), hash => {
-    (_, token) = database.state().tokens.find(it => it.hash, codec.hex(hash)) else return :unknown
+    state = database.state()
+    (_, token) = state.tokens.find(it => it.hash, codec.hex(hash)) else return :unknown
+    if token.role is :employee and not state.staff.has(token.name) { return :unknown }
     :found(caller_id(token.role, token.name), token.role.code)
   })
 }
@@ -59,5 +61,19 @@ pub Desk is verbs.Caller<Text> {
   fn admit(take by: SignedIn<Text>, _given: (), edit _tx: NoDatabase) -> Desk {
     permit(by, [:admin, :author, :technician])
     Desk {}
+  }
+}
+
+// The employee whom the path names, or a portal, which shows employees their inboxes itself.
+pub check InboxReader { pub readonly employee: Text }
+pub data InboxPath { employee: Text }
+
+pub InboxReader is verbs.Caller<Text> {
+  checks = ["owner_or_portal"]
+
+  fn admit(take by: SignedIn<Text>, given: InboxPath, edit _tx: NoDatabase) -> InboxReader {
+    is_owner = by.id == caller_id(:employee, given.employee)
+    permit(by, [if is_owner { :employee } else { :portal }])
+    InboxReader { employee: given.employee }
   }
 }

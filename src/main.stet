@@ -8,6 +8,7 @@ import server/config
 import server/http
 import server/saved_state
 import ./access
+import ./inboxes
 import ./notices
 import ./roster
 import ./state { database }
@@ -17,6 +18,7 @@ fn add_routes(edit router: http.Router<Text>) {
   roster.add_routes(edit router)
   tokens.add_routes(edit router)
   notices.add_routes(edit router)
+  inboxes.add_routes(edit router)
   router.health("/healthz", () => true)
 }
 

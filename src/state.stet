@@ -79,12 +79,19 @@ pub data Delivery { team: Text, wording: Size, at: Moment }
 // A notice's id, and then a team's name or an employee's id.
 pub type UnderNotice = (Text, Text)
 
+pub data DeliveryIndexes { employee: store.Index<Text> }
+
+pub DeliveryIndexes is store.Indexes<UnderNotice, Delivery> {
+  fn add_keys(edit self, key: UnderNotice, _delivery: Delivery) { @employee.add(key.1) }
+}
+
 pub type State {
   pub tokens: store.Table<Text, Token, store.InMemory, TokenIndexes> = store.Table(),  // by id
   pub staff: store.Table<Text, Employee> = store.Table(),  // by employee id
   pub notices: store.Table<Text, Notice> = store.Table(),  // by id
   pub trial_teams: store.Table<UnderNotice, TrialTeam> = store.Table(),
-  pub deliveries: store.Table<UnderNotice, Delivery> = store.Table(),
+  pub deliveries: store.Table<UnderNotice, Delivery, store.InMemory, DeliveryIndexes> =
+    store.Table(),
 }
 
 pub State is store.Tables
