@@ -52,6 +52,17 @@ pub Author is verbs.Caller<Text> {
   }
 }
 
+pub check Technician { pub caller: SignedIn<Text> }
+
+pub Technician is verbs.Caller<Text> {
+  checks = ["technician"]
+
+  fn admit(take by: SignedIn<Text>, _given: (), edit _tx: NoDatabase) -> Technician {
+    permit(by, [:technician])
+    Technician { caller: by }
+  }
+}
+
 // Anyone who works at the service desk.
 pub check Desk {}
 

@@ -9,7 +9,13 @@ import ./state { database }
 
 pub fn add_routes(edit router: http.Router<Text>) { router.read("GET /inboxes/:employee", show) }
 
-data Message is Json { notice: Text, subject: Text, body: Text, delivered_at: Moment }
+data Message is Json {
+  notice: Text,
+  subject: Text,
+  body: Text,
+  delivered_at: Moment,
+  is_done: Bool,
+}
 
 fn show(reader: InboxReader, request: Request, wanted: Wanted) -> Page<Message> {
   database.read(request, state => {
@@ -23,6 +29,7 @@ fn show(reader: InboxReader, request: Request, wanted: Wanted) -> Page<Message> 
         subject: wording.subject,
         body: wording.body,
         delivered_at: delivery.at,
+        is_done: state.completions.has((id, reader.employee)),
       }
     }))
   })

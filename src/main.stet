@@ -8,6 +8,7 @@ import server/config
 import server/http
 import server/saved_state
 import ./access
+import ./completions
 import ./inboxes
 import ./notices
 import ./roster
@@ -19,6 +20,7 @@ fn add_routes(edit router: http.Router<Text>) {
   tokens.add_routes(edit router)
   notices.add_routes(edit router)
   inboxes.add_routes(edit router)
+  completions.add_routes(edit router)
   router.health("/healthz", () => true)
 }
 

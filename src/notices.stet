@@ -120,7 +120,14 @@ fn list_teams(_: Desk, request: Request, id: Str, wanted: Wanted) -> Page<TeamVi
   })
 }
 
-data DeliveryView { employee: Text, team: Text, wording: Text, delivered_at: Moment }
+data DeliveryView {
+  employee: Text,
+  team: Text,
+  wording: Text,
+  delivered_at: Moment,
+  completed_at: Moment?,
+}
+
 DeliveryView is Json { writes_null = true }
 
 fn list_deliveries(_: Desk, request: Request, id: Str, wanted: Wanted) -> Page<DeliveryView> {
@@ -132,6 +139,7 @@ fn list_deliveries(_: Desk, request: Request, id: Str, wanted: Wanted) -> Page<D
       team: delivery.team,
       wording: notice.label(delivery.wording),
       delivered_at: delivery.at,
+      completed_at: state.completions.get((id, employee)),
     }))
   })
 }

@@ -69,9 +69,23 @@ pub fn Draft.body(self) -> Text {
 
 pub fn ServiceDesk.post(self, draft: Draft) -> Reply { @author.post("/notices", draft.body()) }
 
-pub data Delivered is Json { employee: Text, team: Text, wording: Text, delivered_at: Moment }
+pub data Delivered is Json {
+  employee: Text,
+  team: Text,
+  wording: Text,
+  delivered_at: Moment,
+  completed_at: Moment?,
+}
 
 pub fn deliveries(desk: ServiceDesk, id: Str) -> List<Delivered> {
   reply = desk.author.get("/notices/{id}/deliveries?limit=1000")
   json.try_decode<List<Delivered>>(reply.json_at("items")) else panic("unreadable deliveries")
+}
+
+pub data Done is Json { employee: Text, completed_at: Moment }
+
+pub fn Done.new(employee: Str, completed_at: Moment) -> Done { Done { employee, completed_at } }
+
+pub fn ServiceDesk.upload(self, id: Str, records: [Done]) -> Reply {
+  @technician.post("/notices/{id}/completions", json.object().put("records", records).finish())
 }

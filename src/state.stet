@@ -92,6 +92,7 @@ pub type State {
   pub trial_teams: store.Table<UnderNotice, TrialTeam> = store.Table(),
   pub deliveries: store.Table<UnderNotice, Delivery, store.InMemory, DeliveryIndexes> =
     store.Table(),
+  pub completions: store.Table<UnderNotice, Moment> = store.Table(),  // the earliest on record
 }
 
 pub State is store.Tables
@@ -104,7 +105,7 @@ pub fn State.wording_for(self, notice: Str, team: Str) -> Size? {
 }
 
 pub fn State.needs_notice(self, notice: Str, employee: Str) -> Bool {
-  not @deliveries.has((notice, employee))
+  not @deliveries.has((notice, employee)) and not @completions.has((notice, employee))
 }
 
 pub State is saved_state.Stored {
@@ -117,7 +118,7 @@ pub State is saved_state.Stored {
   // This runs after every change, and if a rule is broken, nothing is saved. Each rule is also
   // proved for every route and job.
   fn rules(before: State, after: State, edit tx: Tx) {
-    State { tokens: _, staff, notices, trial_teams, deliveries } = after
+    State { tokens: _, staff, notices, trial_teams, deliveries, completions } = after
 
     is_unchanged = deliveries.all_old_rows(before.deliveries, _ => false)
       and notices.all_old_rows(before.notices, _ => false)
@@ -147,5 +148,14 @@ pub State is saved_state.Stored {
     is_dated_now = deliveries.all_new_values(before.deliveries, row => row.at, at => at == tx.now)
     kept_dates = tx.keeps_rule("a delivery can't be backdated", is_dated_now)
     proved require kept_dates
+
+    // Otherwise a second record could turn a task that was done before delivery into a success.
+    keeps_earliest = completions.all_changes(before.completions, (_, old_time, new_time) => {
+      new_time is some(time) and time <= tx.now and time <= (old_time else time)
+    })
+
+    kept_earliest =
+      tx.keeps_rule("a completion is in the past, and never moves later", keeps_earliest)
+    proved require kept_earliest
   }
 }

@@ -17,8 +17,8 @@ fn new_notice() -> Notice {
 
 const red_on_trial = TrialTeam { set: 0, wording: 1, site: "north", size: 1 }
 
-// Ann has notice n, since her team is in its trial. Bo has joined that team since, and Cy's team
-// isn't in the trial.
+// Ann has notice n, since her team is in its trial, though she had already done the task. Bo has
+// joined that team since, and Cy's team isn't in the trial.
 fn on_trial() -> State {
   var state = State {}
   for (id, team) in [("ann", "red"), ("bo", "red"), ("cy", "blue")] {
@@ -28,6 +28,7 @@ fn on_trial() -> State {
   state.notices.insert("n", new_notice())
   state.trial_teams.insert(("n", "red"), red_on_trial)
   state.hand_to("ann", "red", 1)
+  state.completions.insert(("n", "ann"), posted - 1h)
   state
 }
 
@@ -66,4 +67,11 @@ test "nobody's wording changes after delivery" {
 test "a trial's teams are fixed when it's posted" {
   expect not is_allowed(0s, state => state.trial_teams.insert(("n", "blue"), red_on_trial))
   expect not is_allowed(0s, state => state.trial_teams.remove(("n", "red")))
+}
+
+test "a completion is in the past, and never moves later" {
+  expect is_allowed(1m, state => state.completions.put(("n", "ann"), posted - 2h))
+  expect not is_allowed(1m, state => state.completions.put(("n", "ann"), posted + 1s))
+  expect not is_allowed(1m, state => state.completions.remove(("n", "ann")))
+  expect not is_allowed(1m, state => state.completions.put(("n", "bo"), posted + 2m))
 }

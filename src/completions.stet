@@ -1,0 +1,50 @@
+// Technicians upload records of who has completed a notice's task.
+import error
+import json { Json }
+import server/http { Request, Response }
+import server/verbs { Verbs }
+import ./access { Technician }
+import ./roster { bulk_upload, max_staff }
+import ./state { database, State }
+
+pub fn add_routes(edit router: http.Router<Text>) {
+  router.with(bulk_upload, group => group.write("POST /notices/:id/completions", upload))
+}
+
+data Record { employee: Text, completed_at: Moment }
+type Records = List<Record> where it.size <= max_staff
+data Upload is Json { records: Records }
+
+type Fault = unknown_employee | in_the_future
+data Rejection { index: Int, reason: Fault }
+data Receipt is Json { recorded: Int = 0, already_known: Int = 0, rejected: List<Rejection> = [] }
+
+// A bad record is reported and the rest are saved, so that one stray laptop in an export can't keep
+// everyone else's records out of the comparison.
+fn upload(technician: Technician, request: Request, id: Str, sent: Upload) -> Response {
+  database.write(request, technician.caller, (state, tx) => {
+    if not state.notices.has(id) { fail error.not_found() }
+
+    var receipt = Receipt {}
+    for index, record in sent.records {
+      key = (id, record.employee)
+      if fault_in(record, state, id, tx.now) is some(reason) {
+        receipt.rejected.push(Rejection { index, reason })
+      } else if state.completions.get(key) is some(known) and known <= record.completed_at {
+        receipt.already_known += 1
+      } else {
+        state.completions.put(key, record.completed_at)
+        receipt.recorded += 1
+      }
+    }
+
+    http.json_of(200, receipt)
+  })
+}
+
+fn fault_in(record: Record, state: State, notice: Str, now: Moment) -> Fault? {
+  // Someone who has left since they got the notice is still part of its trial.
+  is_known = state.staff.has(record.employee) or state.deliveries.has((notice, record.employee))
+  if not is_known { return :unknown_employee }
+  if record.completed_at > now { :in_the_future } else { none }
+}
