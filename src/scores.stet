@@ -1,0 +1,51 @@
+// What counts as a success.
+
+// `already_done` had completed the task when the notice arrived. No wording could have moved them,
+// so they're neither successes nor failures. Everyone else is `eligible`.
+pub data Score { eligible: Size, successes: Size, already_done: Size } where successes <= eligible
+
+pub data Recipient { delivered_at: Moment, completed_at: Moment? }
+
+pub fn score(recipients: [Recipient], trial_ends: Moment) -> Score {
+  claim result.successes == recipients.count(person => {
+    person.completed_at is some(at) and person.delivered_at < at and at <= trial_ends
+  })
+
+  claim result.already_done == recipients.count(person => {
+    person.completed_at is some(at) and at <= person.delivered_at
+  })
+
+  claim result.eligible + result.already_done == recipients.size
+
+  // A wording gets no credit for a team that did all its work before the notice came.
+  claim if recipients.all(
+    person => (person.completed_at else person.delivered_at) <= person.delivered_at
+  ) {
+    result.successes == 0
+  }
+
+  var successes = 0, already_done = 0
+  for person in recipients {
+    at = person.completed_at else continue
+    if at <= person.delivered_at { already_done += 1 } else if at <= trial_ends { successes += 1 }
+  }
+
+  Score { eligible: recipients.size - already_done, successes, already_done }
+}
+
+pub fn total(scores: [Score]) -> Score {
+  Score {
+    eligible: scores.sum(one => one.eligible),
+    successes: scores.sum(one => one.successes),
+    already_done: scores.sum(one => one.already_done),
+  }
+}
+
+pub fn Score.has_higher_rate(self, other: Score) -> Bool {
+  @successes * other.eligible > other.successes * @eligible
+}
+
+// The rate of success, to the nearest percent. There's none if nobody was eligible.
+pub fn Score.percent(self) -> Int? {
+  if @eligible == 0 { none } else { (@successes * 200 + @eligible) / (@eligible * 2) }
+}

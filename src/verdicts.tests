@@ -1,0 +1,78 @@
+import random { Rng }
+
+fn team(successes: Size, eligible: Size) -> Score { Score { eligible, successes, already_done: 0 } }
+
+// Every team has ten people, and as many successes as its wording's entry says.
+fn steady_trial(successes: [Size], sets: Size) -> Verdict {
+  judge(successes.map(count => List.filled(sets, team(count, 10))))
+}
+
+test "the best of the wordings that beat the default wins, and a tie goes to the first" {
+  expect steady_trial([2, 5, 8], 10).winner == 2
+  expect steady_trial([2, 8, 5], 10).winner == 1
+  expect steady_trial([2, 8, 8], 10).winner == 1
+}
+
+test "the default wins if it beats every other wording" {
+  expect steady_trial([8, 2, 3], 10).winner == 0
+  expect steady_trial([8, 2, 8], 10).winner is none
+}
+
+test "the default is chosen if nobody acts" {
+  verdict = steady_trial([0, 0], 10)
+  expect verdict.winner is none and verdict.chosen() == 0
+}
+
+test "more wordings need more evidence" {
+  (wordings, needed) = each((2, 6), (3, 7), (8, 9))
+  successes: List<Size> = List.filled_by(wordings, at => at)
+  expect sets_needed(wordings) == needed
+  expect steady_trial(successes, needed).winner == wordings - 1
+  expect steady_trial(successes, needed - 1).winner is none
+}
+
+test "one keen team isn't convincing, however large it is" {
+  expect judge([[team(100, 1_000)], [team(900, 1_000)]]).winner is none
+}
+
+test "winning in small teams and losing more people in a large one isn't convincing" {
+  default = List.filled(20, team(0, 1)) + [team(400, 500)]
+  challenger = List.filled(20, team(1, 1)) + [team(100, 500)]
+  expect judge([default, challenger]).winner is none
+}
+
+test "a team that had already done the task doesn't count against its wording" {
+  finished = Score { eligible: 0, successes: 0, already_done: 10 }
+  default = List.filled(10, finished) + [team(0, 10)]
+  expect judge([default, List.filled(11, team(5, 10))]).winner is none
+}
+
+// Each team has a keenness of its own, which matters more than the wording does.
+fn moody_team(edit rng: Rng, boost: F64) -> Score {
+  keenness = 0.6 * rng.float() + boost
+  var successes = 0
+  for _ in 0..10 {
+    if rng.chance(keenness) { successes += 1 }
+  }
+
+  team(successes, 10)
+}
+
+fn winners(boosts: [F64], sets: Size, trials: Size) -> List<Size?> {
+  var rng = random.new(1), found = List<Size?>()
+  for _ in 0..trials {
+    found.push(
+      judge(boosts.map(boost => List.filled_by(sets, _ => moody_team(edit rng, boost)))).winner
+    )
+  }
+
+  found
+}
+
+test "equal wordings are called convincing in at most one trial in twenty" {
+  expect winners([0.0, 0.0, 0.0], sets: 12, trials: 1_000).count(winner => winner is not none) <= 50
+}
+
+test "a wording that adds 25 points is found in four trials out of five" {
+  expect winners([0.0, 0.0, 0.25], sets: 30, trials: 100).count(winner => winner == 2) >= 80
+}
