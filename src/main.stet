@@ -12,6 +12,7 @@ import ./completions
 import ./inboxes
 import ./notices
 import ./roster
+import ./sending
 import ./state { database }
 import ./tokens
 
@@ -21,6 +22,7 @@ fn add_routes(edit router: http.Router<Text>) {
   notices.add_routes(edit router)
   inboxes.add_routes(edit router)
   completions.add_routes(edit router)
+  router.background(sending.run)
   router.health("/healthz", () => true)
 }
 

@@ -7,9 +7,10 @@ import server/verbs { Verbs }
 import ./access { Author, Desk }
 import ./matching { TrialPercent }
 import ./paging { Page, Wanted }
+import ./reports { Report, report }
 import ./roster
 import ./sending
-import ./state { database, sending_time, Notice, State, Title, Wording, Wordings }
+import ./state { database, sending_time, Notice, Title, Wordings }
 
 pub fn add_routes(edit router: http.Router<Text>) {
   router.with(http.Options { cpu: 5s }, group => group.write("POST /notices", post))
@@ -72,35 +73,8 @@ fn list(_: Desk, request: Request, wanted: Wanted) -> Page<Summary> {
   })
 }
 
-data Report {
-  id: Text,
-  title: Text,
-  wordings: List<Wording>,
-  posted_at: Moment,
-  trial_ends: Moment,
-  send_by: Moment,
-  sets: Int,
-  delivered: Int,
-}
-
-Report is Json { writes_null = true }
-
 fn show(_: Desk, request: Request, id: Str) -> Report {
   database.read(request, state => report(state, id))
-}
-
-fn report(state: State, id: Str) -> Report {
-  notice = error.found(state.notices.get(id))
-  Report {
-    id,
-    title: notice.title,
-    wordings: notice.wordings,
-    posted_at: notice.posted_at,
-    trial_ends: notice.trial_ends,
-    send_by: notice.send_by,
-    sets: notice.sets,
-    delivered: state.deliveries.count_under(id),
-  }
 }
 
 data TeamView is Json { team: Text, site: Text, size: Int, set: Int, wording: Text }

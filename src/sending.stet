@@ -1,6 +1,11 @@
-// Puts notices in inboxes.
+// Puts notices in inboxes: the trial's at once, and everyone else's when the trial has been judged.
+import error
+import server/jobs
+import server/saved_state { Tx }
 import ./matching { Team }
-import ./state { Delivery, Notice, State, TrialTeam }
+import ./scores { Recipient, Score }
+import ./state { database, Decision, Delivery, Notice, State, TrialTeam }
+import ./verdicts
 
 // Saves a new notice, and delivers it to the teams in its trial.
 pub fn start_trial(
@@ -10,6 +15,7 @@ pub fn start_trial(
   sets: [List<Team>],
   now: Moment,
 ) {
+  state.sendings.put(id, notice.trial_ends)
   state.notices.insert(id, notice)
   for set, teams in sets {
     for wording, team in teams {
@@ -25,10 +31,48 @@ pub fn start_trial(
   deliver(edit state, id, now)
 }
 
+// Makes each sending when its time comes, for as long as the server runs.
+pub fn run() {
+  jobs.when_due(database, state => state.sendings.times(it => it.due), send)
+}
+
+// The verdict and the deliveries are one change, so a crash can't leave a notice half sent.
+fn send(edit state: State, edit tx: Tx, id: Str) {
+  notice = state.notices.get(id) else panic("a notice is never removed")
+  if not state.decisions.has(id) {
+    // A sending that fails is tried again.
+    if tx.now < notice.trial_ends { fail error.other("the clock went back as a trial ended") }
+    verdict = verdicts.judge(team_scores(state, id, notice))
+    state.decisions.insert(id, Decision { verdict, at: tx.now })
+  }
+
+  deliver(edit state, id, tx.now)
+  state.sendings.remove(id)
+}
+
+// Returns the scores by wording, and then by set. Until the verdict, a notice's only deliveries are
+// those of its trial.
+fn team_scores(state: State, id: Str, notice: Notice) -> List<List<Score>> {
+  var recipients = List.filled(notice.wordings.size, List.filled(notice.sets, List<Recipient>()))
+  for (key, delivery) in state.deliveries.all().under(id).to_list() {
+    team = state.trial_teams.get((id, delivery.team)) else panic("only the trial's teams have it")
+    recipient = Recipient { delivered_at: delivery.at, completed_at: state.completions.get(key) }
+    recipients[team.wording][team.set].push(recipient)
+  }
+
+  recipients.map(group => group.map(team => scores.score(team, notice.trial_ends)))
+}
+
 // Delivers a notice to everyone who needs it and whose team has a wording so far.
 fn deliver(edit state: State, id: Str, now: Moment) {
-  for (employee_id, employee) in state.staff.all().to_list() {
+  everyone = state.staff.all().keys()
+  for done, employee_id in everyone {
+    invariant if state.decisions.has(id) {
+      every at in 0..done { not state.needs_notice(id, everyone[at]) }
+    }
+
     if not state.needs_notice(id, employee_id) { continue }
+    employee = state.staff.get(employee_id) else panic("the id came from this table")
     wording = state.wording_for(id, employee.team) else continue
     state.deliveries.insert((id, employee_id), Delivery { team: employee.team, wording, at: now })
   }

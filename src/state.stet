@@ -3,6 +3,7 @@ import error
 import json { Json }
 import server/saved_state { Tx }
 import server/store
+import ./verdicts { Verdict }
 
 pub type Name = Text
   where not it.is_blank() and it.size <= 100, "must have 1 to 100 bytes, and not be blank"
@@ -85,6 +86,14 @@ pub DeliveryIndexes is store.Indexes<UnderNotice, Delivery> {
   fn add_keys(edit self, key: UnderNotice, _delivery: Delivery) { @employee.add(key.1) }
 }
 
+pub data Decision { verdict: Verdict, at: Moment }
+
+pub data SendingIndexes { due: store.Due }
+
+pub SendingIndexes is store.Indexes<Text, Moment> {
+  fn add_keys(edit self, _notice: Text, time: Moment) { @due.add(time) }
+}
+
 pub type State {
   pub tokens: store.Table<Text, Token, store.InMemory, TokenIndexes> = store.Table(),  // by id
   pub staff: store.Table<Text, Employee> = store.Table(),  // by employee id
@@ -93,15 +102,21 @@ pub type State {
   pub deliveries: store.Table<UnderNotice, Delivery, store.InMemory, DeliveryIndexes> =
     store.Table(),
   pub completions: store.Table<UnderNotice, Moment> = store.Table(),  // the earliest on record
+  pub decisions: store.Table<Text, Decision> = store.Table(),         // by notice
+
+  // When each notice next goes to everyone who still needs it.
+  pub sendings: store.Table<Text, Moment, store.InMemory, SendingIndexes> = store.Table(),
 }
 
 pub State is store.Tables
 
 pub const database = saved_state.Database<State>.new()
 
-// Returns none for a team that isn't in the trial.
+// A team that isn't in the trial has no wording until the trial has been judged.
 pub fn State.wording_for(self, notice: Str, team: Str) -> Size? {
-  @trial_teams.get((notice, team))?.wording
+  if @trial_teams.get((notice, team)) is some(in_trial) { return in_trial.wording }
+  decision = try @decisions.get(notice)
+  decision.verdict.chosen()
 }
 
 pub fn State.needs_notice(self, notice: Str, employee: Str) -> Bool {
@@ -118,7 +133,8 @@ pub State is saved_state.Stored {
   // This runs after every change, and if a rule is broken, nothing is saved. Each rule is also
   // proved for every route and job.
   fn rules(before: State, after: State, edit tx: Tx) {
-    State { tokens: _, staff, notices, trial_teams, deliveries, completions } = after
+    State { tokens: _, staff, notices, trial_teams, deliveries, completions, decisions, sendings } =
+      after
 
     is_unchanged = deliveries.all_old_rows(before.deliveries, _ => false)
       and notices.all_old_rows(before.notices, _ => false)
@@ -157,5 +173,31 @@ pub State is saved_state.Stored {
     kept_earliest =
       tx.keeps_rule("a completion is in the past, and never moves later", keeps_earliest)
     proved require kept_earliest
+
+    is_judged_once = decisions.all_changes(before.decisions, (id, old_decision, _) => {
+      old_decision is none and notices.get(id) is some(notice) and notice.trial_ends <= tx.now
+    })
+
+    kept_wait = tx.keeps_rule("a trial is judged once, after the whole wait", is_judged_once)
+    proved require kept_wait
+
+    is_scheduled = notices.all_changes(before.notices, (id, _, _) => sendings.has(id))
+      and sendings.all_changes(before.sendings, (id, _, new_time) => {
+        time = new_time else return true
+        notices.get(id) is some(notice) and time <= notice.send_by
+      })
+
+    kept_schedule = tx.keeps_rule("a notice is due to be sent by its final date", is_scheduled)
+    proved require kept_schedule
+
+    reached_everyone = sendings.all_changes(before.sendings, (notice, _, new_time) => {
+      new_time is not none
+        or staff.all()
+          .keys()
+          .all(id => deliveries.has((notice, id)) or completions.has((notice, id)))
+    })
+
+    kept_everyone = tx.keeps_rule("a sending reaches everyone who still needs it", reached_everyone)
+    proved require kept_everyone
   }
 }

@@ -26,6 +26,7 @@ fn on_trial() -> State {
   }
 
   state.notices.insert("n", new_notice())
+  state.sendings.insert("n", posted + 1h)
   state.trial_teams.insert(("n", "red"), red_on_trial)
   state.hand_to("ann", "red", 1)
   state.completions.insert(("n", "ann"), posted - 1h)
@@ -74,4 +75,33 @@ test "a completion is in the past, and never moves later" {
   expect not is_allowed(1m, state => state.completions.put(("n", "ann"), posted + 1s))
   expect not is_allowed(1m, state => state.completions.remove(("n", "ann")))
   expect not is_allowed(1m, state => state.completions.put(("n", "bo"), posted + 2m))
+}
+
+fn State.decide(edit self) {
+  @decisions.put("n", Decision { verdict: Verdict { groups: [], winner: none }, at: posted + 1h })
+}
+
+test "a trial is judged after the whole wait" {
+  expect is_allowed(1h, state => state.decide())
+  expect not is_allowed(1h - 1ms, state => state.decide())
+}
+
+test "a notice is due to be sent by its final date" {
+  expect is_allowed(0s, state => state.sendings.put("n", posted + 2h))
+  expect not is_allowed(0s, state => state.sendings.put("n", posted + 3h))
+  expect not is_allowed(0s, state => state.notices.insert("unscheduled", new_notice()))
+}
+
+fn State.send_to_all_but_cy(edit self) {
+  @decide()
+  @hand_to("bo", "red", 1, posted + 1h)
+  @sendings.remove("n")
+}
+
+test "a sending reaches everyone who still needs it" {
+  expect not is_allowed(1h, state => state.send_to_all_but_cy())
+  expect is_allowed(1h, state => {
+    state.send_to_all_but_cy()
+    state.completions.put(("n", "cy"), posted)
+  })
 }

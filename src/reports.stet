@@ -1,0 +1,83 @@
+// What the service desk is told about a notice and its trial.
+import error
+import json { Json }
+import ./state { Decision, Notice, State, Wording }
+import ./verdicts { Finding, Group }
+
+pub data Report {
+  id: Text,
+  title: Text,
+  wordings: List<Wording>,
+  posted_at: Moment,
+  trial_ends: Moment,
+  send_by: Moment,
+  sets: Int,
+  sets_needed: Int,
+  delivered: Int,
+  verdict: VerdictView?,
+}
+
+pub data VerdictView {
+  decided_at: Moment,
+  is_late: Bool,
+  is_convincing: Bool,
+  winner: Text?,
+  sent: Text,
+  groups: List<GroupView>,
+}
+
+pub data GroupView {
+  wording: Text,
+  eligible: Int,
+  successes: Int,
+  already_done: Int,
+  percent: Int?,
+  versus_default: Finding?,
+  p_value: F64?,
+}
+
+pub Report is Json { writes_null = true }
+pub VerdictView is Json { writes_null = true }
+pub GroupView is Json { writes_null = true }
+
+pub fn report(state: State, id: Str) -> Report {
+  notice = error.found(state.notices.get(id))
+  Report {
+    id,
+    title: notice.title,
+    wordings: notice.wordings,
+    posted_at: notice.posted_at,
+    trial_ends: notice.trial_ends,
+    send_by: notice.send_by,
+    sets: notice.sets,
+    sets_needed: verdicts.sets_needed(notice.wordings.size),
+    delivered: state.deliveries.count_under(id),
+    verdict: state.decisions.get(id).map(decision => verdict_view(notice, decision)),
+  }
+}
+
+fn verdict_view(notice: Notice, decision: Decision) -> VerdictView {
+  Decision { verdict, at } = decision
+  VerdictView {
+    decided_at: at,
+    is_late: at > notice.send_by,
+    is_convincing: verdict.winner is not none,
+    winner: verdict.winner.map(wording => notice.label(wording)),
+    sent: notice.label(verdict.chosen()),
+    groups: List.filled_by(verdict.groups.size, wording => {
+      group_view(notice.label(wording), verdict.groups[wording])
+    }),
+  }
+}
+
+fn group_view(label: Str, group: Group) -> GroupView {
+  GroupView {
+    wording: label,
+    eligible: group.score.eligible,
+    successes: group.score.successes,
+    already_done: group.score.already_done,
+    percent: group.score.percent(),
+    versus_default: group.versus_default?.finding,
+    p_value: group.versus_default.map(comparison => F64(comparison.p_value) / 1e6),
+  }
+}

@@ -1,0 +1,127 @@
+import server/scenarios { kill, start, wait }
+import ./scenes {
+  Done, Draft, ServiceDesk, deliveries, even_teams, open_desk, server_time, signed_in, with_server,
+}
+
+with scenarios
+
+// Twelve of 24 teams are in the trial, which makes the six sets that it takes to convince.
+fn post_trial() -> (ServiceDesk, Text) {
+  desk = open_desk(even_teams(24, 2))
+  id = desk.post(Draft {}).text_at("id")
+  wait(1s)
+  (desk, id)
+}
+
+fn records_for_group(desk: ServiceDesk, id: Str, wording: Str, at: Moment) -> List<Done> {
+  deliveries(desk, id).filter(row => row.wording == wording).map(row => Done(row.employee, at))
+}
+
+fn complete_group(desk: ServiceDesk, id: Str, wording: Str, at: Moment) {
+  expect desk.upload(id, records_for_group(desk, id, wording, at)).int_at("rejected.size") == 0
+}
+
+fn count_with(desk: ServiceDesk, id: Str, wording: Str) -> Int {
+  deliveries(desk, id).count(row => row.wording == wording)
+}
+
+test "the winner fills the remaining inboxes after the whole wait, and the trial's stay the same" {
+  with_server(() => {
+    (desk, id) = post_trial()
+    complete_group(desk, id, "urgent", server_time())
+    in_trial = deliveries(desk, id)
+    wait(59m)
+    early = desk.author.get("/notices/{id}")
+    expect early.json_at("verdict") == "null" and early.int_at("delivered") == 24
+
+    wait(1m + 5s)
+    report = desk.author.get("/notices/{id}")
+    expect report.json_at("verdict.is_convincing") == "true"
+    expect report.text_at("verdict.winner") == "urgent"
+      and report.text_at("verdict.sent") == "urgent"
+    expect report.json_at("verdict.is_late") == "false"
+    expect report.json_at("verdict.groups.1")
+      == `{"wording":"urgent","eligible":12,"successes":12,"already_done":0,"percent":100,`
+        + `"versus_default":"better","p_value":0.03125}`
+
+    everyone = deliveries(desk, id)
+    expect count_with(desk, id, "urgent") == 36 and in_trial.all(row => everyone.has(row))
+    latest = everyone.first_where(row => not in_trial.has(row)) else panic("nobody else got it")
+    expect signed_in("portal").get("/inboxes/{latest.employee}").text_at("items.0.body")
+      == "urgent body"
+  })
+}
+
+test "after an inconclusive trial, the default goes to all who still need it by the final date" {
+  with_server(() => {
+    teams = even_teams(8, 1)
+    desk = open_desk(teams)
+    id = desk.post(Draft { send_in: 1h + 61s }).text_at("id")
+    in_trial = deliveries(desk, id).map(row => row.employee)
+    waiting = teams.flat_map(team => team.members).filter(employee => not in_trial.has(employee))
+    _ = desk.upload(id, [Done(waiting[0], server_time())])
+    wait(1h + 60s)
+
+    report = desk.author.get("/notices/{id}")
+    expect report.json_at("verdict.is_convincing") == "false"
+    expect report.json_at("verdict.winner") == "null" and report.text_at("verdict.sent") == "plain"
+    later = deliveries(desk, id).filter(row => not in_trial.has(row.employee))
+    expect later.map(row => row.employee) == waiting[1..]
+      and later.all(row => row.wording == "plain")
+  })
+}
+
+test "tasks completed before delivery win nothing, even if they're recorded again afterward" {
+  with_server(() => {
+    (desk, id) = post_trial()
+    for age in [0s, 1h, 0s] { complete_group(desk, id, "urgent", server_time() - age) }
+    wait(61m)
+    report = desk.author.get("/notices/{id}")
+    expect report.int_at("verdict.groups.1.successes") == 0
+    expect report.int_at("verdict.groups.1.already_done") == 12
+    expect report.text_at("verdict.sent") == "plain"
+  })
+}
+
+test "records that arrive after the verdict don't change it" {
+  with_server(() => {
+    (desk, id) = post_trial()
+    during_trial = server_time()
+    wait(61m)
+    report = desk.author.get("/notices/{id}").body
+    complete_group(desk, id, "urgent", during_trial)
+    wait(1h)
+    expect desk.author.get("/notices/{id}").body == report
+  })
+}
+
+test "a server that was down past the final date sends when it's back, and says that it was late" {
+  with_server(() => {
+    (desk, id) = post_trial()
+    kill()
+    wait(25h)
+    start([])
+    wait(5s)
+    report = desk.author.get("/notices/{id}")
+    expect report.int_at("delivered") == 48 and report.json_at("verdict.is_late") == "true"
+  })
+}
+
+test "whatever fails, a notice that's retried is posted once, and reaches everyone in time" {
+  set_time_limit(5m)
+  with_server(() => {
+    desk = open_desk(even_teams(4, 2))
+    author = desk.author.with_header("idempotency-key", "laptops")
+    body = Draft { wait_seconds: 2, send_in: 1h }.body()
+    simulate(() => {
+      _ = author.post("/notices", body)
+      wait(5s)
+    })
+
+    id = author.post("/notices", body).text_at("id")
+    wait(2m)
+    expect desk.author.get("/notices").int_at("items.size") == 1
+    expect count_with(desk, id, "plain") == 6 and count_with(desk, id, "urgent") == 2
+    expect desk.author.get("/notices/{id}").json_at("verdict.is_late") == "false"
+  })
+}
