@@ -5,6 +5,7 @@ import server/http { Request, Response }
 import server/verbs { Verbs }
 import ./access { Admin, Desk }
 import ./matching
+import ./sending
 import ./state { database, Employee, EmployeeId, Name, State }
 
 // A notice goes to the whole roster in one change to the store, and this keeps that change short.
@@ -25,9 +26,10 @@ data RosterSize is Json { teams: Int, people: Int }
 
 fn replace_roster(admin: Admin, request: Request, roster: Roster) -> Response {
   staff = roster.staff()
-  database.write(request, admin.caller, (state, _) => {
+  database.write(request, admin.caller, (state, tx) => {
     state.staff.clear()
     for id, employee in staff { state.staff.put(id, employee) }
+    sending.schedule_for_newcomers(edit state, tx.now)
     http.json_of(200, RosterSize { teams: roster.teams.size, people: staff.size })
   })
 }

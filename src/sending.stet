@@ -31,6 +31,20 @@ pub fn start_trial(
   deliver(edit state, id, now)
 }
 
+// Someone who joins after a verdict still needs the notice, up to its final sending date. Each
+// notice gets a sending of its own, so that no one change has to deliver them all.
+pub fn schedule_for_newcomers(edit state: State, now: Moment) {
+  ids = state.notices.all().keys()
+  for done, id in ids {
+    invariant every at in 0..done { not state.would_miss_newcomers(ids[at], now) }
+    invariant every other: Text {
+      if (old state).sendings.has(other) { state.sendings.has(other) }
+    }
+
+    if state.would_miss_newcomers(id, now) { state.sendings.insert(id, now) }
+  }
+}
+
 // Makes each sending when its time comes, for as long as the server runs.
 pub fn run() {
   jobs.when_due(database, state => state.sendings.times(it => it.due), send)

@@ -1,6 +1,8 @@
+import tasks
 import server/scenarios { kill, start, wait }
 import ./scenes {
-  Done, Draft, ServiceDesk, deliveries, even_teams, open_desk, server_time, signed_in, with_server,
+  Done, Draft, ServiceDesk, deliveries, even_teams, open_desk, put_roster, server_time, signed_in,
+  with_server,
 }
 
 with scenarios
@@ -123,5 +125,76 @@ test "whatever fails, a notice that's retried is posted once, and reaches everyo
     expect desk.author.get("/notices").int_at("items.size") == 1
     expect count_with(desk, id, "plain") == 6 and count_with(desk, id, "urgent") == 2
     expect desk.author.get("/notices/{id}").json_at("verdict.is_late") == "false"
+  })
+}
+
+fn teammates_agree(desk: ServiceDesk, id: Str) -> Bool {
+  teams = deliveries(desk, id).group_by(row => row.team)
+  teams.all((_, team) => team.all(row => row.wording == team[0].wording))
+}
+
+test "newcomers get their team's wording, until the final date" {
+  with_server(() => {
+    (desk, id) = post_trial()
+    _ = put_roster(even_teams(24, 3))
+    wait(5s)
+    expect deliveries(desk, id).size == 24
+
+    wait(1h)
+    expect deliveries(desk, id).size == 72
+    expect desk.author.get("/notices/{id}").int_at("verdict.groups.1.eligible") == 12
+
+    _ = put_roster(even_teams(25, 4))
+    wait(5s)
+    expect deliveries(desk, id).size == 100 and count_with(desk, id, "urgent") == 24
+    expect teammates_agree(desk, id)
+
+    wait(24h)
+    _ = put_roster(even_teams(26, 4))
+    wait(5s)
+    expect deliveries(desk, id).size == 100
+  })
+}
+
+test "those who change teams keep what they got, and those who have left get nothing more" {
+  with_server(() => {
+    (desk, id) = post_trial()
+    in_trial = deliveries(desk, id)
+
+    // Each team's first member moves to another team, and its second leaves.
+    var teams = even_teams(24, 1)
+    for at, edit team in teams { team.name = "t{(at + 1) % 24}" }
+    _ = put_roster(teams)
+    wait(61m)
+
+    everyone = deliveries(desk, id)
+    later = everyone.filter(row => not in_trial.has(row))
+    expect everyone.size == 36 and later.size == 12
+    for row in later {
+      expect teams.any(team => team.name == row.team and team.members.has(row.employee))
+      expect row.wording
+        == (in_trial.first_where(first => first.team == row.team)?.wording else "plain")
+    }
+  })
+}
+
+test "a roster, records and the verdict may all come at once" {
+  set_time_limit(5m)
+  with_server(() => {
+    desk = open_desk(even_teams(24, 2))
+    id = desk.post(Draft { wait_seconds: 2 }).text_at("id")
+    wait(1s)
+    records = records_for_group(desk, id, "urgent", server_time())
+    trial_ends = deliveries(desk, id)[0].delivered_at + 2s
+    simulate(only: [], () => {
+      wait(trial_ends - server_time())
+      _ = tasks.all(() => put_roster(even_teams(24, 3)), () => desk.upload(id, records))
+      wait(5s)
+    })
+
+    // The verdict counted the whole upload or none of it.
+    successes = desk.author.get("/notices/{id}").int_at("verdict.groups.1.successes")
+    expect (successes, count_with(desk, id, "urgent")) is (12, 54) | (0, 18)
+    expect deliveries(desk, id).size == 72 and teammates_agree(desk, id)
   })
 }

@@ -123,6 +123,10 @@ pub fn State.needs_notice(self, notice: Str, employee: Str) -> Bool {
   not @deliveries.has((notice, employee)) and not @completions.has((notice, employee))
 }
 
+pub fn State.would_miss_newcomers(self, id: Str, now: Moment) -> Bool {
+  @notices.get(id) is some(notice) and now <= notice.send_by and not @sendings.has(id)
+}
+
 pub State is saved_state.Stored {
   // A token may be revoked while a request that used it is still running.
   fn check_caller(self, user: saved_state.AppUser, _now: Moment) {
@@ -199,5 +203,15 @@ pub State is saved_state.Stored {
 
     kept_everyone = tx.keeps_rule("a sending reaches everyone who still needs it", reached_everyone)
     proved require kept_everyone
+
+    nobody_joined =
+      staff.all_changes(before.staff, (_, old_employee, _) => old_employee is not none)
+    reaches_newcomers = nobody_joined or notices.all().keys().all(id => {
+      sendings.has(id) or (notices.get(id) is some(notice) and notice.send_by < tx.now)
+    })
+
+    kept_newcomers =
+      tx.keeps_rule("a newcomer is due each notice that's still open", reaches_newcomers)
+    proved require kept_newcomers
   }
 }

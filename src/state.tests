@@ -38,7 +38,10 @@ fn State.hand_to(edit self, employee: Str, team: Str, wording: Size, at: Moment 
 }
 
 fn is_allowed(elapsed: Duration, make_edit: fn(edit State)) -> Bool {
-  before = on_trial()
+  is_allowed_from(on_trial(), elapsed, make_edit)
+}
+
+fn is_allowed_from(before: State, elapsed: Duration, make_edit: fn(edit State)) -> Bool {
   var after = copy before, tx = saved_state.fake_tx("", posted + elapsed)
   make_edit(edit after)
   saved_state.run_rules(before, after, edit tx)
@@ -104,4 +107,22 @@ test "a sending reaches everyone who still needs it" {
     state.send_to_all_but_cy()
     state.completions.put(("n", "cy"), posted)
   })
+}
+
+fn after_verdict() -> State {
+  var state = on_trial()
+  state.send_to_all_but_cy()
+  state.hand_to("cy", "blue", 0, posted + 1h)
+  state
+}
+
+test "a verdict is final" {
+  expect not is_allowed_from(after_verdict(), 1h, state => state.decisions.remove("n"))
+}
+
+fn State.hire(edit self) { @staff.insert("di", Employee { team: "red", site: "north" }) }
+
+test "a newcomer is due each notice that's still open" {
+  expect not is_allowed_from(after_verdict(), 2h, state => state.hire())
+  expect is_allowed_from(after_verdict(), 2h + 1ms, state => state.hire())
 }
