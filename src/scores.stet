@@ -34,6 +34,9 @@ pub fn score(recipients: [Recipient], trial_ends: Moment) -> Score {
 }
 
 pub fn total(scores: [Score]) -> Score {
+  claim result.eligible == scores.sum(one => one.eligible)
+  claim result.successes == scores.sum(one => one.successes)
+
   Score {
     eligible: scores.sum(one => one.eligible),
     successes: scores.sum(one => one.successes),
@@ -42,6 +45,9 @@ pub fn total(scores: [Score]) -> Score {
 }
 
 pub fn Score.has_higher_rate(self, other: Score) -> Bool {
+  // The verdict and its claims both call this, so only this claim would notice a mistake in it.
+  claim result == (@successes * other.eligible - other.successes * @eligible > 0)
+
   @successes * other.eligible > other.successes * @eligible
 }
 

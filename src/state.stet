@@ -213,5 +213,37 @@ pub State is saved_state.Stored {
     kept_newcomers =
       tx.keeps_rule("a newcomer is due each notice that's still open", reaches_newcomers)
     proved require kept_newcomers
+
+    // Only the tests that break a rule on purpose skip this.
+    if not tx.skips_proof {
+      proved require if before.wordings_follow_teams() { after.wordings_follow_teams() }
+    }
+  }
+}
+
+// The rules look at one change at a time. This is true of a new store, and every change keeps it
+// true, so what follows from it holds however far apart two deliveries were made.
+spec fn State.wordings_follow_teams(self) -> Bool {
+  every key: UnderNotice {
+    if @deliveries.row(key) is some(delivery) {
+      @notices.has(key.0)
+        and if @trial_teams.row((key.0, delivery.team)) is some(team) {
+          delivery.wording == team.wording
+        } else {
+          @decisions.row(key.0) is some(decision)
+            and delivery.wording == (decision.verdict.winner else 0)
+        }
+    }
+  }
+}
+
+pub proof fn new_state_follows_teams() { claim State {}.wordings_follow_teams() }
+
+pub proof fn teammates_never_differ(state: State, notice: Text, one: Text, other: Text) {
+  require state.wordings_follow_teams()
+  claim if state.deliveries.row((notice, one)) is some(ours)
+      and state.deliveries.row((notice, other)) is some(theirs)
+      and ours.team == theirs.team {
+    ours.wording == theirs.wording
   }
 }
