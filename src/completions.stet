@@ -15,7 +15,7 @@ data Record { employee: Text, completed_at: Moment }
 type Records = List<Record> where it.size <= max_staff
 data Upload is Json { records: Records }
 
-type Fault = unknown_employee | in_the_future
+type Fault = unknown_employee | placeholder_date | in_the_future
 data Rejection { index: Int, reason: Fault }
 data Receipt is Json { recorded: Int = 0, already_known: Int = 0, rejected: List<Rejection> = [] }
 
@@ -46,5 +46,9 @@ fn fault_in(record: Record, state: State, notice: Str, now: Moment) -> Fault? {
   // Someone who has left since they got the notice is still part of its trial.
   is_known = state.staff.has(record.employee) or state.deliveries.has((notice, record.employee))
   if not is_known { return :unknown_employee }
+
+  // Exports often write "never" as 1970 or the year 1. Taken as a date, that would keep the notice
+  // from just the people who need it.
+  if record.completed_at < Moment.epoch() + 24h { return :placeholder_date }
   if record.completed_at > now { :in_the_future } else { none }
 }

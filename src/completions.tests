@@ -49,3 +49,14 @@ test "records need a notice" {
     expect open_desk(even_teams(2, 1)).upload("missing", []).status() == 404
   })
 }
+
+test "an export's date for never isn't a completion" {
+  with_server(() => {
+    desk = open_desk(even_teams(2, 1))
+    id = desk.post(Draft {}).text_at("id")
+    for seconds in [0, 8 * 3_600, -62_135_596_800] {
+      receipt = desk.upload(id, [Done("t0-0", Moment.from_seconds(seconds))])
+      expect receipt.text_at("rejected.0.reason") == "placeholder_date"
+    }
+  })
+}
