@@ -14,3 +14,13 @@
 5. The default is only passed over for a wording that did convincingly better, judged once, after the whole waiting period.
 6. Trial groups are made of whole teams, and are balanced by site and size.
 7. An employee can't read anyone else's inbox, or say who has done the task.
+
+## Other rules
+- A notice can't be edited, withdrawn or deleted.
+- A task completed at the very moment of delivery counts as already done. One completed at the very end of the waiting period is a success.
+- If two wordings beat the default with the same rate, the one listed first wins.
+- A team has one site. Names and ids are compared exactly, so `Ann` isn't `ann`.
+- Someone who joins a trial team after the notice was posted gets that team's wording when the trial ends, and isn't counted in it.
+- Someone who leaves the roster gets no more notices, and still counts in any trial that they were in.
+- A leaver's inbox and token work again if their id returns to the roster, so an id mustn't be given to someone else.
+- An empty roster is refused.

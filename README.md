@@ -1,3 +1,82 @@
 # Which Notice Gets Action
 
 An HTTP service that tries several wordings of a notice on comparable groups of staff, and then sends the one that got the task done to everyone else.
+
+## Run it
+Build it with `stet build`, and start it with at least one admin, as `name:token` pairs with commas between them:
+
+```sh
+ADMIN=$(od -An -N24 -tx1 /dev/urandom | tr -d ' \n')
+ADMIN_TOKENS=root:$ADMIN tmp/main &
+```
+
+It listens on `HOST` and `PORT` (127.0.0.1:8080), and saves its data in the folder `DATA` (data/). This runs a five-second trial on four teams:
+
+```sh
+call() { token=$1 route=$2; shift 2; curl -s -H "authorization: Bearer $token" "127.0.0.1:8080$route" "$@"; echo; }
+field() { sed "s/.*\"$1\":\"\([^\"]*\)\".*/\1/"; }
+
+call $ADMIN /roster -X PUT --json '{"teams": [
+  {"name": "sales",   "site": "Leeds", "members": ["ann", "bo"]},
+  {"name": "legal",   "site": "Leeds", "members": ["cy", "di"]},
+  {"name": "design",  "site": "York",  "members": ["ed", "flo"]},
+  {"name": "finance", "site": "York",  "members": ["gus", "hal"]}]}'
+AUTHOR=$(call $ADMIN /tokens --json '{"role": "author", "name": "Priya"}' | field token)
+TECH=$(call $ADMIN /tokens --json '{"role": "technician", "name": "Tom"}' | field token)
+ANN=$(call $ADMIN /tokens --json '{"role": "employee", "name": "ann"}' | field token)
+
+ID=$(call $AUTHOR /notices --json '{
+  "title": "Laptop update", "wait_seconds": 5, "send_by": "2099-01-01T00:00:00Z",
+  "wordings": [
+    {"label": "plain", "subject": "Update your laptop", "body": "Please install the update."},
+    {"label": "lunch", "subject": "Start it before lunch", "body": "It will be done when you get back."}
+  ]}' | field id)
+
+sleep 2
+call $TECH /notices/$ID/completions --json '{"records": [
+  {"employee": "bo", "completed_at": "'$(date -u +%FT%TZ)'"}]}'
+sleep 5
+call $AUTHOR /notices/$ID   # Four teams can't be convincing, so the rest were sent "plain".
+call $ANN /inboxes/ann
+```
+
+## How a trial works
+1. **Posting.** A notice is for everyone on the roster, and its first wording is the default. Teams are matched into *sets*, with as many teams as there are wordings, from one site and as close in size as can be found. A site's leftover teams give at most one team to the sets that mix sites. Each wording gets one team of each set, by lot, and those teams get the notice at once.
+2. **Waiting.** Technicians upload records, and each person's earliest is the one that counts. A success is a task completed after delivery and within the waiting period. People who had already done it are left out of the rates.
+3. **The verdict.** When the wait ends, each wording is compared with the default, from the records uploaded by then. Later ones don't change it. Teammates act alike, so the test compares teams, set by set (a two-sided paired randomization test, exact up to 100 sets). A difference is convincing if `p_value` is at most 0.05 divided by the number of wordings besides the default, and the rate by people points the same way. The winner has the best rate of those that convincingly beat the default. The default wins if it convincingly beats them all.
+4. **Sending.** The winner, or else the default, goes to everyone who has neither got the notice nor done the task. People who join the roster by `send_by` get their team's wording too. If the server is down or can't save when a sending is due, it sends as soon as it can, and a verdict after `send_by` has `is_late`.
+
+It takes 6 sets to convince with two wordings, and 9 with eight. A report shows `sets` beside `sets_needed`, so on a small roster, raise `trial_percent`.
+
+## Routes
+Send `authorization: Bearer TOKEN`, and JSON with RFC 3339 times. An error is `{"error": CODE, "message": …}`. To retry a write safely, send an `idempotency-key` header. A list takes `?limit=` (100, up to 1,000) and `?from=`, and returns its `items` and the `next` page's `from`.
+
+| Route | Who | What it does |
+|-|-|-|
+| `POST /tokens` | admin | Issues a token, shown once, for `{role, name}`. The roles are `author`, `technician`, `employee` (named by their id) and `portal` (an intranet that shows people their inboxes) |
+| `GET /tokens`, `DELETE /tokens/:id` | admin | Lists tokens, or revokes one |
+| `PUT /roster` | admin | Replaces the roster with `{teams: [{name, site, members}]}`, of up to 20,000 people |
+| `GET /roster` | desk | Shows it |
+| `POST /notices` | author | Starts a trial from `{title, wordings, wait_seconds, send_by, trial_percent}`, and returns its report. It takes 2 to 8 wordings. The wait has to end a minute or more before `send_by`. `trial_percent` is the share of teams to try, and is 30 if left out |
+| `GET /notices` | desk | Lists notices, newest first |
+| `GET /notices/:id` | desk | The report. Its `verdict` is null until the wait ends, and then has `is_convincing`, `winner`, `sent` and each group's results |
+| `GET /notices/:id/teams` | desk | Lists the trial's teams, with their site, size, set and wording |
+| `GET /notices/:id/deliveries` | desk | Lists who got which wording and when, and when they did the task |
+| `POST /notices/:id/completions` | technician | Saves up to 20,000 `{records: [{employee, completed_at}]}`. It lists as `rejected` those for unknown people, or dated in the future or no later than 1 January 1970, and saves the rest |
+| `GET /inboxes/:employee` | that employee, or a portal | Lists their notices, newest first |
+| `GET /healthz` | anyone | Says whether the server is ready |
+
+"Desk" is any admin, author or technician. Every notice also stays in memory, at up to about 14 MB for 20,000 people with the longest ids.
+
+## What's proved, and what's tested
+Proved for every route and job, taking the store's library on trust:
+- People who were in the same team when each got a notice have the same wording saved for them.
+- A saved notice, delivery or verdict is never changed or removed, and no verdict is saved before the wait ends.
+- A sending is scheduled for no later than `send_by`, when a notice is posted and whenever someone joins by then. It's only marked as done once everyone on the roster has the notice or has done the task. That it runs on time is only tested.
+- A person's time of completion is never moved later.
+
+Proved of single functions:
+- A team's successes are exactly its tasks completed after delivery and within the wait. Gathering each team's records is only tested.
+- The default is only passed over for a wording with a higher rate and a p-value within the limit. That the p-value is right, and that the best such wording does win, are only tested.
+
+Only tested: the groups' balance, the rate of false alarms, who may call each route, what inboxes and reports show, recovery from crashes and disk faults, and a trial at the largest size.
