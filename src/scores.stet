@@ -36,6 +36,7 @@ pub fn score(recipients: [Recipient], trial_ends: Moment) -> Score {
 pub fn total(scores: [Score]) -> Score {
   claim result.eligible == scores.sum(one => one.eligible)
   claim result.successes == scores.sum(one => one.successes)
+  claim result.already_done == scores.sum(one => one.already_done)
 
   Score {
     eligible: scores.sum(one => one.eligible),
@@ -53,5 +54,10 @@ pub fn Score.has_higher_rate(self, other: Score) -> Bool {
 
 // The rate of success, to the nearest percent. There's none if nobody was eligible.
 pub fn Score.percent(self) -> Int? {
+  claim (result is none) == (@eligible == 0)
+  claim if result is some(percent) {
+    -@eligible <= (@successes * 100 - percent * @eligible) * 2 < @eligible
+  }
+
   if @eligible == 0 { none } else { (@successes * 200 + @eligible) / (@eligible * 2) }
 }

@@ -33,6 +33,15 @@ pub fn judge(teams: [List<Score>]) -> Verdict {
     or (result.groups[result.chosen()].versus_default is some(found)
       and found.p_value * (teams.size - 1) <= 50_000)
 
+  // Each group shows its own teams' total, and how those teams did against the default's.
+  claim result.groups.size == teams.size and result.groups[0].versus_default is none
+  claim every at in 0..teams.size { result.groups[at].score == scores.total(teams[at]) }
+  claim every at in 1..teams.size {
+    result.groups[at].versus_default == compare(teams[at], teams[0], teams.size - 1)
+  }
+
+  claim is_right_winner(result.groups, result.winner)
+
   groups = List.filled_by(teams.size, wording => Group {
     score: scores.total(teams[wording]),
     versus_default: if wording == default_wording {
@@ -45,13 +54,42 @@ pub fn judge(teams: [List<Score>]) -> Verdict {
   Verdict { winner: winner_among(groups), groups }
 }
 
-fn winner_among(groups: [Group]) -> Size? {
-  claim if result is some(at) and at != 0 {
-    at < groups.size and groups[at].versus_default?.finding == :better
+spec fn Group.was(self, finding: Finding) -> Bool { @versus_default?.finding == finding }
+
+// This allows just one answer for any groups.
+spec fn is_right_winner(groups: [Group], winner: Size?) -> Bool {
+  default_beat_all = every at in 1..groups.size { groups[at].was(:worse) }
+  best = winner
+    else return not default_beat_all and every group in groups { not group.was(:better) }
+
+  if best == 0 { return default_beat_all }
+
+  // Of those that beat the default, none has a higher rate, and none before it has the same.
+  best < groups.size and groups[best].was(:better) and every at, rival in groups {
+    if rival.was(:better) {
+      not rival.score.has_higher_rate(groups[best].score)
+        and (at >= best or groups[best].score.has_higher_rate(rival.score))
+    }
   }
+}
+
+fn winner_among(groups: [Group]) -> Size? {
+  proved require groups.size >= 2 and groups[0].versus_default is none
+  proved require every at in 1..groups.size { groups[at].versus_default is not none }
+  proved require every group in groups {
+    if group.was(:better) { group.score.eligible > 0 }
+  }
+
+  claim is_right_winner(groups, result)
 
   var best: Size? = none
   for at, group in groups {
+    invariant if best is some(leader) {
+      0 < leader < at and is_right_winner(groups[..at], leader)
+    } else {
+      every earlier in 0..at { not groups[earlier].was(:better) }
+    }
+
     if group.versus_default?.finding != :better { continue }
     if best is some(leader) and not group.score.has_higher_rate(groups[leader].score) { continue }
     best = at
@@ -63,24 +101,25 @@ fn winner_among(groups: [Group]) -> Size? {
 
 fn compare(challenger: [Score], default: [Score], challengers: Size) -> Comparison {
   require challenger.size == default.size
-  claim if result.finding is :better {
-    scores.total(challenger).has_higher_rate(scores.total(default))
-      and result.p_value * challengers <= 50_000
-  }
+  claim result.p_value == chance.p_value(leads(challenger, default))
 
-  var leads = List<Lead>()
-  for set, team in challenger {
-    if team.percent() is some(ours) and default[set].percent() is some(theirs) {
-      leads.push(ours - theirs)
-    }
-  }
+  claim (result.finding is :better)
+    == (result.p_value * challengers <= 50_000
+      and leads(challenger, default).sum(lead => Int(lead)) > 0
+      and scores.total(challenger).has_higher_rate(scores.total(default)))
 
-  p_value = chance.p_value(leads)
+  claim (result.finding is :worse)
+    == (result.p_value * challengers <= 50_000
+      and leads(challenger, default).sum(lead => Int(lead)) < 0
+      and scores.total(default).has_higher_rate(scores.total(challenger)))
+
+  by_set = leads(challenger, default)
+  p_value = chance.p_value(by_set)
   if not is_convincing(p_value, challengers) { return Comparison { finding: :unclear, p_value } }
 
   // A wording may win in many small teams and lose in a few large ones. That's no clear result, so
   // the count by teams and the count by people have to agree.
-  by_teams = leads.sum(lead => Int(lead))
+  by_teams = by_set.sum(lead => Int(lead))
   (ours, theirs) = (scores.total(challenger), scores.total(default))
   finding: Finding = if by_teams > 0 and ours.has_higher_rate(theirs) {
     :better
@@ -91,6 +130,26 @@ fn compare(challenger: [Score], default: [Score], challengers: Size) -> Comparis
   }
 
   Comparison { finding, p_value }
+}
+
+// The challenger's lead in each set. It's 0, which is no evidence either way, if one of the two
+// teams had nobody left to persuade.
+fn leads(challenger: [Score], default: [Score]) -> List<Lead> {
+  require challenger.size == default.size
+  claim result.size == challenger.size
+  claim every set, lead in result {
+    if challenger[set].percent() is some(ours) and default[set].percent() is some(theirs) {
+      lead == ours - theirs
+    } else {
+      lead == 0
+    }
+  }
+
+  List.filled_by(challenger.size, set => {
+    ours = challenger[set].percent() else return 0
+    theirs = default[set].percent() else return 0
+    ours - theirs
+  })
 }
 
 fn is_convincing(p_value: Millionths, challengers: Size) -> Bool {

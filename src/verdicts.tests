@@ -13,6 +13,13 @@ test "the best of the wordings that beat the default wins, and a tie goes to the
   expect steady_trial([2, 8, 8], 10).winner == 1
 }
 
+test "a wording with the best rate loses to a convincing one, if its own lead could be luck" {
+  default = List.filled(10, team(2, 10))
+  steady = List.filled(10, team(3, 10))
+  patchy = List.filled(3, team(10, 10)) + List.filled(7, team(1, 10))
+  expect judge([default, patchy, steady]).winner == 2
+}
+
 test "the default wins if it beats every other wording" {
   expect steady_trial([8, 2, 3], 10).winner == 0
   expect steady_trial([8, 2, 8], 10).winner is none
