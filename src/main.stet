@@ -4,11 +4,12 @@
 // What must never happen, and what stops it:
 // - Teammates get different wordings, or someone's wording changes. `State.rules` in state.stet
 //   refuses that, and `teammates_never_differ` shows that those rules are enough.
-// - A task that was done before delivery counts as a success. See the claims in scores.stet.
+// - A task that was done before delivery counts as a success. `State.rules` only allows the verdict
+//   that tallies.stet describes, from each person's own delivery and completion.
 // - Someone who needs a notice is left out. `State.rules` keeps a sending due until nobody is, and
 //   sending.stet makes it when its time comes.
-// - A wording replaces the default by luck, or before the wait is over. See the claims in
-//   verdicts.stet, and `State.rules`.
+// - A wording replaces the default by luck, or before the wait is over, or the best one is passed
+//   over. See the claims in verdicts.stet, and `State.rules`.
 // - Trial groups differ by site or size. matching.stet builds them from matched sets.
 // - Someone reads another's inbox, or acts outside their role. access.stet admits every caller.
 

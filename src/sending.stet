@@ -3,9 +3,8 @@ import error
 import server/jobs
 import server/saved_state { Tx }
 import ./matching { Team }
-import ./scores { Recipient, Score }
 import ./state { database, Decision, Delivery, Notice, State, TrialTeam }
-import ./verdicts
+import ./tallies
 
 // Saves a new notice, and delivers it to the teams in its trial.
 pub fn start_trial(
@@ -56,25 +55,12 @@ fn send(edit state: State, edit tx: Tx, id: Str) {
   if not state.decisions.has(id) {
     // A sending that fails is tried again.
     if tx.now < notice.trial_ends { fail error.other("the clock went back as a trial ended") }
-    verdict = verdicts.judge(team_scores(state, id, notice))
+    verdict = tallies.verdict(state, id, notice)
     state.decisions.insert(id, Decision { verdict, at: tx.now })
   }
 
   deliver(edit state, id, tx.now)
   state.sendings.remove(id)
-}
-
-// Returns the scores by wording, and then by set. Until the verdict, a notice's only deliveries are
-// those of its trial.
-fn team_scores(state: State, id: Str, notice: Notice) -> List<List<Score>> {
-  var recipients = List.filled(notice.wordings.size, List.filled(notice.sets, List<Recipient>()))
-  for (key, delivery) in state.deliveries.all().under(id).to_list() {
-    team = state.trial_teams.get((id, delivery.team)) else panic("only the trial's teams have it")
-    recipient = Recipient { delivered_at: delivery.at, completed_at: state.completions.get(key) }
-    recipients[team.wording][team.set].push(recipient)
-  }
-
-  recipients.map(group => group.map(team => scores.score(team, notice.trial_ends)))
 }
 
 // Delivers a notice to everyone who needs it and whose team has a wording so far.

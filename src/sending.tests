@@ -85,6 +85,20 @@ test "tasks completed before delivery win nothing, even if they're recorded agai
   })
 }
 
+test "a verdict counts only its own notice's records, each against the wording that its owner got" {
+  with_server(() => {
+    (desk, id) = post_trial()
+    other = desk.post(Draft {}).text_at("id")
+    wait(1s)
+    _ = desk.upload(other, records_for_group(desk, id, "plain", server_time()))
+    _ = desk.upload(id, records_for_group(desk, id, "urgent", server_time())[..5])
+    wait(61m)
+    report = desk.author.get("/notices/{id}")
+    expect report.int_at("verdict.groups.0.successes") == 0
+    expect report.int_at("verdict.groups.1.successes") == 5
+  })
+}
+
 test "records that arrive after the verdict don't change it" {
   with_server(() => {
     (desk, id) = post_trial()

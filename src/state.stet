@@ -3,6 +3,7 @@ import error
 import json { Json }
 import server/saved_state { Tx }
 import server/store
+import ./tallies
 import ./verdicts { Verdict }
 
 pub type Name = Text
@@ -214,9 +215,10 @@ pub State is saved_state.Stored {
       tx.keeps_rule("a newcomer is due each notice that's still open", reaches_newcomers)
     proved require kept_newcomers
 
-    // Only the tests that break a rule on purpose skip this.
+    // These are proved, and never run. Only the tests that break a rule on purpose skip them.
     if not tx.skips_proof {
       proved require if before.wordings_follow_teams() { after.wordings_follow_teams() }
+      proved require tallies.verdicts_follow_records(before, after)
     }
   }
 }
