@@ -4,6 +4,7 @@
 - **What if someone changes teams during a trial?** "Teammates get the same wording" and "nobody's wording changes" can't both hold for someone who moves after delivery. They keep what they got, and count for the team that they got it in. Anyone who hasn't got the notice yet gets their new team's wording.
 - **Must a winner beat every other wording, or just the default?** Just the default. Otherwise two good wordings would cancel out, and everyone would get the worst one.
 - **What if the waiting period would run past the final sending date?** The notice is refused. The period is fixed, so it's never cut short.
+- **How close in size must the groups be?** Within a quarter, however the lot falls. Teams that would break that stay out of the trial, so it can be smaller than `trial_percent` asks. If no set is left, the notice is refused. That mostly happens with five or more wordings and sites of a dozen uneven teams, and fewer wordings cure it.
 - **Can a mistaken record of completion be withdrawn?** Not today. A person who is wrongly recorded as done is left out of the final sending.
 
 ## Rules that must always hold
@@ -12,7 +13,7 @@
 3. A task completed before delivery never counts as a success.
 4. Everyone who still needs the notice gets it by the final sending date, even when the trial is inconclusive.
 5. The default is only passed over for a wording that did convincingly better, judged once, after the whole waiting period.
-6. Trial groups are made of whole teams, and are balanced by site and size.
+6. Trial groups are made of whole teams, and are balanced by site and size. At each site, no group has two more teams than another. No group has over a quarter more people than another, rounded up.
 7. An employee can't read anyone else's inbox, or say who has done the task.
 
 ## Other rules

@@ -23,8 +23,8 @@ fn Fit.allows(self, smallest: Headcount, largest: Headcount) -> Bool {
 
 data MatchedSet { teams: List<Team>, fit: Fit }
 
-// Returns sets that hold about `percent` of the teams, or as many as can be matched. The first team
-// of each set gets the first wording, and so on.
+// Returns sets that hold about `percent` of the teams, or as many as can be matched and keep the
+// groups balanced. The first team of each set gets the first wording, and so on.
 pub fn draw_sets(
   teams: [Team],
   groups: GroupCount,
@@ -45,10 +45,31 @@ pub fn draw_sets(
   // Shuffling first spreads the trial over the sites.
   rng.shuffle(edit sets)
   sets.sort_by(set => Int(set.fit))
-  sets.truncate(max(teams.size * percent / 100 / groups, 1))
+  var chosen =
+    balanced_sets(sets.map(set => set.teams), max(teams.size * percent / 100 / groups, 1))
 
-  for edit set in sets { rng.shuffle(edit set.teams) }
-  sets.map(set => set.teams)
+  for edit set in chosen { rng.shuffle(edit set) }
+  chosen
+}
+
+// No group may have over a quarter more people than another, rounded up. This takes the first sets
+// that keep to that even if one group gets the largest team of every set, and another the smallest.
+// The lot can then be free, as the p-value assumes. Drawing it again until the groups looked even
+// could make false alarms likelier than the report says.
+fn balanced_sets(sets: [List<Team>], wanted: Size) -> List<List<Team>> {
+  var chosen = List<List<Team>>(), fewest = 0, most = 0
+  for set in sets {
+    if chosen.size == wanted { break }
+    sizes = set.map(team => team.size)
+    smallest = sizes.min() else panic("a set has a team for each wording")
+    largest = sizes.max() else panic("a set has a team for each wording")
+    if most + largest > ((fewest + smallest) * 5).ceil_div(4) { continue }
+    fewest += smallest
+    most += largest
+    chosen.push(set)
+  }
+
+  chosen
 }
 
 // Makes as many sets as it can, the best fits first, and returns the teams that are left over.

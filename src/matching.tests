@@ -47,9 +47,47 @@ test "teams are matched with those nearest in size" (seed: Int) {
 }
 
 test "a poor match is used only if the trial's share needs it" (seed: Int) {
-  teams = at_one_site([1, 50, 50, 200])
+  teams = at_one_site([1, 5, 50, 50])
   expect sizes_in(drawn(teams, 2, 50, seed)) == "[[50, 50]]"
-  expect sizes_in(drawn(teams, 2, 100, seed)) == "[[1, 200], [50, 50]]"
+  expect sizes_in(drawn(teams, 2, 100, seed)) == "[[1, 5], [50, 50]]"
+}
+
+test "a match that could unbalance the groups is never used" (seed: Int) {
+  expect sizes_in(drawn(at_one_site([1, 50, 50, 200]), 2, 100, seed)) == "[[50, 50]]"
+}
+
+test "a group may have a quarter more people than another, rounded up" {
+  (smaller, most) = each((1, 2), (2, 3), (4, 5), (5, 7), (100, 125))
+  expect drawn(at_one_site([smaller, most]), 2, 100, 0).size == 1
+  expect drawn(at_one_site([smaller, most + 1]), 2, 100, 0).is_empty()
+}
+
+fn headcounts(sets: [List<Team>], groups: GroupCount) -> List<Int> {
+  List.filled_by(groups, group => sets.sum(set => Int(set[group].size)))
+}
+
+test "one team of 600 is left out of a trial among 401 teams of about 7" {
+  for seed in 0..20 {
+    var rng = random.new(seed)
+    var teams: List<Team> = [Team { name: "calls", site: "north", size: 600 }]
+    for at in 0..401 {
+      teams.push(Team { name: "t{at}", site: "north", size: rng.between(4, 10) })
+    }
+
+    sets = drawn(teams, 3, 100, seed)
+    people = headcounts(sets, 3)
+    expect sets.size == 133 and people.all(one => people.all(other => one - other <= 10))
+  }
+}
+
+test "teams of one size fill the trial's whole share" (
+  count: SmallHeadcount,
+  size: SmallHeadcount,
+  groups: FewGroups,
+  percent: TrialPercent,
+) {
+  wanted = if count < groups { 0 } else { max(count * percent / (100 * groups), 1) }
+  expect drawn(at_one_site(List.filled(count, size)), groups, percent, 0).size == wanted
 }
 
 test "sites with one team each are matched with each other" (seed: Int) {
@@ -70,7 +108,7 @@ test "in a company of 300 uneven teams, the groups' headcounts are within a tent
     }
 
     sets = drawn(teams, 3, 30, seed)
-    people = List.filled_by(3, group => sets.sum(set => Int(set[group].size)))
+    people = headcounts(sets, 3)
     expect sets.size == 30 and people.all(one => people.all(other => one * 10 <= other * 11))
   }
 }

@@ -43,7 +43,7 @@ fn post(author: Author, request: Request, new: NewNotice) -> Response {
     sets = matching.draw_sets(roster.teams(state), new.wordings.size, new.trial_percent, edit rng)
     if sets.is_empty() {
       fail error.conflict(
-        "A trial needs a team for each wording, all at one site or each at a different one.",
+        "A trial needs a team of about the same size for each wording, all at one site or each at a different one.",
         code: "too_few_teams",
       )
     }

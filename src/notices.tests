@@ -1,5 +1,5 @@
 import server/scenarios { day, kill, start }
-import ./scenes { Draft, deliveries, even_teams, open_desk, with_server }
+import ./scenes { Draft, Team, deliveries, even_teams, open_desk, with_server }
 
 with scenarios
 
@@ -44,6 +44,13 @@ test "a trial needs several wordings with their own labels, and a team for each"
     expect desk.post(Draft { labels: ["a", "a"] }).text_at("field") == "wordings"
     expect desk.post(Draft { labels: ["a", "b", "c"] }).text_at("error") == "too_few_teams"
     expect desk.author.get("/notices").int_at("items.size") == 0
+  })
+}
+
+test "a trial is refused if no teams are close enough in size to be compared" {
+  with_server(() => {
+    desk = open_desk(even_teams(1, 3) + [Team { name: "solo", members: ["ann"] }])
+    expect desk.post(Draft {}).text_at("error") == "too_few_teams"
   })
 }
 
