@@ -10,7 +10,8 @@
 //   sending.stet makes it when its time comes.
 // - A wording replaces the default by luck, or before the wait is over, or the best one is passed
 //   over. See the claims in verdicts.stet, and `State.rules`.
-// - Trial groups differ by site or size. matching.stet builds them from matched sets.
+// - Trial groups differ by site or size. matching.stet builds them from matched sets, and
+//   balance.stet has the bounds that they're proved to keep.
 // - Someone reads another's inbox, or acts outside their role. access.stet admits every caller.
 
 import cores
