@@ -3,7 +3,7 @@ import error
 import server/jobs
 import server/saved_state { Tx }
 import ./matching { Team }
-import ./state { database, Decision, Delivery, Notice, State, TrialTeam }
+import ./state { database, Decision, Delivery, Notice, State, TrialTeam, people_added, teams_added }
 import ./tallies
 
 // Saves a new notice, and delivers it to the teams in its trial.
@@ -17,7 +17,11 @@ pub fn start_trial(
   state.sendings.put(id, notice.trial_ends)
   state.notices.insert(id, notice)
   for set, teams in sets {
+    invariant are_added(old state, state, sets[..set], [])
+
     for wording, team in teams {
+      invariant are_added(old state, state, sets[..set], teams[..wording])
+
       state.trial_teams.insert((id, team.name), TrialTeam {
         set,
         wording,
@@ -28,6 +32,19 @@ pub fn start_trial(
   }
 
   deliver(edit state, id, now)
+}
+
+// Whether the trial teams that were saved add up to these sets, and the start of one more.
+spec fn are_added(before: State, after: State, sets: [List<Team>], next: [Team]) -> Bool {
+  every group: Size {
+    people_added(before, after, group)
+        == matching.headcount(sets, group) + (next.get(group)?.size else 0)
+      and every site: Text {
+        teams_added(before, after, site, group)
+          == matching.teams_from(sets, site, group)
+            + if next.get(group) is some(team) and team.site == site { 1 } else { 0 }
+      }
+  }
 }
 
 // Someone who joins after a verdict still needs the notice, up to its final sending date. Each
@@ -67,8 +84,11 @@ fn send(edit state: State, edit tx: Tx, id: Str) {
 fn deliver(edit state: State, id: Str, now: Moment) {
   everyone = state.staff.all().keys()
   for done, employee_id in everyone {
-    invariant if state.decisions.has(id) {
-      every at in 0..done { not state.needs_notice(id, everyone[at]) }
+    invariant every at in 0..done {
+      if state.staff.row(everyone[at]) is some(earlier)
+          and (state.decisions.has(id) or state.trial_teams.has((id, earlier.team))) {
+        not state.needs_notice(id, everyone[at])
+      }
     }
 
     if not state.needs_notice(id, employee_id) { continue }

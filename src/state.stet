@@ -1,4 +1,6 @@
 // The stored data, and the rules that every change to it has to follow.
+part proved_rules
+
 import error
 import json { Json }
 import server/saved_state { Tx }
@@ -218,34 +220,9 @@ pub State is saved_state.Stored {
     // These are proved, and never run. Only the tests that break a rule on purpose skip them.
     if not tx.skips_proof {
       proved require if before.wordings_follow_teams() { after.wordings_follow_teams() }
+      proved require new_trials_are_balanced(before, after)
+      proved require new_trials_have_whole_teams(before, after)
       proved require tallies.verdicts_follow_records(before, after)
     }
-  }
-}
-
-// The rules look at one change at a time. This is true of a new store, and every change keeps it
-// true, so what follows from it holds however far apart two deliveries were made.
-spec fn State.wordings_follow_teams(self) -> Bool {
-  every key: UnderNotice {
-    if @deliveries.row(key) is some(delivery) {
-      @notices.has(key.0)
-        and if @trial_teams.row((key.0, delivery.team)) is some(team) {
-          delivery.wording == team.wording
-        } else {
-          @decisions.row(key.0) is some(decision)
-            and delivery.wording == (decision.verdict.winner else 0)
-        }
-    }
-  }
-}
-
-pub proof fn new_state_follows_teams() { claim State {}.wordings_follow_teams() }
-
-pub proof fn teammates_never_differ(state: State, notice: Text, one: Text, other: Text) {
-  require state.wordings_follow_teams()
-  claim if state.deliveries.row((notice, one)) is some(ours)
-      and state.deliveries.row((notice, other)) is some(theirs)
-      and ours.team == theirs.team {
-    ours.wording == theirs.wording
   }
 }
