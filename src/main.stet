@@ -3,7 +3,8 @@
 //
 // What must never happen, and what stops it:
 // - Teammates get different wordings, or someone's wording changes. `State.rules` in state.stet
-//   refuses that, and `teammates_never_differ` shows that those rules are enough.
+//   refuses that, and `teammates_never_differ` shows that those rules are enough. renames.stet
+//   keeps a team together when its name changes.
 // - A task that was done before delivery counts as a success. `State.rules` only allows the verdict
 //   that tallies.stet describes, from each person's own delivery and completion.
 // - Someone who needs a notice is left out. `State.rules` keeps a sending due until nobody is, and

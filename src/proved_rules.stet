@@ -3,7 +3,7 @@ part of state
 
 // The rules look at one change at a time. This is true of a new store, and every change keeps it
 // true, so what follows from it holds however far apart two deliveries were made.
-spec fn State.wordings_follow_teams(self) -> Bool {
+pub spec fn State.wordings_follow_teams(self) -> Bool {
   every key: UnderNotice {
     if @deliveries.row(key) is some(delivery) {
       @notices.has(key.0)

@@ -3,7 +3,10 @@ import error
 import server/jobs
 import server/saved_state { Tx }
 import ./matching { Team }
-import ./state { database, Decision, Delivery, Notice, State, TrialTeam, people_added, teams_added }
+import ./renames
+import ./state {
+  database, Decision, Delivery, Notice, State, TrialTeam, UnderNotice, people_added, teams_added,
+}
 import ./tallies
 
 // Saves a new notice, and delivers it to the teams in its trial.
@@ -31,7 +34,7 @@ pub fn start_trial(
     }
   }
 
-  deliver(edit state, id, now)
+  deliver(edit state, id, Map(), now)
 }
 
 // Whether the trial teams that were saved add up to these sets, and the start of one more.
@@ -69,6 +72,8 @@ pub fn run() {
 // The verdict and the deliveries are one change, so a crash can't leave a notice half sent.
 fn send(edit state: State, edit tx: Tx, id: Str) {
   notice = state.notices.get(id) else panic("a notice is never removed")
+  if not state.sendings.has(id) { panic("only a sending that's due is made") }
+  former_names = renames.former_names(state, id)
   if not state.decisions.has(id) {
     // A sending that fails is tried again.
     if tx.now < notice.trial_ends { fail error.other("the clock went back as a trial ended") }
@@ -76,24 +81,34 @@ fn send(edit state: State, edit tx: Tx, id: Str) {
     state.decisions.insert(id, Decision { verdict, at: tx.now })
   }
 
-  deliver(edit state, id, tx.now)
+  deliver(edit state, id, former_names, tx.now)
   state.sendings.remove(id)
 }
 
 // Delivers a notice to everyone who needs it and whose team has a wording so far.
-fn deliver(edit state: State, id: Str, now: Moment) {
+fn deliver(edit state: State, id: Str, former_names: Map<Text, Text>, now: Moment) {
   everyone = state.staff.all().keys()
   for done, employee_id in everyone {
     invariant every at in 0..done {
       if state.staff.row(everyone[at]) is some(earlier)
-          and (state.decisions.has(id) or state.trial_teams.has((id, earlier.team))) {
+          and (state.decisions.has(id)
+            or state.trial_teams.has((id, former_names.get(earlier.team) else earlier.team))) {
         not state.needs_notice(id, everyone[at])
+      }
+    }
+
+    invariant every key: UnderNotice {
+      if state.deliveries.row(key) is some(delivery) and not (old state).deliveries.has(key) {
+        key.0 == id
+          and state.staff.row(key.1) is some(recipient)
+          and delivery.team == (former_names.get(recipient.team) else recipient.team)
       }
     }
 
     if not state.needs_notice(id, employee_id) { continue }
     employee = state.staff.get(employee_id) else panic("the id came from this table")
-    wording = state.wording_for(id, employee.team) else continue
-    state.deliveries.insert((id, employee_id), Delivery { team: employee.team, wording, at: now })
+    team = former_names.get(employee.team) else employee.team
+    wording = state.wording_for(id, team) else continue
+    state.deliveries.insert((id, employee_id), Delivery { team, wording, at: now })
   }
 }

@@ -192,6 +192,54 @@ test "those who change teams keep what they got, and those who have left get not
   })
 }
 
+fn wording_of(desk: ServiceDesk, id: Str, employee: Str) -> Text? {
+  deliveries(desk, id).first_where(row => row.employee == employee)?.wording
+}
+
+// Whether everyone has the notice, in the same wording as the rest of their team on this roster.
+fn roster_agrees(desk: ServiceDesk, id: Str, teams: [scenes.Team]) -> Bool {
+  wordings = Map.of(deliveries(desk, id), row => (row.employee, row.wording))
+  teams.all(team => team.members.all(member => {
+    wordings.has(member) and wordings.get(member) == wordings.get(team.members[0])
+  }))
+}
+
+test "a newcomer to a renamed team gets their teammates' wording, before or after the verdict" {
+  (elapsed, takes_another_name) = (each(0s, 2h), each(false, true))
+  with_server(() => {
+    (desk, id) = post_trial()
+    wait(elapsed)
+
+    // The second roster brings newcomers to the first one's newcomers, too.
+    for size in [3, 6] {
+      var teams = even_teams(24, size)
+      for at, edit team in teams {
+        team.name = if takes_another_name { "t{(at + size) % 24}" } else { "new-{size}-{at}" }
+      }
+
+      _ = put_roster(teams)
+      wait(61m)
+      expect roster_agrees(desk, id, teams)
+    }
+  })
+}
+
+test "someone who moves out of a trial only brings its wording to a team that they're half of" {
+  (waiting, expected) = each((1, "urgent"), (2, "plain"))
+  with_server(() => {
+    (desk, id) = post_trial()
+    mover = records_for_group(desk, id, "urgent", server_time())[0].employee
+    others = even_teams(24, 2)
+      .flat_map(team => team.members)
+      .filter(employee => { wording_of(desk, id, employee) is none })
+
+    _ = put_roster([scenes.Team { name: "new", members: others[..waiting] + [mover] }])
+    wait(61m)
+    expect wording_of(desk, id, mover) == "urgent"
+    expect others[..waiting].all(employee => wording_of(desk, id, employee) == expected)
+  })
+}
+
 test "a roster, records and the verdict may all come at once" {
   set_time_limit(5m)
   with_server(() => {

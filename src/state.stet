@@ -5,6 +5,7 @@ import error
 import json { Json }
 import server/saved_state { Tx }
 import server/store
+import ./renames
 import ./tallies
 import ./verdicts { Verdict }
 
@@ -77,7 +78,8 @@ pub fn Notice.label(self, wording: Size) -> Text { @wordings[wording].label }
 // A team in a trial, as it was when the trial began.
 pub data TrialTeam { set: Size, wording: Size, site: Text, size: Size }
 
-// A notice in someone's inbox. `team` is the one that they were in when it arrived.
+// A notice in someone's inbox. `team` is the one that they were in when it arrived, under the name
+// that it had when their teammates got the notice (see renames.stet).
 pub data Delivery { team: Text, wording: Size, at: Moment }
 
 // A notice's id, and then a team's name or an employee's id.
@@ -155,13 +157,15 @@ pub State is saved_state.Stored {
     kept_teams = tx.keeps_rule("a trial's teams are fixed when it's posted", teams_are_fixed)
     proved require kept_teams
 
+    // Only a sending may use a team's former name. Which name that is, is proved at the end.
     has_team_wording = deliveries.all_changes(
       before.deliveries,
       ((notice, id), _, new_delivery) => {
         delivery = new_delivery else return true
+        may_be_renamed = before.sendings.has(notice) and not sendings.has(notice)
         staff.get(id) is some(employee)
-          and delivery.team == employee.team
-          and after.wording_for(notice, employee.team) == delivery.wording
+          and (delivery.team == employee.team or may_be_renamed)
+          and after.wording_for(notice, delivery.team) == delivery.wording
       },
     )
 
@@ -219,7 +223,10 @@ pub State is saved_state.Stored {
 
     // These are proved, and never run. Only the tests that break a rule on purpose skip them.
     if not tx.skips_proof {
-      proved require if before.wordings_follow_teams() { after.wordings_follow_teams() }
+      proved require if before.wordings_follow_teams() {
+        after.wordings_follow_teams() and renames.deliveries_follow_teammates(before, after)
+      }
+
       proved require new_trials_are_balanced(before, after)
       proved require new_trials_have_whole_teams(before, after)
       proved require tallies.verdicts_follow_records(before, after)

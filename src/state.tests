@@ -109,6 +109,14 @@ test "a sending reaches everyone who still needs it" {
   })
 }
 
+test "a sending may use a team's former name, but only with that name's wording" {
+  wording = each(0, 1)
+  expect (wording == 1) == is_allowed(1h, state => {
+    state.send_to_all_but_cy()
+    state.hand_to("cy", "red", wording, posted + 1h)
+  })
+}
+
 fn after_verdict() -> State {
   var state = on_trial()
   state.send_to_all_but_cy()
