@@ -83,6 +83,12 @@ pub InboxReader is verbs.Caller<Text> {
   checks = ["owner_or_portal"]
 
   fn admit(take by: SignedIn<Text>, given: InboxPath, edit _tx: NoDatabase) -> InboxReader {
+    claim if succeeds { result.employee == given.employee }
+    claim if succeeds {
+      (old by).role == Role.portal.code
+        or ((old by).role == Role.employee.code and (old by).id == "employee:{given.employee}")
+    }
+
     is_owner = by.id == caller_id(:employee, given.employee)
     permit(by, [if is_owner { :employee } else { :portal }])
     InboxReader { employee: given.employee }

@@ -5,11 +5,11 @@ import server/http { Request }
 import server/verbs { Verbs }
 import ./access { InboxReader }
 import ./paging { Page, Wanted }
-import ./state { database }
+import ./state { database, State }
 
 pub fn add_routes(edit router: http.Router<Text>) { router.read("GET /inboxes/:employee", show) }
 
-data Message is Json {
+pub data Message is Json {
   notice: Text,
   subject: Text,
   body: Text,
@@ -17,20 +17,79 @@ data Message is Json {
   is_done: Bool,
 }
 
+// privacy.stet has a proof about `inbox`, so put any new logic there and not in this handler.
 fn show(reader: InboxReader, request: Request, wanted: Wanted) -> Page<Message> {
-  database.read(request, state => {
-    if not state.staff.has(reader.employee) { fail error.not_found() }
-    newest_first = state.deliveries.all_with_key(it => it.employee, reader.employee).reversed()
-    Page(newest_first.page(wanted.from, wanted.limit, ((id, _), delivery) => {
-      notice = state.notices.get(id) else panic("a notice is never removed")
-      wording = notice.wordings[delivery.wording]
-      Message {
-        notice: id,
-        subject: wording.subject,
-        body: wording.body,
-        delivered_at: delivery.at,
-        is_done: state.completions.has((id, reader.employee)),
-      }
-    }))
-  })
+  database.read(request, state => inbox(state, reader.employee, wanted))
+}
+
+// The store's own `page` isn't used, since a proof can't tell which rows it picks. The cursor is
+// the id of the page's first notice, and anything else gets the first page.
+pub fn inbox(state: State, employee: Text, wanted: Wanted) -> Page<Message> {
+  claim succeeds == state.staff.has(employee)
+  claim if succeeds {
+    is_page_of(state, employee, notices_of(state, employee), wanted, result)
+  }
+
+  if not state.staff.has(employee) { fail error.not_found() }
+  ids = notices_of(state, employee)
+  start = ids.find(wanted.from) else 0
+  end = min(start + wanted.limit, ids.size)
+  Page { items: ids[start..end].map(id => message(state, employee, id)), next: ids.get(end) }
+}
+
+spec fn is_page_of(
+  state: State,
+  employee: Text,
+  ids: [Text],
+  wanted: Wanted,
+  page: Page<Message>,
+) -> Bool {
+  start = ids.find(wanted.from) else 0
+  page.items.size == min(wanted.limit, ids.size - start)
+    and page.next == ids.get(start + wanted.limit)
+    and every at, item in page.items { saved_message(state, employee, ids[start + at]) == item }
+}
+
+// The ids of all the notices that someone has got, newest first.
+pub fn notices_of(state: State, employee: Text) -> List<Text> {
+  claim every id: Text { result.has(id) == state.deliveries.has((id, employee)) }
+  claim result.strictly_sorted((one, other) => one > other)
+
+  keys = state.deliveries.all_with_key(it => it.employee, employee).reversed().keys()
+  prove every key in keys { key.1 == employee and state.deliveries.has(key) }
+  prove every id: Text {
+    if state.deliveries.has((id, employee)) { keys.has((id, employee)) }
+  }
+
+  prove keys.strictly_sorted((one, other) => one > other)
+  keys.map(key => key.0)
+}
+
+fn message(state: State, employee: Text, id: Text) -> Message {
+  claim saved_message(state, employee, id) == result
+
+  delivery = state.deliveries.get((id, employee)) else panic("the id came from this table")
+  notice = state.notices.get(id) else panic("a notice is never removed")
+  wording = notice.wordings[delivery.wording]
+  Message {
+    notice: id,
+    subject: wording.subject,
+    body: wording.body,
+    delivered_at: delivery.at,
+    is_done: state.completions.has((id, employee)),
+  }
+}
+
+// All that an employee may learn of a notice.
+pub spec fn saved_message(state: State, employee: Text, id: Text) -> Message? {
+  delivery = try state.deliveries.row((id, employee))
+  notice = try state.notices.row(id)
+  wording = try notice.wordings.get(delivery.wording)
+  Message {
+    notice: id,
+    subject: wording.subject,
+    body: wording.body,
+    delivered_at: delivery.at,
+    is_done: state.completions.row((id, employee)) is not none,
+  }
 }

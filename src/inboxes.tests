@@ -1,6 +1,8 @@
-import server/scenarios
+import server/scenarios { anonymous, wait }
+import server/two_worlds
 import ./scenes {
-  Draft, admin, deliveries, even_teams, open_desk, put_roster, signed_in, with_server,
+  Done, Draft, admin, server_time, deliveries, even_teams, open_desk, put_roster, signed_in,
+  with_server,
 }
 
 with scenarios
@@ -52,5 +54,47 @@ test "an employee's token only works while they're on the roster" {
     expect leaver.get("/inboxes/t1-0").status() == 401
     _ = put_roster(even_teams(2, 1))
     expect leaver.get("/inboxes/t1-0").status() == 200
+  })
+}
+
+test "an inbox comes a page at a time, and an unknown cursor gets the first" {
+  with_server(() => {
+    desk = open_desk(even_teams(2, 1))
+    ids = List.filled_by(3, _ => desk.post(Draft {}).text_at("id"))
+    owner = signed_in("employee", "t0-0")
+    first = owner.get("/inboxes/t0-0?limit=2")
+    last = owner.get("/inboxes/t0-0?limit=2&from={first.text_at("next")}")
+    expect first.int_at("items.size") == 2 and first.text_at("items.1.notice") == ids[1]
+    expect last.int_at("items.size") == 1 and last.text_at("items.0.notice") == ids[0]
+    expect last.json_at("next") == "null"
+    expect owner.get("/inboxes/t0-0?limit=2&from=nonsense").body == first.body
+  })
+}
+
+// These cover what the proof in privacy.stet leaves out: signing in, and every other route.
+test "an employee can't tell whether others have done the task, or how the trial came out" {
+  set_time_limit(5m)
+  two_worlds.run(with_server, worlds => {
+    desk = open_desk(even_teams(12, 2))
+    id = desk.post(Draft { wait_seconds: 5, trial_percent: 100 }).text_at("id")
+    outsiders = [signed_in("employee", "t0-0"), anonymous()]
+    wait(1s)
+    keen = deliveries(desk, id).filter(row => row.wording == "urgent" and row.employee != "t0-0")
+    records = keen.map(row => Done(row.employee, server_time()))
+    _ = worlds.secretly(owner: desk.author, outsiders, () => desk.upload(id, records))
+    wait(10s)
+    worlds.also_get(["/inboxes/t0-0?limit=1", "/inboxes/t0-1"])
+  })
+}
+
+test "an employee can't tell who else is on the roster, or has got a notice" {
+  set_time_limit(5m)
+  two_worlds.run(with_server, worlds => {
+    desk = open_desk(even_teams(2, 1))
+    _ = desk.post(Draft { wait_seconds: 5 })
+    outsiders = [signed_in("employee", "t0-0"), anonymous()]
+    _ = worlds.secretly(owner: desk.author, outsiders, () => put_roster(even_teams(3, 2)))
+    wait(10s)
+    worlds.also_get(["/inboxes/t0-0?limit=1", "/inboxes/t0-1", "/inboxes/t2-0"])
   })
 }

@@ -14,6 +14,8 @@
 // - Trial groups differ by site or size. matching.stet builds them from matched sets, and
 //   balance.stet has the bounds that they're proved to keep.
 // - Someone reads another's inbox, or acts outside their role. access.stet admits every caller.
+// - An inbox shows the wrong wording, or gives away someone else's data. See the claims in
+//   inboxes.stet and privacy.stet.
 
 import cores
 import settings
@@ -25,6 +27,7 @@ import ./access
 import ./completions
 import ./inboxes
 import ./notices
+import ./privacy
 import ./roster
 import ./sending
 import ./state { database }
