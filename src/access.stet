@@ -30,6 +30,9 @@ fn permit(caller: SignedIn<Text>, roles: [Role]) {
   if not roles.any(role => role.code == caller.role) { fail error.forbidden(code: "not_allowed") }
 }
 
+// `State.rules` asks this, so that no later route can let someone else say who has done a task.
+pub fn may_record_completions(role_code: Int) -> Bool { role_code == Role.technician.code }
+
 pub check Admin { pub caller: SignedIn<Text> }
 
 pub Admin is verbs.Caller<Text> {

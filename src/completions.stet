@@ -5,7 +5,7 @@ import server/http { Request, Response }
 import server/verbs { Verbs }
 import ./access { Technician }
 import ./roster { bulk_upload, max_staff }
-import ./state { database, State }
+import ./state { database, State, UnderNotice }
 
 pub fn add_routes(edit router: http.Router<Text>) {
   router.with(bulk_upload, group => group.write("POST /notices/:id/completions", upload))
@@ -25,21 +25,54 @@ fn upload(technician: Technician, request: Request, id: Str, sent: Upload) -> Re
   database.write(request, technician.caller, (state, tx) => {
     if not state.notices.has(id) { fail error.not_found() }
 
-    var receipt = Receipt {}
-    for index, record in sent.records {
-      key = (id, record.employee)
-      if fault_in(record, state, id, tx.now) is some(reason) {
-        receipt.rejected.push(Rejection { index, reason })
-      } else if state.completions.get(key) is some(known) and known <= record.completed_at {
-        receipt.already_known += 1
-      } else {
-        state.completions.put(key, record.completed_at)
-        receipt.recorded += 1
+    http.json_of(200, save(edit state, id, sent.records, tx.now))
+  })
+}
+
+fn save(edit state: State, id: Text, records: [Record], now: Moment) -> Receipt {
+  // A good record is never lost. If one were, a later one could pass for a success.
+  claim every record in records {
+    if is_good(record, old state, id, now) {
+      state.completions.row((id, record.employee)) is some(saved) and saved <= record.completed_at
+    }
+  }
+
+  // Nobody is marked as done, and so left out of the sending, but by a good record of their own.
+  claim every key: UnderNotice {
+    state.completions.row(key) == (old state).completions.row(key)
+      or (key.0 == id and any record in records {
+        is_good(record, old state, id, now)
+          and record.employee == key.1
+          and state.completions.row(key) == record.completed_at
+      })
+  }
+
+  var receipt = Receipt {}
+  for index, record in records {
+    invariant every earlier in records[..index] {
+      if is_good(earlier, old state, id, now) {
+        state.completions.row((id, earlier.employee)) is some(saved)
+          and saved <= earlier.completed_at
       }
     }
 
-    http.json_of(200, receipt)
-  })
+    key = (id, record.employee)
+    if fault_in(record, state, id, now) is some(reason) {
+      receipt.rejected.push(Rejection { index, reason })
+    } else if state.completions.get(key) is some(known) and known <= record.completed_at {
+      receipt.already_known += 1
+    } else {
+      state.completions.put(key, record.completed_at)
+      receipt.recorded += 1
+    }
+  }
+
+  receipt
+}
+
+spec fn is_good(record: Record, state: State, notice: Text, now: Moment) -> Bool {
+  (state.staff.has(record.employee) or state.deliveries.has((notice, record.employee)))
+    and Moment.epoch() + 24h <= record.completed_at <= now
 }
 
 fn fault_in(record: Record, state: State, notice: Str, now: Moment) -> Fault? {

@@ -5,6 +5,7 @@ import error
 import json { Json }
 import server/saved_state { Tx }
 import server/store
+import ./access
 import ./renames
 import ./tallies
 import ./verdicts { Verdict }
@@ -139,8 +140,8 @@ pub State is saved_state.Stored {
     if @tokens.find(it => it.hash, hash) is none { fail error.new(401, code: "token_revoked") }
   }
 
-  // This runs after every change, and if a rule is broken, nothing is saved. Each rule is also
-  // proved for every route and job.
+  // This runs after every change, and if a rule is broken, nothing is saved. Each `keeps_rule` is
+  // also proved for every route and job.
   fn rules(before: State, after: State, edit tx: Tx) {
     State { tokens: _, staff, notices, trial_teams, deliveries, completions, decisions, sendings } =
       after
@@ -184,6 +185,12 @@ pub State is saved_state.Stored {
     kept_earliest =
       tx.keeps_rule("a completion is in the past, and never moves later", keeps_earliest)
     proved require kept_earliest
+
+    by_technician = completions.all_changes(
+      before.completions,
+      (_, _, _) => access.may_record_completions(tx.role),
+    )
+    tx.guard_rule("only a technician says who has done a task", by_technician)
 
     is_judged_once = decisions.all_changes(before.decisions, (id, old_decision, _) => {
       old_decision is none and notices.get(id) is some(notice) and notice.trial_ends <= tx.now

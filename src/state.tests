@@ -42,7 +42,11 @@ fn is_allowed(elapsed: Duration, make_edit: fn(edit State)) -> Bool {
 }
 
 fn is_allowed_from(before: State, elapsed: Duration, make_edit: fn(edit State)) -> Bool {
-  var after = copy before, tx = saved_state.fake_tx("", posted + elapsed)
+  is_allowed_by(:technician, before, elapsed, make_edit)
+}
+
+fn is_allowed_by(role: Role, before: State, elapsed: Duration, make_edit: fn(edit State)) -> Bool {
+  var after = copy before, tx = saved_state.fake_tx("", posted + elapsed, role.code)
   make_edit(edit after)
   saved_state.run_rules(before, after, edit tx)
   tx.broken_rule is none
@@ -78,6 +82,12 @@ test "a completion is in the past, and never moves later" {
   expect not is_allowed(1m, state => state.completions.put(("n", "ann"), posted + 1s))
   expect not is_allowed(1m, state => state.completions.remove(("n", "ann")))
   expect not is_allowed(1m, state => state.completions.put(("n", "bo"), posted + 2m))
+}
+
+test "only a technician says who has done a task" {
+  role = each(Role.all)
+  expect (role is :technician)
+    == is_allowed_by(role, on_trial(), 0s, state => { state.completions.put(("n", "bo"), posted) })
 }
 
 fn State.decide(edit self) {
