@@ -1,0 +1,203 @@
+// Runs generated histories of a trial on the server, beside a plain model of README.md. That covers
+// the code between the proofs: reading the roster, sending on time, and writing each reply.
+import json { Json }
+import server/scenarios { kill, start, wait }
+import ./scenes {
+  Done, Draft, ServiceDesk, Team, deliveries, open_desk, put_roster, server_time, signed_in,
+  with_server,
+}
+
+with scenarios
+
+const team_count = 16
+
+type Place = Int where 0 <= it < team_count
+type Headcount = Int where 1 <= it <= 3
+type Age = just_now | before_posting
+
+type Action =
+  | hire(Place)
+  | leave(Place)
+  | move(Place, Place)
+  | rename_and_hire(Place)
+  | swap_names(Place, Place)
+  | team_completes(Place, Age)
+  | urgent_group_completes
+  | wait_half_the_trial
+  | crash
+
+type Actions = List<Action> where it.size <= 12
+
+data TrialTeam is Json { team: Text, site: Text, size: Int, wording: Text }
+
+type Model {
+  teams: List<Team>,
+  posted_at: Moment,
+  by_name: Map<Text, Text>,  // the wording of each team in the trial
+  got: Map<Text, Received> = Map(),
+  done: Map<Text, Moment> = Map(),
+  sent: Text? = none,
+  names_used: Int = 0,
+}
+
+data Received { team: Text, wording: Text }
+
+fn Model.new_name(edit self) -> Text {
+  @names_used += 1
+  "new-{@names_used}"
+}
+
+fn Model.needs_notice(self, person: Str) -> Bool { not @got.has(person) and not @done.has(person) }
+
+fn Model.deliver(edit self) {
+  for team in copy @teams {
+    received = team.members.sorted().filter_map(person => @got.get(person)?.team)
+    waiting = team.members.filter(person => @needs_notice(person))
+    is_renamed = received.size >= max(waiting.size, 1) and not received.has(team.name)
+    name = if is_renamed { received[0] } else { team.name }
+    wording = (@by_name.get(name) else @sent) else continue
+    for person in waiting { @got[person] = Received { team: name, wording } }
+  }
+}
+
+fn Model.record(edit self, desk: ServiceDesk, id: Str, people: [Text], at: Moment) {
+  expect desk.upload(id, people.map(person => Done(person, at))).int_at("rejected.size") == 0
+  for person in people { @done[person] = min(at, @done.get(person) else at) }
+}
+
+fn Model.act(edit self, desk: ServiceDesk, id: Str, action: Action) {
+  roster = copy @teams
+  match action {
+    :hire(at) => {
+      person = @new_name()
+      @teams[at].members.push(person)
+    }
+    :leave(at) => if @teams[at].members.size > 1 { _ = @teams[at].members.pop() }
+    :move(from, to) => if @teams[from].members.size > 1 {
+      person = @teams[from].members.remove(0)
+      @teams[to].members.push(person)
+    }
+    :rename_and_hire(at) => {
+      (name, person) = (@new_name(), @new_name())
+      @teams[at].name = name
+      @teams[at].members.push(person)
+    }
+    :swap_names(one, other) => {
+      @teams[one].name = roster[other].name
+      @teams[other].name = roster[one].name
+    }
+    :team_completes(at, age) => {
+      time = if age is :just_now { server_time() } else { @posted_at - 1h }
+      @record(desk, id, roster[at].members, time)
+    }
+    :urgent_group_completes => {
+      keen: List<Text> =
+        @got.filter_map((person, got) => if got.wording == "urgent" { person } else { none })
+      @record(desk, id, keen, server_time())
+    }
+    :wait_half_the_trial => wait(30m)
+    :crash => {
+      kill()
+      start([])
+    }
+  }
+
+  if @teams != roster { expect put_roster(@teams).status() == 200 }
+}
+
+// Call this when the wait has just ended, and only the trial's teams have the notice.
+fn Model.check_verdict(edit self, desk: ServiceDesk, id: Str) {
+  report = desk.author.get("/notices/{id}")
+  for at, label in ["plain", "urgent"] {
+    people = @got.filter_map((person, got) => if got.wording == label { person } else { none })
+    times = people.filter_map(person => @done.get(person))
+    early = times.count(time => time <= @posted_at)
+    expect report.text_at("verdict.groups.{at}.wording") == label
+    expect report.int_at("verdict.groups.{at}.already_done") == early
+    expect report.int_at("verdict.groups.{at}.eligible") == people.size - early
+    expect report.int_at("verdict.groups.{at}.successes") == times.size - early
+  }
+
+  finding = report.text_at("verdict.groups.1.versus_default")
+  expect report.json_at("verdict.is_convincing") == "{finding != "unclear"}"
+  @sent = if finding == "better" { "urgent" } else { "plain" }
+  expect report.text_at("verdict.sent") == @sent
+}
+
+fn Model.catch_up(edit self, desk: ServiceDesk, id: Str) {
+  wait(5s)
+  if @sent is none and server_time() >= @posted_at + 1h { @check_verdict(desk, id) }
+  if @sent is not none and server_time() <= @posted_at + 105m { @deliver() }
+  saved = deliveries(desk, id)
+  expect Map.of(saved, row => (row.employee, Received { team: row.team, wording: row.wording }))
+    == @got
+  expect saved.all(row => row.completed_at == @done.get(row.employee))
+}
+
+fn post_trial(desk: ServiceDesk, teams: [Team]) -> (Text, Model) {
+  posted = desk.post(Draft { send_in: 105m, trial_percent: 75 })
+  id = posted.text_at("id")
+  listed = desk.author.get("/notices/{id}/teams").json_at("items")
+  trial = json.try_decode<List<TrialTeam>>(listed) else panic("unreadable teams")
+
+  // The proof of balance takes the saved sites and sizes on trust.
+  expect trial.all(row => teams.any(team => {
+    team.name == row.team and team.site == row.site and team.members.size == row.size
+  }))
+
+  var model = Model {
+    teams,
+    posted_at: json.try_decode<Moment>(posted.json_at("posted_at")) else panic("unreadable time"),
+    by_name: Map.of(trial, row => (row.team, row.wording)),
+  }
+
+  model.deliver()
+  (id, model)
+}
+
+fn play(sizes: [Headcount], actions: [Action], expected_winner: Text? = none) {
+  with_server(() => {
+    teams = List.filled_by(team_count, at => Team {
+      name: "t{at}",
+      site: "s{at % 3}",
+      members: List.filled_by(sizes.get(at) else 2, member => "t{at}-{member}"),
+    })
+
+    desk = open_desk(teams)
+    (id, first_model) = post_trial(desk, teams)
+    var model = first_model
+    model.catch_up(desk, id)
+    for action in actions + [Action.wait_half_the_trial, :wait_half_the_trial] {
+      model.act(desk, id, action)
+      model.catch_up(desk, id)
+    }
+
+    expect expected_winner is none or model.sent == expected_winner
+
+    portal = signed_in("portal")
+    for person in model.teams.flat_map(team => team.members) {
+      inbox = portal.get("/inboxes/{person}")
+      if model.got.get(person) is some(got) {
+        expect inbox.int_at("items.size") == 1
+          and inbox.text_at("items.0.body") == "{got.wording} body"
+      } else {
+        expect inbox.int_at("items.size") == 0
+      }
+    }
+  })
+}
+
+test "the server agrees with a plain model" (sizes: List<Headcount>, actions: Actions) {
+  set_time_limit(5m)
+  play(sizes, actions)
+}
+
+test "the server agrees with the model when a challenger wins, up to and past the final date" {
+  var actions: List<Action> = [:urgent_group_completes, :move(0, 1), :crash]
+  for _ in 0..4 {
+    for at in 0..team_count by 3 { actions.push(:rename_and_hire(at)) }
+    actions.push(:wait_half_the_trial)
+  }
+
+  play([], actions + [Action.hire(0)], expected_winner: "urgent")
+}
