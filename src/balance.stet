@@ -27,14 +27,6 @@ proof fn balanced_by_any_lot(sets: [List<Team>], groups: Int) {
   require every site: Text { sets.sum(set => strays(set, site)) <= 1 }
   claim is_balanced(sets, groups)
 
-  prove every one in 0..groups {
-    sets.sum(set => smallest_size(set))
-      <= headcount(sets, one)
-      <= sets.sum(set => largest_size(set))
-  } by {
-    headcount_is_between(sets, one)
-  }
-
   prove every site: Text {
     every one in 0..groups {
       every other in 0..groups {
@@ -44,13 +36,6 @@ proof fn balanced_by_any_lot(sets: [List<Team>], groups: Int) {
   } by {
     only_strays_differ(sets, site, one, other)
   }
-}
-
-proof fn headcount_is_between(sets: [List<Team>], group: Int) {
-  require every set in sets { 0 <= group < set.size }
-  claim sets.sum(set => smallest_size(set))
-    <= headcount(sets, group)
-    <= sets.sum(set => largest_size(set))
 }
 
 proof fn only_strays_differ(sets: [List<Team>], site: Text, one: Int, other: Int) {

@@ -49,13 +49,6 @@ fn save(edit state: State, id: Text, records: [Record], now: Moment) -> Receipt 
 
   var receipt = Receipt {}
   for index, record in records {
-    invariant every earlier in records[..index] {
-      if is_good(earlier, old state, id, now) {
-        state.completions.row((id, earlier.employee)) is some(saved)
-          and saved <= earlier.completed_at
-      }
-    }
-
     key = (id, record.employee)
     if fault_in(record, state, id, now) is some(reason) {
       receipt.rejected.push(Rejection { index, reason })

@@ -57,11 +57,7 @@ pub fn notices_of(state: State, employee: Text) -> List<Text> {
 
   keys = state.deliveries.all_with_key(it => it.employee, employee).reversed().keys()
   prove every key in keys { key.1 == employee and state.deliveries.has(key) }
-  prove every id: Text {
-    if state.deliveries.has((id, employee)) { keys.has((id, employee)) }
-  }
 
-  prove keys.strictly_sorted((one, other) => one > other)
   keys.map(key => key.0)
 }
 

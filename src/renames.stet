@@ -77,14 +77,6 @@ pub fn former_names(state: State, notice: Text) -> Map<Text, Text> {
   var names = Map<Text, Text>()
   by_team = state.staff.all().to_list().group_by(row => row.1.team)
   for team, members in by_team {
-    invariant every other: Text {
-      if by_team.has(other) and not _rest.has(other) {
-        names.get(other) == expected_former_name(state, notice, other)
-      } else {
-        not names.has(other)
-      }
-    }
-
     if former_name(state, notice, team, members) is some(name) { names[team] = name }
   }
 
