@@ -9,13 +9,13 @@
 - **Can a mistaken record of completion be withdrawn?** Not today. A person who is wrongly recorded as done is left out of the final sending.
 
 ## Rules that must always hold
-1. Teammates get the same wording, apart from those who change teams, as above.
+1. Teammates get the same wording.
 2. Nobody's wording changes after delivery, and nobody gets a notice twice.
 3. A task completed before delivery never counts as a success.
 4. Everyone who still needs the notice gets it by the final sending date, even when the trial is inconclusive.
-5. The default is only passed over for a wording that did convincingly better, judged once, after the whole waiting period.
+5. The default is only passed over for a wording that did convincingly better, judged once, after the whole waiting period. If any did, the best of them wins.
 6. Trial groups are made of whole teams, and are balanced by site and size. At each site, no group has two more teams than another. No group has over a quarter more people than another, rounded up.
-7. An employee can't read anyone else's inbox, or say who has done the task.
+7. An employee can't read anyone else's inbox, learn anything of anyone else from a reply, or say who has done the task.
 
 ## Other rules
 - A notice can't be edited, withdrawn or deleted.

@@ -69,14 +69,27 @@ Send `authorization: Bearer TOKEN`, and JSON with RFC 3339 times. An error is `{
 "Desk" is any admin, author or technician. Every notice also stays in memory, at up to about 14 MB for 20,000 people with the longest ids.
 
 ## What's proved, and what's tested
-Proved for every route and job, taking the store's library on trust:
-- People who were in the same team when each got a notice have the same wording saved for them.
+The proofs take the store's library on trust, and don't rule out a request that panics and saves nothing.
+
+Proved for every route and job:
+- People whose deliveries are listed under the same team have the same wording, and so do teammates who get a notice at the same time. If at least as many of a team have the notice as need it, the rest get a wording that one of those has, whatever the team is now called. A team can still be split if people move into it, or if it's renamed and more than doubles (see NOTES.md).
 - A saved notice, delivery or verdict is never changed or removed, and no verdict is saved before the wait ends.
-- A sending is scheduled for no later than `send_by`, when a notice is posted and whenever someone joins by then. It's only marked as done once everyone on the roster has the notice or has done the task. That it runs on time is only tested.
+- A saved verdict is made from its own notice's records. Each person counts for the team that they got it in, and is a success exactly if their saved completion is after their own delivery and within the wait.
 - A person's time of completion is never moved later.
+- In a new trial, no group has over a quarter more people than another, rounded up, or two more of a site's teams. Everyone in its teams who needs the notice gets it at once. That the saved sizes and sites are the roster's, and that a trial is as large as was asked, are only tested.
+- A sending is scheduled for no later than `send_by`, when a notice is posted and whenever someone joins by then. It's only marked as done once everyone on the roster has the notice or has done the task. That it runs on time is only tested.
 
-Proved of single functions:
-- A team's successes are exactly its tasks completed after delivery and within the wait. Gathering each team's records is only tested.
-- The default is only passed over for a wording with a higher rate and a p-value within the limit. That the p-value is right, and that the best such wording does win, are only tested.
+Proved of single functions, where it's only tested that the routes pass them the request and send their answer:
+- A wording beats the default exactly if its p-value is within the limit and it's ahead both by teams and by people. If any does, the one with the best rate wins, and the first listed on a tie. The default wins exactly if it beats them all, and otherwise there's no winner. That the p-value is right is only tested.
+- An upload saves each good record unless an earlier time is known, and marks nobody else as done.
+- An inbox lists just its owner's deliveries, in descending order of the notices' ids, each in the wording that was saved for them.
+- An inbox's reply or refusal depends only on whether its owner is on the roster, and on what their own messages show. Which wording they got does, of course, depend on the draw and the verdict. The proof says nothing of how long a reply takes.
+- Only an inbox's owner or a portal is admitted to it. That a token signs in the right person is only tested.
 
-Only tested: the groups' balance, the rate of false alarms, who may call each route, what inboxes and reports show, recovery from crashes and disk faults, and a trial at the largest size.
+Checked on every change: only a technician says who has done a task.
+
+Only tested:
+- The rate of false alarms, what reports and lists show, and who may call the other routes.
+- That no reply on any route lets an employee tell who else is on the roster, has got a notice or has done the task.
+- Recovery from crashes and disk faults, and a trial at the largest size.
+- That generated histories of hires, moves, renames, records and crashes end as a plain model says.
