@@ -240,6 +240,35 @@ test "someone who moves out of a trial only brings its wording to a team that th
   })
 }
 
+test "a newcomer gets the wording that most of their team has, and not a lone mover's" {
+  ((most, lone), takes_movers_name) =
+    (each(("plain", "urgent"), ("urgent", "plain")), each(false, true))
+  with_server(() => {
+    (desk, id) = post_trial()
+    in_trial = deliveries(desk, id)
+    teammates = in_trial.filter(row => row.wording == most).last_items(2).map(row => row.employee)
+    mover = in_trial.filter(row => row.wording == lone)[0]
+    name = if takes_movers_name { mover.team } else { "renamed" }
+    _ = put_roster([scenes.Team { name, members: teammates + [mover.employee, "newcomer"] }])
+    wait(61m)
+    expect wording_of(desk, id, "newcomer") == most
+  })
+}
+
+test "a team that's waiting gets the verdict's wording if its movers are evenly split" {
+  sent = each("plain", "urgent")
+  with_server(() => {
+    (desk, id) = post_trial()
+    complete_group(desk, id, sent, server_time())
+    movers = ["plain", "urgent"].map(
+      wording => records_for_group(desk, id, wording, server_time())[0].employee
+    )
+    _ = put_roster([scenes.Team { name: "new", members: movers + ["ann", "bo"] }])
+    wait(61m)
+    expect wording_of(desk, id, "ann") == sent and wording_of(desk, id, "bo") == sent
+  })
+}
+
 test "a roster, records and the verdict may all come at once" {
   set_time_limit(5m)
   with_server(() => {
