@@ -30,6 +30,11 @@ spec fn members_with_notice(state: State, notice: Text, team: Text) -> List<(Tex
   members_of(state, team).filter(row => state.deliveries.has((notice, row.0)))
 }
 
+spec fn count_with(state: State, notice: Text, team: Text, wording: Int) -> Int {
+  members_with_notice(state, notice, team)
+    .count(row => state.deliveries.row((notice, row.0))?.wording == wording)
+}
+
 spec fn count_waiting(state: State, notice: Text, team: Text) -> Int {
   members_of(state, team)
     .filter(
@@ -57,14 +62,24 @@ pub proof fn nobody_is_the_odd_one_out(before: State, after: State, notice: Text
     }
   }
 
-  // If at least as many of their team had it as needed it, one of those has their wording.
+  // If at least as many of their team had it as needed it, no wording was more common there.
   claim if after.deliveries.row((notice, id)) is some(ours)
       and before.staff.row(id) is some(employee)
       and members_with_notice(before, notice, employee.team).size
-        >= max(count_waiting(before, notice, employee.team), 1) {
-    any row in members_with_notice(before, notice, employee.team) {
-      before.deliveries.row((notice, row.0))?.wording == ours.wording
+        >= count_waiting(before, notice, employee.team) {
+    every wording: Int {
+      count_with(before, notice, employee.team, wording)
+        <= count_with(before, notice, employee.team, ours.wording)
     }
+  }
+
+  // They only miss the wording for their team's name if more of their team had another.
+  claim if after.deliveries.row((notice, id)) is some(ours)
+      and before.staff.row(id) is some(employee)
+      and after.wording_for(notice, employee.team) is some(usual)
+      and ours.wording != usual {
+    count_with(before, notice, employee.team, usual)
+      < count_with(before, notice, employee.team, ours.wording)
   }
 }
 
