@@ -2,7 +2,7 @@
 
 ## Open questions
 - **What if someone changes teams during a trial?** "Teammates get the same wording" and "nobody's wording changes" can't both hold for someone who moves after delivery. They keep what they got, and count for the team that they got it in. Anyone who hasn't got the notice yet gets their new team's wording.
-- **What if a team is renamed?** A roster doesn't say, so a team is recognized by its people. If at least as many of them have the notice as need it, the rest get a wording that one of them has. Otherwise the team goes by its name, so that one person who moves can't bring a losing wording to a large team. So a team that's renamed, and more than doubles before the next sending, can be split: its newcomers get the wording for its new name. Ids for teams would settle that.
+- **What if a team is renamed?** A roster doesn't say, so a team is recognized by its people. If at least as many of them have the notice as need it, the rest get the wording that most of those have, and a tie goes to the wording for the team's name. Otherwise the team goes by its name, so that one person who moves can't bring a losing wording to a large team. So a team that's renamed, and more than doubles before the next sending, can be split: its newcomers get the wording for its new name. Ids for teams would settle that.
 - **Must a winner beat every other wording, or just the default?** Just the default. Otherwise two good wordings would cancel out, and everyone would get the worst one.
 - **What if the waiting period would run past the final sending date?** The notice is refused. The period is fixed, so it's never cut short.
 - **How close in size must the groups be?** Within a quarter, however the lot falls. Teams that would break that stay out of the trial, so it can be smaller than `trial_percent` asks. If no set is left, the notice is refused. That mostly happens with five or more wordings and sites of a dozen uneven teams, and fewer wordings cure it.
@@ -23,7 +23,7 @@
 - If two wordings beat the default with the same rate, the one listed first wins.
 - A team has one site. Names and ids are compared exactly, so `Ann` isn't `ann`.
 - Someone who joins a trial team after the notice was posted gets that team's wording when the trial ends, and isn't counted in it.
-- A newcomer to a renamed team is listed in a notice's deliveries under the name that their teammates got it by.
+- Someone who gets their teammates' wording, and not the one for their team's name, is listed in a notice's deliveries under the name that one of those got it by.
 - Someone who leaves the roster gets no more notices, and still counts in any trial that they were in.
 - A leaver's inbox and token work again if their id returns to the roster, so an id mustn't be given to someone else.
 - An empty roster is refused.

@@ -72,7 +72,7 @@ Send `authorization: Bearer TOKEN`, and JSON with RFC 3339 times. An error is `{
 The proofs take the store's library on trust, and don't rule out a request that panics and saves nothing.
 
 Proved for every route and job:
-- People whose deliveries are listed under the same team have the same wording, and so do teammates who get a notice at the same time. If at least as many of a team have the notice as need it, the rest get a wording that one of those has, whatever the team is now called. A team can still be split if people move into it, or if it's renamed and more than doubles (see NOTES.md).
+- People whose deliveries are listed under the same team have the same wording, and so do teammates who get a notice at the same time. If at least as many of a team have the notice as need it, the rest get the commonest wording among those, whatever the team is now called. A team can still be split if people move into it, or if it's renamed and more than doubles (see NOTES.md).
 - A saved notice, delivery or verdict is never changed or removed, and no verdict is saved before the wait ends.
 - A saved verdict is made from its own notice's records. Each person counts for the team that they got it in, and is a success exactly if their saved completion is after their own delivery and within the wait.
 - A person's time of completion is never moved later.

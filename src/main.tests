@@ -49,12 +49,22 @@ fn Model.new_name(edit self) -> Text {
 
 fn Model.needs_notice(self, person: Str) -> Bool { not @got.has(person) and not @done.has(person) }
 
+fn count_with(received: [Received], wording: Text?) -> Int {
+  received.count(got => got.wording == wording)
+}
+
 fn Model.deliver(edit self) {
   for team in copy @teams {
-    received = team.members.sorted().filter_map(person => @got.get(person)?.team)
+    received = team.members.sorted().filter_map(person => @got.get(person))
     waiting = team.members.filter(person => @needs_notice(person))
-    is_renamed = received.size >= max(waiting.size, 1) and not received.has(team.name)
-    name = if is_renamed { received[0] } else { team.name }
+    usual = @by_name.get(team.name) else @sent
+    var name = team.name
+    if received.max_by(got => count_with(received, got.wording)) is some(commonest)
+        and count_with(received, commonest.wording) > count_with(received, usual)
+        and received.size >= waiting.size {
+      name = commonest.team
+    }
+
     wording = (@by_name.get(name) else @sent) else continue
     for person in waiting { @got[person] = Received { team: name, wording } }
   }

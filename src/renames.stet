@@ -1,38 +1,57 @@
 // A roster doesn't say when a team has been renamed, so a team is recognized by its people. If at
-// least as many of them have a notice as need it, and none got it under the team's present name,
-// then the rest get it under a name that one of them did. It takes that many so that one person who
-// moves out of a trial can't bring its wording to the whole of a team that's waiting for the
+// least as many of them have a notice as need it, then the rest get the wording that most of those
+// have, and a tie goes to the wording for the team's name. It takes that many so that one person
+// who moves out of a trial can't bring its wording to the whole of a team that's waiting for the
 // winner.
-import ./state { Employee, State, UnderNotice }
+import ./state { Delivery, Employee, State, UnderNotice }
 
-// Each new delivery is listed under its owner's team, by its former name if it has one.
+// Teammates who get a notice together are listed under one name, which their team's people decide.
 pub spec fn deliveries_follow_teammates(before: State, after: State) -> Bool {
   every key: UnderNotice {
     if after.deliveries.row(key) is some(delivery) and not before.deliveries.has(key) {
       before.staff.row(key.1) is some(employee)
-        and delivery.team == (expected_former_name(before, key.0, employee.team) else employee.team)
+        and is_right_name(
+          delivery.team,
+          employee.team,
+          after.wording_for(key.0, employee.team),
+          deciding_deliveries(before, key.0, employee.team),
+        )
+        and every other: Text {
+          if after.deliveries.row((key.0, other)) is some(theirs)
+              and not before.deliveries.has((key.0, other))
+              and before.staff.row(other)?.team == employee.team {
+            theirs.team == delivery.team
+          }
+        }
     }
   }
 }
 
-spec fn expected_former_name(state: State, notice: Text, team: Text) -> Text? {
-  received = members_with_notice(state, notice, team)
-  if received.size == 0 or received.size < count_waiting(state, notice, team) { return none }
-  if any row in received { state.deliveries.row((notice, row.0))?.team == team } { return none }
-  state.deliveries.row((notice, received[0].0))?.team
+// `usual` is the wording for the team's present name.
+spec fn is_right_name(name: Text, team: Text, usual: Size?, received: [Delivery]) -> Bool {
+  if is_commonest(received, usual) { return name == team }
+  any row in received { row.team == name and is_commonest(received, row.wording) }
+}
+
+spec fn is_commonest(received: [Delivery], wording: Size?) -> Bool {
+  every other: Size { count_with(received, other) <= count_with(received, wording) }
+}
+
+spec fn count_with(received: [Delivery], wording: Size?) -> Int {
+  received.count(row => row.wording == wording)
+}
+
+spec fn deciding_deliveries(state: State, notice: Text, team: Text) -> List<Delivery> {
+  received = deliveries_to(state, notice, team)
+  if received.size < count_waiting(state, notice, team) { [] } else { received }
 }
 
 spec fn members_of(state: State, team: Text) -> List<(Text, Employee)> {
   state.staff.entries().filter(row => row.1.team == team)
 }
 
-spec fn members_with_notice(state: State, notice: Text, team: Text) -> List<(Text, Employee)> {
-  members_of(state, team).filter(row => state.deliveries.has((notice, row.0)))
-}
-
-spec fn count_with(state: State, notice: Text, team: Text, wording: Int) -> Int {
-  members_with_notice(state, notice, team)
-    .count(row => state.deliveries.row((notice, row.0))?.wording == wording)
+spec fn deliveries_to(state: State, notice: Text, team: Text) -> List<Delivery> {
+  members_of(state, team).filter_map(row => state.deliveries.row((notice, row.0)))
 }
 
 spec fn count_waiting(state: State, notice: Text, team: Text) -> Int {
@@ -65,12 +84,9 @@ pub proof fn nobody_is_the_odd_one_out(before: State, after: State, notice: Text
   // If at least as many of their team had it as needed it, no wording was more common there.
   claim if after.deliveries.row((notice, id)) is some(ours)
       and before.staff.row(id) is some(employee)
-      and members_with_notice(before, notice, employee.team).size
+      and deliveries_to(before, notice, employee.team).size
         >= count_waiting(before, notice, employee.team) {
-    every wording: Int {
-      count_with(before, notice, employee.team, wording)
-        <= count_with(before, notice, employee.team, ours.wording)
-    }
+    is_commonest(deliveries_to(before, notice, employee.team), ours.wording)
   }
 
   // They only miss the wording for their team's name if more of their team had another.
@@ -78,33 +94,75 @@ pub proof fn nobody_is_the_odd_one_out(before: State, after: State, notice: Text
       and before.staff.row(id) is some(employee)
       and after.wording_for(notice, employee.team) is some(usual)
       and ours.wording != usual {
-    count_with(before, notice, employee.team, usual)
-      < count_with(before, notice, employee.team, ours.wording)
+    received = deliveries_to(before, notice, employee.team)
+    count_with(received, usual) < count_with(received, ours.wording)
   }
 }
 
-// Returns the former name of each team that has one, by its present name.
+// Returns the former name of each team that needs one, by its present name.
 pub fn former_names(state: State, notice: Text) -> Map<Text, Text> {
-  claim every team: Text {
-    result.get(team) == expected_former_name(state, notice, team)
-  }
+  claim every team: Text { is_name_for(state, notice, team, result.get(team) else team) }
 
   var names = Map<Text, Text>()
   by_team = state.staff.all().to_list().group_by(row => row.1.team)
+  prove every other: Text { by_team.has(other) or members_of(state, other).size == 0 }
+  prove every other: Text {
+    by_team.has(other) or deciding_deliveries(state, notice, other).size == 0
+  }
+
   for team, members in by_team {
+    invariant every other: Text {
+      if _rest.has(other) {
+        not names.has(other)
+      } else {
+        is_name_for(state, notice, other, names.get(other) else other)
+      }
+    }
+
     if former_name(state, notice, team, members) is some(name) { names[team] = name }
   }
 
   names
 }
 
+spec fn is_name_for(state: State, notice: Text, team: Text, name: Text) -> Bool {
+  usual = state.wording_for(notice, team)
+  is_right_name(name, team, usual, deciding_deliveries(state, notice, team))
+}
+
 fn former_name(state: State, notice: Text, team: Text, members: [(Text, Employee)]) -> Text? {
   proved require members == members_of(state, team)
-  claim result == expected_former_name(state, notice, team)
+  claim is_name_for(state, notice, team, result else team)
 
-  received = members.filter(row => state.deliveries.has((notice, row.0)))
+  received: List<Delivery> = members.filter_map(row => state.deliveries.get((notice, row.0)))
   waiting = members.count(row => state.needs_notice(notice, row.0))
-  if received.is_empty() or received.size < waiting { return none }
-  if received.any(row => state.deliveries.get((notice, row.0))?.team == team) { return none }
-  state.deliveries.get((notice, received[0].0))?.team
+  prove received == deliveries_to(state, notice, team)
+  prove waiting == count_waiting(state, notice, team)
+  if received.size < waiting { return none }
+  commoner_than(state.wording_for(notice, team), received)?.team
+}
+
+// Returns a delivery of the commonest wording, unless `usual` is as common as any.
+fn commoner_than(usual: Size?, received: [Delivery]) -> Delivery? {
+  claim (result is none) == is_commonest(received, usual)
+  claim if result is some(row) { received.has(row) and is_commonest(received, row.wording) }
+
+  var best: Delivery? = none, most = received.count(row => row.wording == usual)
+  by_wording = received.group_by(row => row.wording)
+  for wording, alike in by_wording {
+    invariant if best is some(row) {
+      received.has(row) and most == count_with(received, row.wording) > count_with(received, usual)
+    } else {
+      most == count_with(received, usual)
+    }
+
+    invariant every other: Size { _rest.has(other) or count_with(received, other) <= most }
+
+    prove alike.size == count_with(received, wording)
+    if alike.size <= most { continue }
+    best = alike[0]
+    most = alike.size
+  }
+
+  best
 }

@@ -73,7 +73,6 @@ pub fn run() {
 fn send(edit state: State, edit tx: Tx, id: Str) {
   notice = state.notices.get(id) else panic("a notice is never removed")
   if not state.sendings.has(id) { panic("only a sending that's due is made") }
-  former_names = renames.former_names(state, id)
   if not state.decisions.has(id) {
     // A sending that fails is tried again.
     if tx.now < notice.trial_ends { fail error.other("the clock went back as a trial ended") }
@@ -81,6 +80,7 @@ fn send(edit state: State, edit tx: Tx, id: Str) {
     state.decisions.insert(id, Decision { verdict, at: tx.now })
   }
 
+  former_names = renames.former_names(state, id)
   deliver(edit state, id, former_names, tx.now)
   state.sendings.remove(id)
 }
