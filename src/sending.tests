@@ -224,6 +224,18 @@ test "a newcomer to a renamed team gets their teammates' wording, before or afte
   })
 }
 
+test "after the verdict, a renamed team stays together however much it grows" {
+  with_server(() => {
+    (desk, id) = post_trial()
+    wait(61m)
+    var teams = even_teams(24, 5)
+    for edit team in teams { team.name = "new-{team.name}" }
+    _ = put_roster(teams)
+    wait(5s)
+    expect roster_agrees(desk, id, teams)
+  })
+}
+
 test "someone who moves out of a trial only brings its wording to a team that they're half of" {
   (waiting, expected) = each((1, "urgent"), (2, "plain"))
   with_server(() => {
