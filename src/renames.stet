@@ -81,11 +81,12 @@ pub proof fn nobody_is_the_odd_one_out(before: State, after: State, notice: Text
     }
   }
 
-  // If at least as many of their team had it as needed it, no wording was more common there.
+  // No wording was more common in their team, unless most of it was waiting for the verdict.
   claim if after.deliveries.row((notice, id)) is some(ours)
       and before.staff.row(id) is some(employee)
-      and deliveries_to(before, notice, employee.team).size
-        >= count_waiting(before, notice, employee.team) {
+      and (before.decisions.has(notice)
+        or deliveries_to(before, notice, employee.team).size
+          >= count_waiting(before, notice, employee.team)) {
     is_commonest(deliveries_to(before, notice, employee.team), ours.wording)
   }
 
