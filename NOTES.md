@@ -2,7 +2,9 @@
 
 ## Open questions
 - **What if someone changes teams during a trial?** "Teammates get the same wording" and "nobody's wording changes" can't both hold for someone who moves after delivery. They keep what they got, and count for the team that they got it in. Anyone who hasn't got the notice yet gets their new team's wording.
-- **What if a team is renamed?** A roster doesn't say, so a team is recognized by its people. If at least as many of them have the notice as need it, the rest get the wording that most of those have, and a tie goes to the wording for the team's name. Otherwise the team goes by its name, so that one person who moves can't bring a losing wording to a large team. So a team that's renamed, and more than doubles before the next sending, can be split: its newcomers get the wording for its new name. Ids for teams would settle that.
+- **What if a team is renamed?** A roster doesn't say, so a team is recognized by its people. Those who need the notice get the wording that most of their teammates have, and a tie goes to the wording for the team's name. But when the trial ends, a team where more need the notice than have it goes by its name, so that one person who moves can't bring a losing wording to a large team. That leaves two wrong answers, and ids for teams would settle both:
+  - A trial team that's renamed, and more than doubles during the trial, can be split. Its newcomers get the wording for its new name.
+  - A waiting team that takes over a trial team's name gets that name's wording, even if it lost.
 - **Must a winner beat every other wording, or just the default?** Just the default. Otherwise two good wordings would cancel out, and everyone would get the worst one.
 - **What if the waiting period would run past the final sending date?** The notice is refused. The period is fixed, so it's never cut short.
 - **How close in size must the groups be?** Within a quarter, however the lot falls. Teams that would break that stay out of the trial, so it can be smaller than `trial_percent` asks. If no set is left, the notice is refused. That mostly happens with five or more wordings and sites of a dozen uneven teams, and fewer wordings cure it.

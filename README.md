@@ -44,7 +44,7 @@ call $ANN /inboxes/ann
 1. **Posting.** A notice is for everyone on the roster, and its first wording is the default. Teams are matched into *sets*, with as many teams as there are wordings, from one site and as close in size as can be found. A site's leftover teams give at most one team to the sets that mix sites. A set is left out if it could give one group over a quarter more people than another, rounded up, and a notice with no set is refused as `too_few_teams`. Each wording gets one team of each set, by lot, and those teams get the notice at once.
 2. **Waiting.** Technicians upload records, and each person's earliest is the one that counts. A success is a task completed after delivery and within the waiting period. People who had already done it are left out of the rates.
 3. **The verdict.** When the wait ends, each wording is compared with the default, from the records uploaded by then. Later ones don't change it. Teammates act alike, so the test compares teams, set by set (a two-sided paired randomization test, exact up to 100 sets). A difference is convincing if `p_value` is at most 0.05 divided by the number of wordings besides the default, and the rate by people points the same way. The winner has the best rate of those that convincingly beat the default. The default wins if it convincingly beats them all.
-4. **Sending.** The winner, or else the default, goes to everyone who has neither got the notice nor done the task. People who join the roster by `send_by` get their team's wording too, even if it has been renamed, unless more of the team need the notice than have it. If the server is down or can't save when a sending is due, it sends as soon as it can, and a verdict after `send_by` has `is_late`.
+4. **Sending.** The winner, or else the default, goes to everyone who has neither got the notice nor done the task. People who join the roster by `send_by` get their team's wording too, even if it has been renamed, unless it more than doubled during the trial. If the server is down or can't save when a sending is due, it sends as soon as it can, and a verdict after `send_by` has `is_late`.
 
 It takes 6 sets to convince with two wordings, and 9 with eight. A report shows `sets` beside `sets_needed`, so on a small roster, raise `trial_percent` or try fewer wordings.
 
@@ -72,7 +72,7 @@ Send `authorization: Bearer TOKEN`, and JSON with RFC 3339 times. An error is `{
 The proofs take the store's library on trust, and don't rule out a request that panics and saves nothing.
 
 Proved for every route and job:
-- People whose deliveries are listed under the same team have the same wording, and so do teammates who get a notice at the same time. If at least as many of a team have the notice as need it, the rest get the commonest wording among those, whatever the team is now called. A team can still be split if people move into it, or if it's renamed and more than doubles (see NOTES.md).
+- People whose deliveries are listed under the same team have the same wording, and so do teammates who get a notice at the same time. Anyone who gets it later than their teammates gets the wording that most of those have, whatever the team is now called, unless most of the team were waiting for the verdict. So a team can still be split if people move into it, or if it's renamed and more than doubles during the trial (see NOTES.md).
 - A saved notice, delivery or verdict is never changed or removed, and no verdict is saved before the wait ends.
 - A saved verdict is made from its own notice's records. Each person counts for the team that they got it in, and is a success exactly if their saved completion is after their own delivery and within the wait.
 - A person's time of completion is never moved later.

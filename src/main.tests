@@ -53,7 +53,7 @@ fn count_with(received: [Received], wording: Text?) -> Int {
   received.count(got => got.wording == wording)
 }
 
-fn Model.deliver(edit self) {
+fn Model.deliver(edit self, with_verdict: Bool = false) {
   for team in copy @teams {
     received = team.members.sorted().filter_map(person => @got.get(person))
     waiting = team.members.filter(person => @needs_notice(person))
@@ -61,7 +61,7 @@ fn Model.deliver(edit self) {
     var name = team.name
     if received.max_by(got => count_with(received, got.wording)) is some(commonest)
         and count_with(received, commonest.wording) > count_with(received, usual)
-        and received.size >= waiting.size {
+        and (not with_verdict or received.size >= waiting.size) {
       name = commonest.team
     }
 
@@ -136,8 +136,9 @@ fn Model.check_verdict(edit self, desk: ServiceDesk, id: Str) {
 
 fn Model.catch_up(edit self, desk: ServiceDesk, id: Str) {
   wait(5s)
-  if @sent is none and server_time() >= @posted_at + 1h { @check_verdict(desk, id) }
-  if @sent is not none and server_time() <= @posted_at + 105m { @deliver() }
+  with_verdict = @sent is none and server_time() >= @posted_at + 1h
+  if with_verdict { @check_verdict(desk, id) }
+  if @sent is not none and server_time() <= @posted_at + 105m { @deliver(with_verdict) }
   saved = deliveries(desk, id)
   expect Map.of(saved, row => (row.employee, Received { team: row.team, wording: row.wording }))
     == @got

@@ -1,8 +1,8 @@
-// A roster doesn't say when a team has been renamed, so a team is recognized by its people. If at
-// least as many of them have a notice as need it, then the rest get the wording that most of those
-// have, and a tie goes to the wording for the team's name. It takes that many so that one person
-// who moves out of a trial can't bring its wording to the whole of a team that's waiting for the
-// winner.
+// A roster doesn't say when a team has been renamed, so a team is recognized by its people. Those
+// who need a notice get the wording that most of their teammates have, and a tie goes to the
+// wording for the team's name. In the sending that comes with the verdict, those teammates only
+// count if at least as many have the notice as need it. Otherwise one person who moves out of a
+// trial could bring its wording to the whole of a team that's waiting for the winner.
 import ./state { Delivery, Employee, State, UnderNotice }
 
 // Teammates who get a notice together are listed under one name, which their team's people decide.
@@ -14,7 +14,7 @@ pub spec fn deliveries_follow_teammates(before: State, after: State) -> Bool {
           delivery.team,
           employee.team,
           after.wording_for(key.0, employee.team),
-          deciding_deliveries(before, key.0, employee.team),
+          deciding_deliveries(before, key.0, employee.team, not before.decisions.has(key.0)),
         )
         and every other: Text {
           if after.deliveries.row((key.0, other)) is some(theirs)
@@ -41,9 +41,14 @@ spec fn count_with(received: [Delivery], wording: Size?) -> Int {
   received.count(row => row.wording == wording)
 }
 
-spec fn deciding_deliveries(state: State, notice: Text, team: Text) -> List<Delivery> {
+spec fn deciding_deliveries(
+  state: State,
+  notice: Text,
+  team: Text,
+  with_verdict: Bool,
+) -> List<Delivery> {
   received = deliveries_to(state, notice, team)
-  if received.size < count_waiting(state, notice, team) { [] } else { received }
+  if with_verdict and received.size < count_waiting(state, notice, team) { [] } else { received }
 }
 
 spec fn members_of(state: State, team: Text) -> List<(Text, Employee)> {
@@ -101,14 +106,16 @@ pub proof fn nobody_is_the_odd_one_out(before: State, after: State, notice: Text
 }
 
 // Returns the former name of each team that needs one, by its present name.
-pub fn former_names(state: State, notice: Text) -> Map<Text, Text> {
-  claim every team: Text { is_name_for(state, notice, team, result.get(team) else team) }
+pub fn former_names(state: State, notice: Text, with_verdict: Bool) -> Map<Text, Text> {
+  claim every team: Text {
+    is_name_for(state, notice, team, with_verdict, result.get(team) else team)
+  }
 
   var names = Map<Text, Text>()
   by_team = state.staff.all().to_list().group_by(row => row.1.team)
   prove every other: Text { by_team.has(other) or members_of(state, other).size == 0 }
   prove every other: Text {
-    by_team.has(other) or deciding_deliveries(state, notice, other).size == 0
+    by_team.has(other) or deciding_deliveries(state, notice, other, with_verdict).size == 0
   }
 
   for team, members in by_team {
@@ -116,30 +123,42 @@ pub fn former_names(state: State, notice: Text) -> Map<Text, Text> {
       if _rest.has(other) {
         not names.has(other)
       } else {
-        is_name_for(state, notice, other, names.get(other) else other)
+        is_name_for(state, notice, other, with_verdict, names.get(other) else other)
       }
     }
 
-    if former_name(state, notice, team, members) is some(name) { names[team] = name }
+    if former_name(state, notice, team, members, with_verdict) is some(name) { names[team] = name }
   }
 
   names
 }
 
-spec fn is_name_for(state: State, notice: Text, team: Text, name: Text) -> Bool {
+spec fn is_name_for(
+  state: State,
+  notice: Text,
+  team: Text,
+  with_verdict: Bool,
+  name: Text,
+) -> Bool {
   usual = state.wording_for(notice, team)
-  is_right_name(name, team, usual, deciding_deliveries(state, notice, team))
+  is_right_name(name, team, usual, deciding_deliveries(state, notice, team, with_verdict))
 }
 
-fn former_name(state: State, notice: Text, team: Text, members: [(Text, Employee)]) -> Text? {
+fn former_name(
+  state: State,
+  notice: Text,
+  team: Text,
+  members: [(Text, Employee)],
+  with_verdict: Bool,
+) -> Text? {
   proved require members == members_of(state, team)
-  claim is_name_for(state, notice, team, result else team)
+  claim is_name_for(state, notice, team, with_verdict, result else team)
 
   received: List<Delivery> = members.filter_map(row => state.deliveries.get((notice, row.0)))
   waiting = members.count(row => state.needs_notice(notice, row.0))
   prove received == deliveries_to(state, notice, team)
   prove waiting == count_waiting(state, notice, team)
-  if received.size < waiting { return none }
+  if with_verdict and received.size < waiting { return none }
   commoner_than(state.wording_for(notice, team), received)?.team
 }
 

@@ -73,14 +73,15 @@ pub fn run() {
 fn send(edit state: State, edit tx: Tx, id: Str) {
   notice = state.notices.get(id) else panic("a notice is never removed")
   if not state.sendings.has(id) { panic("only a sending that's due is made") }
-  if not state.decisions.has(id) {
+  with_verdict = not state.decisions.has(id)
+  if with_verdict {
     // A sending that fails is tried again.
     if tx.now < notice.trial_ends { fail error.other("the clock went back as a trial ended") }
     verdict = tallies.verdict(state, id, notice)
     state.decisions.insert(id, Decision { verdict, at: tx.now })
   }
 
-  former_names = renames.former_names(state, id)
+  former_names = renames.former_names(state, id, with_verdict)
   deliver(edit state, id, former_names, tx.now)
   state.sendings.remove(id)
 }
