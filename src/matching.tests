@@ -95,6 +95,12 @@ test "sites with one team each are matched with each other" (seed: Int) {
   expect sizes_in(drawn(teams, 2, 100, seed)) == "[[5, 5], [40, 41]]"
 }
 
+test "the only set that could be used is found, however the lot falls" (seed: Int) {
+  across_sites = named([(0, 20), (0, 2), (1, 20), (1, 5), (2, 20), (2, 9)])
+  expect sizes_in(drawn(across_sites, 3, 100, seed)) == "[[20, 20, 20]]"
+  expect sizes_in(drawn(at_one_site([3, 5, 7]), 2, 100, seed)) == "[[5, 7]]"
+}
+
 test "the smallest share still gets a set, if there are teams enough for one" {
   expect drawn(at_one_site([5, 5, 5]), 3, 1, 0).size == 1
   expect drawn(at_one_site([5, 5]), 3, 100, 0).is_empty()

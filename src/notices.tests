@@ -54,6 +54,19 @@ test "a trial is refused if no teams are close enough in size to be compared" {
   })
 }
 
+test "a chain of shops, each with one large team and one small, gets a full trial" {
+  with_server(() => {
+    teams = List.filled_by(80, at => Team {
+      name: "t{at}",
+      site: "shop {at / 2}",
+      members: List.filled_by(if at % 2 == 0 { 10 } else { 2 }, member => "t{at}-{member}"),
+    })
+
+    posted = open_desk(teams).post(Draft { trial_percent: 30 })
+    expect posted.status() == 201 and posted.int_at("sets") == 12
+  })
+}
+
 test "notices are listed newest first, a page at a time" {
   with_server(() => {
     desk = open_desk(even_teams(2, 1))
