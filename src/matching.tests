@@ -41,6 +41,44 @@ test "groups have equally many teams, share none, and are within one team at eve
   }
 }
 
+// Whether there's a team for each group, within a quarter in size, at one site or each at its own.
+fn could_be_compared(teams: [Team], groups: GroupCount) -> Bool {
+  teams.any(smallest => {
+    alike = teams.filter(team => smallest.size <= team.size <= (smallest.size * 5).ceil_div(4))
+    by_site = alike.group_by(team => team.site)
+    by_site.size >= groups or by_site.any((_, at_site) => at_site.size >= groups)
+  })
+}
+
+test "a trial is refused only if no teams could be compared" (groups: FewGroups, seed: Int) {
+  var rng = random.new(seed)
+  for count in 0..20 {
+    teams = List.filled_by(count, at => Team {
+      name: "t{at}",
+      site: "s{rng.below(5)}",
+      size: rng.between(1, 30),
+    })
+
+    expect drawn(teams, groups, 100, seed).is_empty() != could_be_compared(teams, groups)
+  }
+}
+
+type FewHeadcounts = List<SmallHeadcount> where 1 <= it.size <= 6
+
+test "where sites are all alike, nearly every one can be in the trial" (
+  sizes: FewHeadcounts,
+  groups: FewGroups,
+  seed: Int,
+) {
+  teams = List.filled_by(30 * sizes.size, at => Team {
+    name: "t{at}",
+    site: "s{at / sizes.size}",
+    size: sizes[at % sizes.size],
+  })
+
+  expect drawn(teams, groups, 100, seed).size >= 30 / groups
+}
+
 test "teams are matched with those nearest in size" (seed: Int) {
   teams = at_one_site([50, 3, 11, 200, 10, 48, 3])
   expect sizes_in(drawn(teams, 2, 100, seed)) == "[[3, 3], [10, 11], [48, 50]]"
