@@ -41,7 +41,7 @@ call $ANN /inboxes/ann
 ```
 
 ## How a trial works
-1. **Posting.** A notice is for everyone on the roster, and its first wording is the default. Teams are matched into *sets*, with as many teams as there are wordings, from one site and as close in size as can be found. A site's leftover teams give at most one team to the sets that mix sites. A set is left out if it could give one group over a quarter more people than another, rounded up, and a notice with no set is refused as `too_few_teams`. Each wording gets one team of each set, by lot, and those teams get the notice at once.
+1. **Posting.** A notice is for everyone on the roster, and its first wording is the default. Teams are matched into *sets*, with as many teams as there are wordings, from one site and as close in size as can be found. A set is left out if it could give one group over a quarter more people than another, rounded up. Teams with no usable match at their own site may go in sets that mix sites, but only one from each site. A notice is refused as `too_few_teams` only if no set at all could be made. Each wording gets one team of each set, by lot, and those teams get the notice at once.
 2. **Waiting.** Technicians upload records, and each person's earliest is the one that counts. A success is a task completed after delivery and within the waiting period. People who had already done it are left out of the rates.
 3. **The verdict.** When the wait ends, each wording is compared with the default, from the records uploaded by then. Later ones don't change it. Teammates act alike, so the test compares teams, set by set (a two-sided paired randomization test, exact up to 100 sets). A difference is convincing if `p_value` is at most 0.05 divided by the number of wordings besides the default, and the rate by people points the same way. The winner has the best rate of those that convincingly beat the default. The default wins if it convincingly beats them all.
 4. **Sending.** The winner, or else the default, goes to everyone who has neither got the notice nor done the task. People who join the roster by `send_by` get their team's wording too, even if it has been renamed, unless it more than doubled during the trial. If the server is down or can't save when a sending is due, it sends as soon as it can, and a verdict after `send_by` has `is_late`.
@@ -76,7 +76,7 @@ Proved for every route and job:
 - A saved notice, delivery or verdict is never changed or removed, and no verdict is saved before the wait ends.
 - A saved verdict is made from its own notice's records. Each person counts for the team that they got it in, and is a success exactly if their saved completion is after their own delivery and within the wait.
 - A person's time of completion is never moved later.
-- In a new trial, no group has over a quarter more people than another, rounded up, or two more of a site's teams. Everyone in its teams who needs the notice gets it at once. That the saved sizes and sites are the roster's, and that a trial is as large as was asked, are only tested.
+- In a new trial, no group has over a quarter more people than another, rounded up, or two more of a site's teams. Everyone in its teams who needs the notice gets it at once. That the saved sizes and sites are the roster's, and that a trial is found when there is one, are only tested.
 - A sending is scheduled for no later than `send_by`, when a notice is posted and whenever someone joins by then. It's only marked as done once everyone on the roster has the notice or has done the task. That it runs on time is only tested.
 
 Proved of single functions, where it's only tested that the routes pass them the request and send their answer:

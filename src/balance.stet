@@ -88,3 +88,9 @@ spec fn is_alike(one: [Team], other: [Team]) -> Bool {
     and largest_size(one) == largest_size(other)
     and every site: Text { strays(one, site) == strays(other, site) }
 }
+
+spec fn are_used_once(sets: [MatchedSet], used_sites: Set<Text>) -> Bool {
+  every site: Text {
+    sets.sum(set => strays(set.teams, site)) <= if used_sites.has(site) { 1 } else { 0 }
+  }
+}

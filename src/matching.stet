@@ -11,12 +11,13 @@ pub type TrialPercent = Int where 1 <= it <= 100
 
 pub data Team { name: Text, site: Text, size: Headcount }
 
-// How alike the sizes in a set are, from best to worst.
-type Fit = tight | close | loose | poor
+// How alike the sizes in a set are, from best to worst. The first two are balanced on their own.
+type Fit = tight | near | close | loose | poor
 
 fn Fit.allows(self, smallest: Headcount, largest: Headcount) -> Bool {
   match self {
     :tight => largest * 4 <= smallest * 5
+    :near => largest * 4 <= smallest * 5 + 3
     :close => largest <= smallest * 2
     :loose => largest <= smallest * 4
     :poor => true
@@ -36,33 +37,47 @@ pub fn draw_sets(
   claim every set in result { set.size == groups }
   claim is_balanced(result, groups)
 
-  var sets = List<MatchedSet>(), spares = List<Team>()
+  var sets = List<MatchedSet>()
   by_site = teams.group_by(team => team.site)
   for _, at_site in by_site {
     invariant every set in sets { set.teams.size == groups and is_one_site(set.teams) }
-    invariant every site: Text {
-      count_at(spares, site) <= if _rest.has(site) { 0 } else { 1 }
-    }
 
-    unmatched = add_sets(edit sets, at_site, groups, edit rng)
-
-    // Sites with too few teams for a set still take part, in sets that mix sites. Each gives just
-    // one team to those, so that no group has two more of a site's teams than another has.
-    if rng.choice(unmatched) is some(spare) { spares.push(spare) }
+    add_sets(edit sets, at_site, groups, edit rng)
   }
 
+  // A team that has no usable match at its own site may have one at another.
+  usable = names_in(balanced_sets(best_first(sets, edit rng), sets.size))
+  mixed = mixed_sets(teams.filter(team => not usable.has(team.name)), groups, edit rng)
+  taken = names_in(mixed.map(set => set.teams))
+  sets.retain(set => not set.teams.any(team => taken.has(team.name)))
   prove every site: Text { sets.sum(set => strays(set.teams, site)) == 0 }
-  _ = add_sets(edit sets, spares, groups, edit rng)
 
-  // Shuffling first spreads the trial over the sites.
-  rng.shuffle(edit sets)
-  sets.sort_by(set => Int(set.fit))
-  candidates = sets.map(set => set.teams)
+  candidates = best_first(sets + mixed, edit rng)
+  prove every set in candidates { set.size == groups }
   prove every site: Text { candidates.sum(set => strays(set, site)) <= 1 }
   chosen = balanced_sets(candidates, max(teams.size * percent / 100 / groups, 1))
   drawn = draw_lots(chosen, edit rng)
   proof balanced_by_any_lot(drawn, groups)
   drawn
+}
+
+fn names_in(sets: [List<Team>]) -> Set<Text> {
+  Set.of(sets.flat_map(set => set.map(team => team.name)))
+}
+
+// Shuffling first spreads the trial over the sites.
+fn best_first(take sets: List<MatchedSet>, edit rng: Rng) -> List<List<Team>> {
+  claim every teams in result {
+    any set in old sets { set.teams == teams }
+  }
+
+  claim every site: Text {
+    result.sum(set => strays(set, site)) == (old sets).sum(set => strays(set.teams, site))
+  }
+
+  rng.shuffle(edit sets)
+  sets.sort_by(set => Int(set.fit))
+  sets.map(set => set.teams)
 }
 
 fn draw_lots(take sets: List<List<Team>>, edit rng: Rng) -> List<List<Team>> {
@@ -117,37 +132,30 @@ fn balanced_sets(sets: [List<Team>], wanted: Size) -> List<List<Team>> {
   chosen
 }
 
-// Makes as many sets as it can, the best fits first, and returns the teams that are left over.
-fn add_sets(
-  edit sets: List<MatchedSet>,
-  take teams: List<Team>,
-  groups: GroupCount,
-  edit rng: Rng,
-) -> List<Team> {
-  proved require every set in sets { set.teams.size == groups }
-  claim every set in sets { set.teams.size == groups }
+// Shuffling first keeps names from breaking ties.
+fn smallest_first(take teams: List<Team>, edit rng: Rng) -> List<Team> {
   claim every team in result { (old teams).has(team) }
-  claim if is_one_site(old teams) and every set in old sets { is_one_site(set.teams) } {
-    every set in sets { is_one_site(set.teams) }
-  }
 
-  claim every site: Text {
-    sets.sum(set => strays(set.teams, site))
-      <= (old sets).sum(set => strays(set.teams, site)) + count_at(old teams, site)
-  }
-
-  rng.shuffle(edit teams)  // so that names don't break ties
+  rng.shuffle(edit teams)
   teams.sort_by(team => team.size)
+  teams
+}
 
+// Makes as many sets as it can of one site's teams, the best fits first.
+fn add_sets(edit sets: List<MatchedSet>, at_site: [Team], groups: GroupCount, edit rng: Rng) {
+  proved require is_one_site(at_site)
+  proved require every set in sets { set.teams.size == groups and is_one_site(set.teams) }
+  claim every set in sets { set.teams.size == groups and is_one_site(set.teams) }
+
+  var teams = smallest_first(copy at_site, edit rng)
   for fit in Fit.all {
+    invariant every set in sets { set.teams.size == groups and is_one_site(set.teams) }
+    invariant every team in teams { at_site.has(team) }
+
     var unmatched = List<Team>()
-    for done, team in teams {
-      invariant every site: Text {
-        sets.sum(set => strays(set.teams, site))
-            + count_at(unmatched, site)
-            + count_at(teams[done..], site)
-          <= (old sets).sum(set => strays(set.teams, site)) + count_at(old teams, site)
-      }
+    for team in teams {
+      invariant every set in sets { set.teams.size == groups and is_one_site(set.teams) }
+      invariant every other in unmatched { at_site.has(other) }
 
       unmatched.push(team)
       start = unmatched.size - groups
@@ -158,6 +166,50 @@ fn add_sets(
 
     teams = unmatched
   }
+}
 
-  teams
+// Makes sets that mix sites, the best fits first. Each site gives at most one team to those, so
+// that no group has two more of a site's teams than another has.
+fn mixed_sets(spares: [Team], groups: GroupCount, edit rng: Rng) -> List<MatchedSet> {
+  claim every set in result { set.teams.size == groups }
+  claim every site: Text { result.sum(set => strays(set.teams, site)) <= 1 }
+
+  // One team of each site, by lot, is tried first. Otherwise every site would give its smallest.
+  var by_lot = List<Team>()
+  for _, at_site in spares.group_by(team => team.site) {
+    by_lot.push(at_site[rng.below(at_site.size)])
+  }
+
+  pools = [smallest_first(by_lot, edit rng), smallest_first(copy spares, edit rng)]
+  var sets = List<MatchedSet>(), used_sites = Set<Text>()
+  for fit in Fit.all {
+    invariant are_used_once(sets, used_sites)
+
+    for pool in pools {
+      invariant are_used_once(sets, used_sites)
+
+      var teams = List<Team>()
+      for team in pool {
+        invariant teams.size < groups
+        invariant are_used_once(sets, used_sites)
+        invariant every site: Text {
+          count_at(teams, site) <= if used_sites.has(site) { 0 } else { 1 }
+        }
+
+        if used_sites.has(team.site) { continue }
+        teams.retain(other => other.site != team.site and fit.allows(other.size, team.size))
+        teams.push(team)
+        if teams.size < groups { continue }
+        spec used_before = used_sites
+        used_sites.extend(teams.map(member => member.site))
+        prove every site: Text {
+          used_sites.has(site) == (used_before.has(site) or count_at(teams, site) > 0)
+        }
+
+        sets.push(MatchedSet { teams: replace(edit teams, []), fit })
+      }
+    }
+  }
+
+  sets
 }
