@@ -40,3 +40,9 @@ test "for uneven margins, the approximation is within 0.002 of the exact count" 
     expect (normal_tails(margins, total) - exact_tails(margins, total)).abs() < 0.002
   }
 }
+
+// The exact value is 0.0725491.
+test "four lone people's leads aren't convincing, however many large teams are nearly tied" {
+  leads: List<Lead> = wins_and_losses(4, 0) + List.filled(48, Lead(1)) + List.filled(49, Lead(-1))
+  expect p_value(leads) == 72_550
+}
