@@ -46,3 +46,42 @@ test "four lone people's leads aren't convincing, however many large teams are n
   leads: List<Lead> = wins_and_losses(4, 0) + List.filled(48, Lead(1)) + List.filled(49, Lead(-1))
   expect p_value(leads) == 72_550
 }
+
+type FewSets = Int where 0 <= it <= 8
+type ManySets = Int where 90 <= it <= 1_400  // Leads of one point take 15 people a set.
+type SmallMargin = Int where 1 <= it <= 20
+
+// The chance of each number of heads.
+fn coin_tosses(count: Size) -> List<F64> {
+  var chances = List<F64>(), log_chance = F64(count) * F64(0.5).ln()
+  for heads in 0..=count {
+    chances.push(log_chance.exp())
+    log_chance += (F64(count - heads) / F64(heads + 1)).ln()
+  }
+
+  chances
+}
+
+test "a p-value near the limit is within a twentieth, for any mix of large and small margins" (
+  large: FewSets,
+  small: ManySets,
+  margin: SmallMargin,
+) {
+  // This makes the total about two standard deviations.
+  wanted = 2 * (large * 100 * 100 + small * margin * margin).isqrt()
+  wins = (small + (wanted - large * 100) / margin).clamp(0, 2 * small) / 2
+  leads = wins_and_losses(large, 0)
+    + List.filled(wins, Lead(margin))
+    + List.filled(small - wins, Lead(-margin))
+
+  observed = leads.sum(lead => Int(lead)).abs()
+  var exact = 0.0
+  for large_wins, large_chance in coin_tosses(large) {
+    for small_wins, small_chance in coin_tosses(small) {
+      total = (2 * large_wins - large) * 100 + (2 * small_wins - small) * margin
+      if total.abs() >= observed { exact += large_chance * small_chance }
+    }
+  }
+
+  expect (F64(p_value(leads)) / 1e6 - exact).abs() <= exact / 20.0 + 1e-6
+}
