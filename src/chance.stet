@@ -3,6 +3,7 @@
 // Teammates act alike, so a team is one observation however many people it has. If two wordings
 // work equally well, then only the lot decided which team of a matched set is ahead, and each set's
 // lead was as likely to go the other way. This is a paired randomization test.
+import math { tau }
 
 // A probability in millionths, rounded up.
 pub type Millionths = Int where 0 <= it <= 1_000_000
@@ -10,8 +11,8 @@ pub type Millionths = Int where 0 <= it <= 1_000_000
 // By how many percentage points one team of a set beat another.
 pub type Lead = Int where -100 <= it <= 100
 
-// The exact count's work grows with the square of the number of sets. Past this many, the normal
-// approximation takes over.
+// The exact count's work grows with the square of the number of sets. Past this many, a Fourier
+// transform takes over.
 const most_counted_exactly = 100
 
 // The two-sided p-value: the chance that the leads would add up to this much, for either side.
@@ -23,7 +24,7 @@ pub fn p_value(leads: [Lead]) -> Millionths {
   probability = if margins.size <= most_counted_exactly {
     exact_tails(margins, total)
   } else {
-    normal_tails(margins, total)
+    transformed_tails(margins, total)
   }
 
   // Floats can round a probability to just over 1, or a tiny one to 0.
@@ -53,13 +54,29 @@ fn exact_tails(margins: [Int], total: Int) -> F64 {
   tails
 }
 
-fn normal_tails(margins: [Int], total: Int) -> F64 {
-  variance = F64(margins.sum(margin => margin * margin))
+// Gives the same answer to within 1e-9, by a discrete Fourier transform. The transform of one set's
+// lead is `cos(margin * angle)`, and that of the sum is the product of those. A normal curve won't
+// do here, since it's wrong when a few margins dwarf the rest, or nearly all are the same.
+fn transformed_tails(margins: [Int], total: Int) -> F64 {
+  // The chance of a sum beyond this is under 1e-13, by Hoeffding's inequality.
+  reach = 8 * (margins.sum(margin => margin * margin).isqrt() + 1)
+  if total > reach { return 0.0 }
 
-  // A total moves in steps of twice the margins' common divisor, so the tail starts half a step
-  // early. Without that, teams of one would look more convincing than they are.
-  var half_step = 0
-  for margin in margins { half_step = half_step.gcd(margin) }
+  // With the commonest margins first, most products soon get too small to matter.
+  by_margin = margins.group_by(margin => margin).values().sorted_by(alike => -alike.size)
+  period = reach + total
+  var inside = F64(2 * total - 1)
+  for step in 1..period {
+    angle = tau * F64(step) / F64(period)
+    var product = 1.0
+    for alike in by_margin {
+      product *= (F64(alike[0]) * angle).cos().powi(alike.size)
+      if product.abs() < 1e-18 { break }
+    }
 
-  (F64(total - half_step) / (2.0 * variance).sqrt()).erfc()
+    // The ratio is the transform of the sums that are strictly between -total and total.
+    inside += product * ((F64(total) - 0.5) * angle).sin() / (angle / 2.0).sin()
+  }
+
+  1.0 - inside / F64(period)
 }

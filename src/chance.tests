@@ -28,17 +28,25 @@ test "the p-value is the share of all draws that are as one-sided" (leads: FewLe
   expect p_value(leads) == (as_one_sided * 1_000_000).ceil_div(draws)
 }
 
-// With equal margins this is the binomial test, whose exact values are 0.056888 and 0.046044.
-test "it matches the binomial test on both sides of the switch to an approximation" {
+// With equal margins this is the binomial test, whose exact values are rounded up here.
+test "it matches the binomial test on both sides of the switch, and in the largest trial" {
   expect p_value(wins_and_losses(60, 40)) == 56_888
-  expect 46_044 <= p_value(wins_and_losses(61, 40)) <= 47_000
+  expect p_value(wins_and_losses(61, 40)) == 46_045
+  expect p_value(wins_and_losses(5_100, 4_900)) == 46_586
+  expect p_value(wins_and_losses(10_000, 0)) == 1
 }
 
-test "for uneven margins, the approximation is within 0.002 of the exact count" {
+test "for uneven margins, the transform agrees with the exact count" {
   margins = List.filled_by(101, at => 1 + at * 7 % 40)
   for total in [200, 400, 460, 600] {
-    expect (normal_tails(margins, total) - exact_tails(margins, total)).abs() < 0.002
+    expect (transformed_tails(margins, total) - exact_tails(margins, total)).abs() < 1e-9
   }
+}
+
+test "the transform agrees with the exact count, for any leads" (leads: List<Lead>) {
+  margins = leads.map(lead => Int(lead).abs())
+  total = max(leads.sum(lead => Int(lead)).abs(), 1)
+  expect (transformed_tails(margins, total) - exact_tails(margins, total)).abs() < 1e-9
 }
 
 // The exact value is 0.0725491.
@@ -48,8 +56,8 @@ test "four lone people's leads aren't convincing, however many large teams are n
 }
 
 type FewSets = Int where 0 <= it <= 8
-type ManySets = Int where 90 <= it <= 1_400  // Leads of one point take 15 people a set.
-type SmallMargin = Int where 1 <= it <= 20
+type ManySets = Int where 90 <= it <= 10_000
+type Margin = Int where 1 <= it <= 100
 
 // The chance of each number of heads.
 fn coin_tosses(count: Size) -> List<F64> {
@@ -62,10 +70,10 @@ fn coin_tosses(count: Size) -> List<F64> {
   chances
 }
 
-test "a p-value near the limit is within a twentieth, for any mix of large and small margins" (
+test "a p-value near the limit is right, for any mix of large and small margins" (
   large: FewSets,
   small: ManySets,
-  margin: SmallMargin,
+  margin: Margin,
 ) {
   // This makes the total about two standard deviations.
   wanted = 2 * (large * 100 * 100 + small * margin * margin).isqrt()
@@ -83,5 +91,5 @@ test "a p-value near the limit is within a twentieth, for any mix of large and s
     }
   }
 
-  expect (F64(p_value(leads)) / 1e6 - exact).abs() <= exact / 20.0 + 1e-6
+  expect (F64(p_value(leads)) / 1e6 - exact).abs() <= 1.001e-6
 }
