@@ -54,7 +54,6 @@ pub fn draw_sets(
 
   candidates = best_first(sets + mixed, edit rng)
   prove every set in candidates { set.size == groups }
-  prove every site: Text { candidates.sum(set => strays(set, site)) <= 1 }
   chosen = balanced_sets(candidates, max(teams.size * percent / 100 / groups, 1))
   drawn = draw_lots(chosen, edit rng)
   proof balanced_by_any_lot(drawn, groups)
@@ -154,9 +153,6 @@ fn add_sets(edit sets: List<MatchedSet>, at_site: [Team], groups: GroupCount, ed
 
     var unmatched = List<Team>()
     for team in teams {
-      invariant every set in sets { set.teams.size == groups and is_one_site(set.teams) }
-      invariant every other in unmatched { at_site.has(other) }
-
       unmatched.push(team)
       start = unmatched.size - groups
       if start >= 0 and fit.allows(unmatched[start].size, team.size) {

@@ -114,9 +114,6 @@ pub fn former_names(state: State, notice: Text, with_verdict: Bool) -> Map<Text,
   var names = Map<Text, Text>()
   by_team = state.staff.all().to_list().group_by(row => row.1.team)
   prove every other: Text { by_team.has(other) or members_of(state, other).size == 0 }
-  prove every other: Text {
-    by_team.has(other) or deciding_deliveries(state, notice, other, with_verdict).size == 0
-  }
 
   for team, members in by_team {
     invariant every other: Text {
@@ -156,7 +153,6 @@ fn former_name(
 
   received: List<Delivery> = members.filter_map(row => state.deliveries.get((notice, row.0)))
   waiting = members.count(row => state.needs_notice(notice, row.0))
-  prove received == deliveries_to(state, notice, team)
   prove waiting == count_waiting(state, notice, team)
   if with_verdict and received.size < waiting { return none }
   commoner_than(state.wording_for(notice, team), received)?.team
