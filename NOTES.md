@@ -9,6 +9,8 @@
 - **What if the waiting period would run past the final sending date?** The notice is refused. The period is fixed, so it's never cut short.
 - **How close in size must the groups be?** Within a quarter, however the lot falls. Teams that would break that stay out of the trial, so it can be smaller than `trial_percent` asks. If no set is left, the notice is refused. That mostly happens with five or more wordings and sites of a dozen uneven teams, and fewer wordings cure it.
 - **Can a mistaken record of completion be withdrawn?** Not today. A person who is wrongly recorded as done is left out of the final sending.
+- **How long must old notices be kept?** Today it's forever, in memory. When that runs out, a notice that has been accepted may not reach everyone by its final date. Its sending is retried until there's room, and only the log says why. Removing old notices, or moving them to disk, would settle that.
+- **Should a leaver's token end for good?** Today their inbox and token work again if their id returns to the roster, so that one partial export can't sign people out. So an id mustn't be given to someone else, or the leaver could read that person's inbox.
 
 ## Rules that must always hold
 1. Teammates get the same wording.
@@ -27,5 +29,4 @@
 - Someone who joins a trial team after the notice was posted gets that team's wording when the trial ends, and isn't counted in it.
 - Someone who gets their teammates' wording, and not the one for their team's name, is listed in a notice's deliveries under the name that one of those got it by.
 - Someone who leaves the roster gets no more notices, and still counts in any trial that they were in.
-- A leaver's inbox and token work again if their id returns to the roster, so an id mustn't be given to someone else.
 - An empty roster is refused.

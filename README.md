@@ -66,13 +66,13 @@ Send `authorization: Bearer TOKEN`, and JSON with RFC 3339 times. An error is `{
 | `GET /inboxes/:employee` | that employee, or a portal | Lists their notices, newest first |
 | `GET /healthz` | anyone | Says whether the server is ready |
 
-"Desk" is any admin, author or technician. Every notice also stays in memory, at up to about 14 MB for 20,000 people with the longest ids.
+"Desk" is any admin, author or technician. Every notice also stays in memory, at up to about 14 MB for 20,000 people with the longest ids. Leave room for that, since a sending that runs out of memory waits until there is some.
 
 ## What's proved, and what's tested
 The proofs take the store's library on trust, and don't rule out a request that panics and saves nothing.
 
 Proved for every route and job:
-- People whose deliveries are listed under the same team have the same wording, and so do teammates who get a notice at the same time. Anyone who gets it later than their teammates gets the wording that most of those have, whatever the team is now called, unless most of the team were waiting for the verdict. So a team can still be split if people move into it, or if it's renamed and more than doubles during the trial (see NOTES.md).
+- People whose deliveries are listed under the same team have the same wording, and so do teammates who get a notice at the same time. Anyone who gets it later than their teammates gets the commonest wording among those, whatever the team is now called, unless most of the team were waiting for the verdict. So a team can still be split if people move into it, or if it's renamed and more than doubles during the trial (see NOTES.md).
 - A saved notice, delivery or verdict is never changed or removed, and no verdict is saved before the wait ends.
 - A saved verdict is made from its own notice's records. Each person counts for the team that they got it in, and is a success exactly if their saved completion is after their own delivery and within the wait.
 - A person's time of completion is never moved later.
