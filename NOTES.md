@@ -1,16 +1,8 @@
 # Notes
 
 ## Open questions
-- **What if someone changes teams during a trial?** "Teammates get the same wording" and "nobody's wording changes" can't both hold for someone who moves after delivery. They keep what they got, and count for the team that they got it in. Anyone who hasn't got the notice yet gets their new team's wording.
-- **What if a team is renamed?** A roster doesn't say, so a team is recognized by its people. Those who need the notice get the wording that most of their teammates have, and a tie goes to the wording for the team's name. But when the trial ends, a team where more need the notice than have it goes by its name, so that one person who moves can't bring a losing wording to a large team. That leaves two wrong answers, and ids for teams would settle both:
-  - A trial team that's renamed, and more than doubles during the trial, can be split. Its newcomers get the wording for its new name.
-  - A waiting team that takes over a trial team's name gets that name's wording, even if it lost.
-- **Must a winner beat every other wording, or just the default?** Just the default. Otherwise two good wordings would cancel out, and everyone would get the worst one.
-- **What if the waiting period would run past the final sending date?** The notice is refused. The period is fixed, so it's never cut short.
-- **How close in size must the groups be?** Within a quarter, however the lot falls. Teams that would break that stay out of the trial, so it can be smaller than `trial_percent` asks. If no set is left, the notice is refused. That mostly happens with five or more wordings and sites of a dozen uneven teams, and fewer wordings cure it.
 - **Can a mistaken record of completion be withdrawn?** Not today. A person who is wrongly recorded as done is left out of the final sending.
 - **How long must old notices be kept?** Today it's forever, in memory. When that runs out, a notice that has been accepted may not reach everyone by its final date. Its sending is retried until there's room, and only the log says why. Removing old notices, or moving them to disk, would settle that.
-- **Should a leaver's token end for good?** Today their inbox and token work again if their id returns to the roster, so that one partial export can't sign people out. So an id mustn't be given to someone else, or the leaver could read that person's inbox.
 
 ## Rules that must always hold
 1. Teammates get the same wording.
@@ -23,6 +15,12 @@
 
 ## Other rules
 - A notice can't be edited, withdrawn or deleted.
+- Someone who changes teams after delivery keeps what they got, and counts for the team that they got it in. Anyone who hasn't got the notice yet gets their new team's wording.
+- Teams have no ids, so a renamed team is recognized by its people. Those who need the notice get the wording that most of their teammates have, and a tie goes to the wording for the team's name. But when the trial ends, a team where more need the notice than have it goes by its name, so that one person who moves can't bring a losing wording to a large team. README.md gives the two limits of this.
+- A winner need only beat the default, and not every other wording.
+- A notice whose wait would run past the final sending date is refused. The wait is never cut short.
+- Groups stay within a quarter of each other in size, however the lot falls. Teams that would break that stay out of the trial, so it can be smaller than `trial_percent` asks. If no set is left, the notice is refused.
+- A leaver's inbox and token work again if their id returns to the roster.
 - A task completed at the very moment of delivery counts as already done. One completed at the very end of the waiting period is a success.
 - If two wordings beat the default with the same rate, the one listed first wins.
 - A team has one site. Names and ids are compared exactly, so `Ann` isn't `ann`.

@@ -44,9 +44,16 @@ call $ANN /inboxes/ann
 1. **Posting.** A notice is for everyone on the roster, and its first wording is the default. Teams are matched into *sets*, with as many teams as there are wordings, from one site and as close in size as can be found. A set is left out if it could give one group over a quarter more people than another, rounded up. Teams with no usable match at their own site may go in sets that mix sites, but only one from each site. A notice is refused as `too_few_teams` only if no set at all could be made. Each wording gets one team of each set, by lot, and those teams get the notice at once.
 2. **Waiting.** Technicians upload records, and each person's earliest is the one that counts. A success is a task completed after delivery and within the waiting period. People who had already done it are left out of the rates.
 3. **The verdict.** When the wait ends, each wording is compared with the default, from the records uploaded by then. Later ones don't change it. Teammates act alike, so the test compares teams, set by set (a two-sided paired randomization test). A difference is convincing if `p_value` is at most 0.05 divided by the number of wordings besides the default, and the rate by people points the same way. The winner has the best rate of those that convincingly beat the default. The default wins if it convincingly beats them all.
-4. **Sending.** The winner, or else the default, goes to everyone who has neither got the notice nor done the task. People who join the roster by `send_by` get their team's wording too, even if it has been renamed, unless it more than doubled during the trial. If the server is down or can't save when a sending is due, it sends as soon as it can, and a verdict after `send_by` has `is_late`.
+4. **Sending.** The winner, or else the default, goes to everyone who has neither got the notice nor done the task. People who join the roster by `send_by` get their team's wording too, even if it has been renamed. If the server is down or can't save when a sending is due, it sends as soon as it can, and a verdict after `send_by` has `is_late`.
 
 It takes 6 sets to convince with two wordings, and 9 with eight. A report shows `sets` beside `sets_needed`, so on a small roster, raise `trial_percent` or try fewer wordings.
+
+## Keeping the roster
+Teams have no ids, so a renamed team is recognized by its people. That has two limits:
+- A trial team that's renamed, and more than doubles during the trial, can be split. Its newcomers get the wording for its new name.
+- A waiting team that takes over a trial team's name gets that name's wording, even if it lost.
+
+**Never give an employee's id to another person, and revoke a leaver's token** with `DELETE /tokens/:id`. The token stops working when they leave the roster, but works again if their id returns, and so would open the inbox of whoever has that id.
 
 ## Routes
 Send `authorization: Bearer TOKEN`, and JSON with RFC 3339 times. An error is `{"error": CODE, "message": …}`. To retry a write safely, send an `idempotency-key` header. A list takes `?limit=` (100, up to 1,000) and `?from=`, and returns its `items` and the `next` page's `from`.
@@ -72,7 +79,7 @@ Send `authorization: Bearer TOKEN`, and JSON with RFC 3339 times. An error is `{
 The proofs take the store's library on trust, and don't rule out a request that panics and saves nothing.
 
 Proved for every route and job:
-- People whose deliveries are listed under the same team have the same wording, and so do teammates who get a notice at the same time. Anyone who gets it later than their teammates gets the commonest wording among those, whatever the team is now called, unless most of the team were waiting for the verdict. So a team can still be split if people move into it, or if it's renamed and more than doubles during the trial (see NOTES.md).
+- People whose deliveries are listed under the same team have the same wording, and so do teammates who get a notice at the same time. Anyone who gets it later than their teammates gets the commonest wording among those, whatever the team is now called, unless most of the team were waiting for the verdict. So a team can still be split if people move into it, or if it's renamed and more than doubles during the trial.
 - A saved notice, delivery or verdict is never changed or removed, and no verdict is saved before the wait ends.
 - A saved verdict is made from its own notice's records. Each person counts for the team that they got it in, and is a success exactly if their saved completion is after their own delivery and within the wait.
 - A person's time of completion is never moved later.
