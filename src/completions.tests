@@ -1,7 +1,8 @@
 import tasks
-import server/scenarios
+import server/scenarios { kill, start, wait }
 import ./scenes {
-  Done, Draft, deliveries, even_teams, open_desk, put_roster, server_time, signed_in, with_server,
+  Done, Draft, ServiceDesk, deliveries, even_teams, open_desk, put_roster, server_time, signed_in,
+  with_server,
 }
 
 with scenarios
@@ -58,5 +59,104 @@ test "an export's date for never isn't a completion" {
       receipt = desk.upload(id, [Done("t0-0", Moment.from_seconds(seconds))])
       expect receipt.text_at("rejected.0.reason") == "placeholder_date"
     }
+  })
+}
+
+const in_1980 = Moment.from_seconds(315_532_800)
+
+// Six of 20 teams of four are in the trial. Ann is in one of the others, and is wrongly recorded as
+// done. Returns the desk, the notice's id and Ann's.
+fn trial_with_mistake() -> (ServiceDesk, Text, Text) {
+  teams = even_teams(20, 4)
+  desk = open_desk(teams)
+  id = desk.post(Draft { trial_percent: 30 }).text_at("id")
+  in_trial = deliveries(desk, id).map(row => row.team)
+  ann = copy teams.filter(team => not in_trial.has(team.name))[0].members[0]
+  expect desk.upload(id, [Done(ann, in_1980)]).int_at("recorded") == 1
+  (desk, id, ann)
+}
+
+fn inbox_size(employee: Str) -> Int {
+  signed_in("portal").get("/inboxes/{employee}").int_at("items.size")
+}
+
+fn has_teammates_wording(desk: ServiceDesk, id: Str, employee: Str) -> Bool {
+  rows = deliveries(desk, id)
+  own = rows.first_where(row => row.employee == employee) else return false
+  rows.count(row => row.team == own.team and row.wording == own.wording) == 4
+}
+
+test "someone whose record is withdrawn during the wait gets the notice with the verdict" {
+  with_server(() => {
+    (desk, id, ann) = trial_with_mistake()
+    expect desk.withdraw(id, [ann, ann, "nobody"]).body == `{"withdrawn":1,"not_recorded":2}`
+    wait(59m)
+    expect inbox_size(ann) == 0
+
+    wait(1m + 5s)
+    expect desk.author.get("/notices/{id}").int_at("delivered") == 80
+    expect has_teammates_wording(desk, id, ann)
+  })
+}
+
+test "someone whose record is withdrawn after the verdict gets the notice, despite a crash" {
+  with_server(() => {
+    (desk, id, ann) = trial_with_mistake()
+    wait(61m)
+    before = desk.author.get("/notices/{id}")
+    expect before.int_at("delivered") == 79
+    expect desk.withdraw(id, [ann]).int_at("withdrawn") == 1
+    kill()
+    start([])
+    wait(1s)
+
+    after = desk.author.get("/notices/{id}")
+    expect after.int_at("delivered") == 80 and after.json_at("verdict") == before.json_at("verdict")
+    expect inbox_size(ann) == 1 and has_teammates_wording(desk, id, ann)
+  })
+}
+
+test "the verdict doesn't count withdrawn records, and their owners keep their messages" {
+  with_server(() => {
+    (desk, id, _) = trial_with_mistake()
+    group = deliveries(desk, id).filter(row => row.wording == "urgent")
+    (bo, cy, portal) = (group[0].employee, group[1].employee, signed_in("portal"))
+    first_inbox = portal.get("/inboxes/{cy}")
+    wait(1m)
+    expect desk.upload(id, [Done(bo, in_1980), Done(cy, server_time())]).int_at("recorded") == 2
+    expect desk.withdraw(id, [bo, cy]).int_at("withdrawn") == 2
+    expect desk.upload(id, [Done(bo, server_time())]).int_at("recorded") == 1
+    wait(1h)
+
+    report = desk.author.get("/notices/{id}")
+    expect report.int_at("verdict.groups.1.eligible") == 12
+    expect report.int_at("verdict.groups.1.successes") == 1
+    expect report.int_at("verdict.groups.1.already_done") == 0
+    expect portal.get("/inboxes/{cy}").body == first_inbox.body
+    expect first_inbox.json_at("items.0.is_done") == "false"
+  })
+}
+
+test "after the final date, a record is withdrawn but no sending starts" {
+  with_server(() => {
+    (desk, id, ann) = trial_with_mistake()
+    wait(25h)
+    expect desk.withdraw(id, [ann]).int_at("withdrawn") == 1
+    wait(5m)
+    expect desk.author.get("/notices/{id}").int_at("delivered") == 79 and inbox_size(ann) == 0
+    expect desk.withdraw(id, [ann]).int_at("not_recorded") == 1
+  })
+}
+
+test "a withdrawal is for one known notice, and up to 20,000 ids of any shape" {
+  with_server(() => {
+    (desk, id, ann) = trial_with_mistake()
+    other = desk.post(Draft {}).text_at("id")
+    expect desk.withdraw("missing", [ann]).status() == 404
+    expect desk.withdraw(other, [ann]).int_at("not_recorded") == 1
+    expect desk.withdraw(id, ["", "no one", "x".repeat(40_000)]).int_at("not_recorded") == 3
+    expect desk.withdraw(id, List.filled(20_001, ann)).status() == 400
+    expect desk.withdraw(id, List.filled(20_000, ann)).body
+      == `{"withdrawn":1,"not_recorded":19999}`
   })
 }

@@ -89,3 +89,8 @@ pub fn Done.new(employee: Str, completed_at: Moment) -> Done { Done { employee, 
 pub fn ServiceDesk.upload(self, id: Str, records: [Done]) -> Reply {
   @technician.post("/notices/{id}/completions", json.object().put("records", records).finish())
 }
+
+pub fn ServiceDesk.withdraw(self, id: Str, employees: [Text]) -> Reply {
+  body = json.object().put("employees", employees).finish()
+  @technician.post("/notices/{id}/withdrawals", body)
+}
