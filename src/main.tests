@@ -13,6 +13,7 @@ const team_count = 16
 
 type Place = Int where 0 <= it < team_count
 type Headcount = Int where 1 <= it <= 3
+type Halves = Int where 0 <= it <= 4  // of the wait, of which four go past the final date
 type Age = just_now | before_posting
 
 type Action =
@@ -23,6 +24,8 @@ type Action =
   | swap_names(Place, Place)
   | team_completes(Place, Age)
   | urgent_group_completes
+  | withdraw_team(Place)
+  | withdraw_all
   | wait_half_the_trial
   | crash
 
@@ -75,6 +78,14 @@ fn Model.record(edit self, desk: ServiceDesk, id: Str, people: [Text], at: Momen
   for person in people { @done[person] = min(at, @done.get(person) else at) }
 }
 
+fn Model.withdraw(edit self, desk: ServiceDesk, id: Str, people: [Text]) {
+  reply = desk.withdraw(id, people)
+  recorded = people.count(person => @done.has(person))
+  expect reply.int_at("withdrawn") == recorded
+    and reply.int_at("not_recorded") == people.size - recorded
+  @done.retain((person, _) => not people.has(person))
+}
+
 fn Model.act(edit self, desk: ServiceDesk, id: Str, action: Action) {
   roster = copy @teams
   match action {
@@ -105,6 +116,8 @@ fn Model.act(edit self, desk: ServiceDesk, id: Str, action: Action) {
         @got.filter_map((person, got) => if got.wording == "urgent" { person } else { none })
       @record(desk, id, keen, server_time())
     }
+    :withdraw_team(at) => @withdraw(desk, id, roster[at].members)
+    :withdraw_all => @withdraw(desk, id, @done.keys())
     :wait_half_the_trial => wait(30m)
     :crash => {
       kill()
@@ -211,4 +224,14 @@ test "the server agrees with the model when a challenger wins, up to and past th
   }
 
   play([], actions + [Action.hire(0)], expected_winner: "urgent")
+}
+
+test "the server agrees with the model whenever a wrong export is withdrawn" (
+  actions: Actions,
+  halves: Halves,
+) {
+  set_time_limit(5m)
+  wrong_export = List.filled_by(team_count / 2, at => Action.team_completes(at, :before_posting))
+  waits = List.filled(halves, Action.wait_half_the_trial)
+  play([], wrong_export + waits + actions + [Action.withdraw_all])
 }
