@@ -1,7 +1,6 @@
 # Notes
 
 ## Open questions
-- **Can a mistaken record of completion be withdrawn?** Not today. A person who is wrongly recorded as done is left out of the final sending.
 - **How long must old notices be kept?** Today it's forever, in memory. When that runs out, a notice that has been accepted may not reach everyone by its final date. Its sending is retried until there's room, and only the log says why. Removing old notices, or moving them to disk, would settle that.
 
 ## Rules that must always hold
@@ -12,6 +11,8 @@
 5. The default is only passed over for a wording that did convincingly better, judged once, after the whole waiting period. If any did, the best of them wins.
 6. Trial groups are made of whole teams, and are balanced by site and size. At each site, no group has two more teams than another. No group has over a quarter more people than another, rounded up.
 7. An employee can't read anyone else's inbox, learn anything of anyone else from a reply, or say who has done the task.
+8. Everyone on the roster whose record is withdrawn by `send_by` gets the notice, once only, unless a new record says that they're done.
+9. A record only goes, or moves later, by a technician's withdrawal. Uploads keep the earliest.
 
 ## Other rules
 - A notice can't be edited, withdrawn or deleted.
@@ -27,4 +28,5 @@
 - Someone who joins a trial team after the notice was posted gets that team's wording when the trial ends, and isn't counted in it.
 - Someone who gets their teammates' wording, and not the one for their team's name, is listed in a notice's deliveries under the name that one of those got it by.
 - Someone who leaves the roster gets no more notices, and still counts in any trial that they were in.
+- A withdrawal after `send_by` starts no sending, but one that's still overdue reaches that person too.
 - An empty roster is refused.

@@ -42,9 +42,9 @@ call $ANN /inboxes/ann
 
 ## How a trial works
 1. **Posting.** A notice is for everyone on the roster, and its first wording is the default. Teams are matched into *sets*, with as many teams as there are wordings, from one site and as close in size as can be found. A set is left out if it could give one group over a quarter more people than another, rounded up. Teams with no usable match at their own site may go in sets that mix sites, but only one from each site. A notice is refused as `too_few_teams` only if no set at all could be made. Each wording gets one team of each set, by lot, and those teams get the notice at once.
-2. **Waiting.** Technicians upload records, and each person's earliest is the one that counts. A success is a task completed after delivery and within the waiting period. People who had already done it are left out of the rates.
+2. **Waiting.** Technicians upload records, and each person's earliest is the one that counts. A success is a task completed after delivery and within the waiting period. People who had already done it are left out of the rates. A mistaken record can be withdrawn, and it's then as if none had been uploaded.
 3. **The verdict.** When the wait ends, each wording is compared with the default, from the records uploaded by then. Later ones don't change it. Teammates act alike, so the test compares teams, set by set (a two-sided paired randomization test). A difference is convincing if `p_value` is at most 0.05 divided by the number of wordings besides the default, and the rate by people points the same way. The winner has the best rate of those that convincingly beat the default. The default wins if it convincingly beats them all.
-4. **Sending.** The winner, or else the default, goes to everyone who has neither got the notice nor done the task. People who join the roster by `send_by` get their team's wording too, even if it has been renamed. If the server is down or can't save when a sending is due, it sends as soon as it can, and a verdict after `send_by` has `is_late`.
+4. **Sending.** The winner, or else the default, goes to everyone who has neither got the notice nor done the task. People who join the roster by `send_by` get their team's wording too, even if it has been renamed. So do those whose record is withdrawn by then. If the server is down or can't save when a sending is due, it sends as soon as it can, and a verdict after `send_by` has `is_late`.
 
 It takes 6 sets to convince with two wordings, and 9 with eight. A report shows `sets` beside `sets_needed`, so on a small roster, raise `trial_percent` or try fewer wordings.
 
@@ -70,6 +70,7 @@ Send `authorization: Bearer TOKEN`, and JSON with RFC 3339 times. An error is `{
 | `GET /notices/:id/teams` | desk | Lists the trial's teams, with their site, size, set and wording |
 | `GET /notices/:id/deliveries` | desk | Lists who got which wording and when, and when they did the task |
 | `POST /notices/:id/completions` | technician | Saves up to 20,000 `{records: [{employee, completed_at}]}`. It lists as `rejected` those for unknown people, or dated in the future or no later than 1 January 1970, and saves the rest |
+| `POST /notices/:id/withdrawals` | technician | Removes the records of up to 20,000 `{employees: [ids]}`, and returns `{withdrawn, not_recorded}`. An id with no record, an unknown id and a repeat are `not_recorded`. A verdict that's been made stays as it is, and so does a message that's been delivered |
 | `GET /inboxes/:employee` | that employee, or a portal | Lists their notices, newest first |
 | `GET /healthz` | anyone | Says whether the server is ready |
 

@@ -50,7 +50,8 @@ fn set_up_company(name: Str) -> Customer {
   desk = open_desk(even_teams(4, 2))
   id = desk.post(Draft { labels: ["plain", name], wait_seconds: 60 }).text_at("id")
   wait(1s)
-  _ = desk.upload(id, [Done("t0-0", server_time())])
+  _ = desk.upload(id, [Done("t0-0", server_time()), Done("t1-0", server_time())])
+  _ = desk.withdraw(id, ["t1-0"])
   Customer { people: [admin(), desk.author, desk.technician, signed_in("portal", name)] }
 }
 

@@ -1,4 +1,4 @@
-// Technicians upload records of who has completed a notice's task.
+// Technicians upload records of who has completed a notice's task, and withdraw mistaken ones.
 import error
 import json { Json }
 import server/http { Request, Response }
@@ -8,7 +8,10 @@ import ./roster { bulk_upload, max_staff }
 import ./state { database, State, UnderNotice }
 
 pub fn add_routes(edit router: http.Router<Text>) {
-  router.with(bulk_upload, group => group.write("POST /notices/:id/completions", upload))
+  router.with(bulk_upload, group => {
+    group.write("POST /notices/:id/completions", upload)
+    group.write("POST /notices/:id/withdrawals", withdraw)
+  })
 }
 
 data Record { employee: Text, completed_at: Moment }
@@ -77,4 +80,50 @@ fn fault_in(record: Record, state: State, notice: Str, now: Moment) -> Fault? {
   // from just the people who need it.
   if record.completed_at < Moment.epoch() + 24h { return :placeholder_date }
   if record.completed_at > now { :in_the_future } else { none }
+}
+
+type Employees = List<Text> where it.size <= max_staff
+data Withdrawal is Json { employees: Employees }
+data WithdrawalReceipt is Json { withdrawn: Int, not_recorded: Int }
+
+fn withdraw(technician: Technician, request: Request, id: Str, sent: Withdrawal) -> Response {
+  database.write(request, technician.caller, (state, tx) => {
+    if not state.notices.has(id) { fail error.not_found() }
+
+    // Otherwise the final date could pass while a mistake waits for room.
+    tx.allow_when_full()
+    withdrawn = take_back(edit state, id, sent.employees, tx.now)
+    not_recorded = sent.employees.size - withdrawn
+    http.json_of(200, WithdrawalReceipt { withdrawn, not_recorded })
+  })
+}
+
+// Returns how many records there were.
+fn take_back(edit state: State, id: Text, employees: [Text], now: Moment) -> Int {
+  // Just these people's records go, and just for this notice.
+  claim every key: UnderNotice {
+    state.completions.row(key)
+      == if key.0 == id and employees.has(key.1) { none } else { (old state).completions.row(key) }
+  }
+
+  // No sending is moved, and none starts after the final date.
+  claim every other: Text {
+    state.sendings.row(other) == (old state).sendings.row(other)
+      or (other == id
+        and not (old state).sendings.has(id)
+        and state.notices.row(id) is some(notice)
+        and now <= notice.send_by)
+  }
+
+  var withdrawn = 0
+  for employee in employees {
+    if not state.completions.has((id, employee)) { continue }
+    state.completions.remove((id, employee))
+    withdrawn += 1
+  }
+
+  is_needed =
+    employees.any(employee => state.staff.has(employee) and state.needs_notice(id, employee))
+  if is_needed and state.would_miss_newcomers(id, now) { state.sendings.insert(id, now) }
+  withdrawn
 }

@@ -160,3 +160,20 @@ test "a withdrawal is for one known notice, and up to 20,000 ids of any shape" {
       == `{"withdrawn":1,"not_recorded":19999}`
   })
 }
+
+test "withdrawals and the verdict may come at once, and a record is only withdrawn by one" {
+  set_time_limit(5m)
+  with_server(() => {
+    (desk, id, ann) = trial_with_mistake()
+    trial_ends = deliveries(desk, id)[0].delivered_at + 1h
+    wait(trial_ends - server_time() - 1s)
+    simulate(only: [], () => {
+      wait(trial_ends - server_time())
+      replies = tasks.map_index(3, _ => desk.withdraw(id, [ann]))
+      expect replies.sum(reply => reply.int_at("withdrawn")) == 1
+      wait(5s)
+    })
+
+    expect inbox_size(ann) == 1 and has_teammates_wording(desk, id, ann)
+  })
+}

@@ -177,9 +177,11 @@ pub State is saved_state.Stored {
     kept_dates = tx.keeps_rule("a delivery can't be backdated", is_dated_now)
     proved require kept_dates
 
-    // Otherwise a second record could turn a task that was done before delivery into a success.
+    // Otherwise a second record could turn a task that was done before delivery into a success. A
+    // mistaken one has to be withdrawn first.
     keeps_earliest = completions.all_changes(before.completions, (_, old_time, new_time) => {
-      new_time is some(time) and time <= tx.now and time <= (old_time else time)
+      time = new_time else return true
+      time <= tx.now and time <= (old_time else time)
     })
 
     kept_earliest =
@@ -191,6 +193,17 @@ pub State is saved_state.Stored {
       (_, _, _) => access.may_record_completions(tx.role),
     )
     tx.guard_rule("only a technician says who has done a task", by_technician)
+
+    is_due_again = completions.all_changes(before.completions, ((id, employee), _, new_time) => {
+      new_time is not none
+        or not staff.has(employee)
+        or deliveries.has((id, employee))
+        or sendings.has(id)
+        or (notices.get(id) is some(notice) and notice.send_by < tx.now)
+    })
+
+    kept_due = tx.keeps_rule("someone whose record is withdrawn is due the notice", is_due_again)
+    proved require kept_due
 
     is_judged_once = decisions.all_changes(before.decisions, (id, old_decision, _) => {
       old_decision is none and notices.get(id) is some(notice) and notice.trial_ends <= tx.now

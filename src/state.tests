@@ -80,7 +80,6 @@ test "a trial's teams are fixed when it's posted" {
 test "a completion is in the past, and never moves later" {
   expect is_allowed(1m, state => state.completions.put(("n", "ann"), posted - 2h))
   expect not is_allowed(1m, state => state.completions.put(("n", "ann"), posted + 1s))
-  expect not is_allowed(1m, state => state.completions.remove(("n", "ann")))
   expect not is_allowed(1m, state => state.completions.put(("n", "bo"), posted + 2m))
 }
 
@@ -88,6 +87,8 @@ test "only a technician says who has done a task" {
   role = each(Role.all)
   expect (role is :technician)
     == is_allowed_by(role, on_trial(), 0s, state => { state.completions.put(("n", "bo"), posted) })
+  expect (role is :technician)
+    == is_allowed_by(role, on_trial(), 0s, state => state.completions.remove(("n", "ann")))
 }
 
 fn State.decide(edit self) {
@@ -143,4 +144,17 @@ fn State.hire(edit self) { @staff.insert("di", Employee { team: "red", site: "no
 test "a newcomer is due each notice that's still open" {
   expect not is_allowed_from(after_verdict(), 2h, state => state.hire())
   expect is_allowed_from(after_verdict(), 2h + 1ms, state => state.hire())
+}
+
+test "someone whose record is withdrawn is due the notice" {
+  var before = on_trial()
+  before.send_to_all_but_cy()
+  before.completions.insert(("n", "cy"), posted)
+  expect not is_allowed_from(before, 2h, state => state.completions.remove(("n", "cy")))
+  expect is_allowed_from(before, 2h + 1ms, state => state.completions.remove(("n", "cy")))
+  expect is_allowed_from(before, 2h, state => state.completions.remove(("n", "ann")))
+  expect is_allowed_from(before, 2h, state => {
+    state.completions.remove(("n", "cy"))
+    state.sendings.insert("n", posted + 2h)
+  })
 }
