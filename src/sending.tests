@@ -1,5 +1,5 @@
 import tasks
-import server/scenarios { kill, start, wait }
+import server/scenarios { anonymous, kill, set_disk_fault, start, wait }
 import ./scenes {
   Done, Draft, ServiceDesk, deliveries, even_teams, open_desk, put_roster, server_time, signed_in,
   with_server,
@@ -299,5 +299,29 @@ test "a roster, records and the verdict may all come at once" {
     successes = desk.author.get("/notices/{id}").int_at("verdict.groups.1.successes")
     expect (successes, count_with(desk, id, "urgent")) is (12, 54) | (0, 18)
     expect deliveries(desk, id).size == 72 and teammates_agree(desk, id)
+  })
+}
+
+// The report and the list have to agree.
+fn is_overdue(desk: ServiceDesk, id: Str) -> Bool {
+  in_report = desk.author.get("/notices/{id}").json_at("is_overdue")
+  expect desk.author.get("/notices").json_at("items.0.is_overdue") == in_report
+  in_report == "true"
+}
+
+test "a sending that can't be saved is overdue after a minute, until it's made" {
+  with_server(() => {
+    (desk, id) = post_trial()
+    trial_ends = deliveries(desk, id)[0].delivered_at + 1h
+    set_disk_fault(:full)
+    wait(trial_ends + 30s - server_time())
+    expect not is_overdue(desk, id)
+    wait(31s)
+    expect is_overdue(desk, id) and deliveries(desk, id).size == 24
+    expect anonymous().get("/healthz").status() == 200
+
+    set_disk_fault(:ok)
+    wait(65s)
+    expect not is_overdue(desk, id) and deliveries(desk, id).size == 48
   })
 }
