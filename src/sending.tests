@@ -325,3 +325,30 @@ test "a sending that can't be saved is overdue after a minute, until it's made" 
     expect not is_overdue(desk, id) and deliveries(desk, id).size == 48
   })
 }
+
+type ShortWait = Int where 1 <= it <= 120
+type ShortWaits = List<ShortWait> where it.size <= 4
+
+test "while nothing can be saved, just the notices that are a minute late are overdue" (
+  waits: ShortWaits,
+  stuck_seconds: ShortWait,
+) {
+  set_time_limit(5m)
+  with_server(() => {
+    desk = open_desk(even_teams(4, 1))
+    sent = desk.post(Draft { wait_seconds: 1 }).text_at("id")
+    wait(2s)
+    ids = waits.map(wait_seconds => desk.post(Draft { wait_seconds, send_in: 181s }).text_at("id"))
+    set_disk_fault(:full, optional: true)
+    wait(2s * stuck_seconds + 500ms)
+
+    list = desk.author.get("/notices")
+    for at, id in ids.reversed() {
+      expected = "{2 * stuck_seconds >= waits.reversed()[at] + 60}"
+      expect desk.author.get("/notices/{id}").json_at("is_overdue") == expected
+      expect list.json_at("items.{at}.is_overdue") == expected
+    }
+
+    expect desk.author.get("/notices/{sent}").json_at("is_overdue") == "false"
+  })
+}
