@@ -1,7 +1,7 @@
 # Notes
 
 ## Open questions
-- **How long must old notices be kept?** Today it's forever, in memory. When that runs out, a notice that has been accepted may not reach everyone by its final date. Its sending is retried until there's room, and only the log says why. Removing old notices, or moving them to disk, would settle that.
+- **How long must old notices be kept?** Today it's forever, in memory. When that runs out, a notice that has been accepted may not reach everyone by its final date. Its sending is retried until there's room, and shows as `is_overdue`. Removing old notices, or moving them to disk, would settle that.
 
 ## Rules that must always hold
 1. Teammates get the same wording.

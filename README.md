@@ -65,8 +65,8 @@ Send `authorization: Bearer TOKEN`, and JSON with RFC 3339 times. An error is `{
 | `PUT /roster` | admin | Replaces the roster with `{teams: [{name, site, members}]}`, of up to 20,000 people |
 | `GET /roster` | desk | Shows it |
 | `POST /notices` | author | Starts a trial from `{title, wordings, wait_seconds, send_by, trial_percent}`, and returns its report. It takes 2 to 8 wordings. The wait has to end a minute or more before `send_by`. `trial_percent` is the share of teams to try, and is 30 if left out |
-| `GET /notices` | desk | Lists notices, newest first |
-| `GET /notices/:id` | desk | The report. Its `verdict` is null until the wait ends, and then has `is_convincing`, `winner`, `sent` and each group's results |
+| `GET /notices` | desk | Lists notices, newest first, each with `is_overdue` |
+| `GET /notices/:id` | desk | The report. Its `verdict` is null until the wait ends, and then has `is_convincing`, `winner`, `sent` and each group's results. `is_overdue` is true while a sending has been due for over 60 seconds and hasn't been made |
 | `GET /notices/:id/teams` | desk | Lists the trial's teams, with their site, size, set and wording |
 | `GET /notices/:id/deliveries` | desk | Lists who got which wording and when, and when they did the task |
 | `POST /notices/:id/completions` | technician | Saves up to 20,000 `{records: [{employee, completed_at}]}`. It lists as `rejected` those for unknown people, or dated in the future or no later than 1 January 1970, and saves the rest |

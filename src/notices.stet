@@ -59,22 +59,36 @@ fn post(author: Author, request: Request, new: NewNotice) -> Response {
     }
 
     sending.start_trial(edit state, id, notice, sets, tx.now)
-    http.json_of(201, report(state, id))
+    http.json_of(201, report(state, id, tx.now))
   })
 }
 
-data Summary is Json { id: Text, title: Text, trial_ends: Moment, send_by: Moment }
+data Summary is Json {
+  id: Text,
+  title: Text,
+  trial_ends: Moment,
+  send_by: Moment,
+  is_overdue: Bool,
+}
 
 fn list(_: Desk, request: Request, wanted: Wanted) -> Page<Summary> {
+  now = Clock.now()
   database.read(request, state => {
     Page(state.notices.all().reversed().page(wanted.from, wanted.limit, (id, notice) => {
-      Summary { id, title: notice.title, trial_ends: notice.trial_ends, send_by: notice.send_by }
+      Summary {
+        id,
+        title: notice.title,
+        trial_ends: notice.trial_ends,
+        send_by: notice.send_by,
+        is_overdue: reports.is_overdue(state, id, now),
+      }
     }))
   })
 }
 
 fn show(_: Desk, request: Request, id: Str) -> Report {
-  database.read(request, state => report(state, id))
+  now = Clock.now()
+  database.read(request, state => report(state, id, now))
 }
 
 data TeamView is Json { team: Text, site: Text, size: Int, set: Int, wording: Text }

@@ -1,7 +1,7 @@
 // What the service desk is told about a notice and its trial.
 import error
 import json { Json }
-import ./state { Decision, Notice, State, Wording }
+import ./state { sending_time, Decision, Notice, State, Wording }
 import ./verdicts { Finding, Group }
 
 pub data Report {
@@ -14,6 +14,7 @@ pub data Report {
   sets: Int,
   sets_needed: Int,
   delivered: Int,
+  is_overdue: Bool,
   verdict: VerdictView?,
 }
 
@@ -40,7 +41,7 @@ pub Report is Json { writes_null = true }
 pub VerdictView is Json { writes_null = true }
 pub GroupView is Json { writes_null = true }
 
-pub fn report(state: State, id: Str) -> Report {
+pub fn report(state: State, id: Str, now: Moment) -> Report {
   notice = error.found(state.notices.get(id))
   Report {
     id,
@@ -52,8 +53,14 @@ pub fn report(state: State, id: Str) -> Report {
     sets: notice.sets,
     sets_needed: verdicts.sets_needed(notice.wordings.size),
     delivered: state.deliveries.count_under(id),
+    is_overdue: is_overdue(state, id, now),
     verdict: state.decisions.get(id).map(decision => verdict_view(notice, decision)),
   }
+}
+
+// A sending's time stays as it is while it's retried, and its row goes when it's made.
+pub fn is_overdue(state: State, id: Str, now: Moment) -> Bool {
+  state.sendings.get(id) is some(due) and now - due > sending_time
 }
 
 fn verdict_view(notice: Notice, decision: Decision) -> VerdictView {

@@ -352,3 +352,30 @@ test "while nothing can be saved, just the notices that are a minute late are ov
     expect desk.author.get("/notices/{sent}").json_at("is_overdue") == "false"
   })
 }
+
+test "a sending after the verdict is overdue a minute after it was called for" {
+  is_for_newcomer = each(true, false)
+  with_server(() => {
+    (desk, id) = post_trial()
+    left_out = even_teams(24, 2)
+      .flat_map(team => team.members)
+      .filter(employee => wording_of(desk, id, employee) is none)
+      .first_items(1)
+    _ = desk.upload(id, [Done(left_out[0], server_time())])
+    wait(2h)
+
+    // The request is saved, and its sending isn't.
+    set_disk_fault(:error_after(1))
+    reply = if is_for_newcomer {
+      put_roster(even_teams(25, 2))
+    } else {
+      desk.withdraw(id, left_out)
+    }
+
+    expect reply.status() == 200
+    wait(59s)
+    expect not is_overdue(desk, id)
+    wait(2s)
+    expect is_overdue(desk, id) and deliveries(desk, id).size == 47
+  })
+}
