@@ -3,56 +3,12 @@
 // URL.
 import exec
 import json { Json }
-import settings
 import web
+import ./support/built { people, put_roster, signed_in, start, wait_until_all_have_it, Wording }
 
-const people = 20_000
-const admin_token: Literal = "a-token-that-only-tests-use"
 const waiting_period = 15s
 
-data Team is Json { name: Text, site: Text, members: List<Text> }
-data Wording is Json { label: Text, subject: Text, body: Text }
 data Record is Json { employee: Text, completed_at: Moment }
-
-fn start() -> exec.Child {
-  program = settings.program("PROGRAM") else panic("PROGRAM isn't set")
-  options = exec.Start {
-    output: :pipe,
-    error: :inherit,
-    settings: [exec.EnvVar { name: "ADMIN_TOKENS", value: "root:{admin_token}" }],
-    overrides: exec.any_environment(),
-  }
-
-  :started(server) = exec.start(program, options) else panic("the server didn't start")
-  if Exec.stream(server, :output)?.next() is none { panic("the server didn't get ready") }
-  server
-}
-
-fn client_with(token: Str) -> web.Client {
-  url = settings.url("URL") else panic("URL isn't set")
-  web.Client { site: web.site(url), auth: web.bearer_from_secret(token, url) }
-}
-
-fn signed_in(role: Str) -> web.Client {
-  body = json.object().put("role", role).put("name", role).finish()
-  client_with(client_with(admin_token).post_json<json.Tree>("/tokens", body).at("token").text())
-}
-
-fn longest_name(number: Int) -> Text { number.zero_pad(100) }
-
-// Teams of one make the most rows and the largest body.
-fn put_roster() {
-  teams = List.filled_by(people, at => Team {
-    name: longest_name(at),
-    site: longest_name(at % 10),
-    members: [longest_name(at)],
-  })
-
-  body = json.object().put("teams", teams).finish()
-  admin = client_with(admin_token)
-  _ = admin.request("/roster", web.Request { method: "PUT", body: :json(body) })
-  if admin.get("/roster").body.size != body.size { panic("the roster didn't come back whole") }
-}
 
 fn post_notice(author: web.Client) -> Text {
   wordings = List.filled_by(8, at => Wording {
@@ -90,14 +46,6 @@ fn upload_records(id: Str) {
   )
 }
 
-fn wait_until_all_have_it(author: web.Client, id: Str) {
-  deadline = Clock.now() + waiting_period + 30s
-  while author.get_json<json.Tree>("/notices/{id}").at("delivered").int() != people {
-    if Clock.now() > deadline { panic("the notice didn't reach everyone") }
-    _ = Timer.sleep(500ms)
-  }
-}
-
 fn main() {
   var server = start()
   put_roster()
@@ -107,7 +55,7 @@ fn main() {
 
   _ = exec.stop(server, :kill, 0s)
   server = start()
-  wait_until_all_have_it(author, id)
+  wait_until_all_have_it(author, id, waiting_period + 30s)
   winner = author.get_json<json.Tree>("/notices/{id}").at("verdict").at("winner").text()
   if winner != "w5" { panic("the wrong wording won") }
   if exec.stop(server, :term, 10s) is not :exited(0) { panic("the server didn't stop cleanly") }

@@ -1,0 +1,60 @@
+// Steps for the scripts that run the built server, whose path is in PROGRAM and address in URL.
+import exec
+import json { Json }
+import settings
+import web
+
+pub const people = 20_000
+const admin_token: Literal = "a-token-that-only-tests-use"
+
+data Team is Json { name: Text, site: Text, members: List<Text> }
+pub data Wording is Json { label: Text, subject: Text, body: Text }
+
+pub fn start() -> exec.Child {
+  program = settings.program("PROGRAM") else panic("PROGRAM isn't set")
+  options = exec.Start {
+    output: :pipe,
+    error: :inherit,
+    settings: [exec.EnvVar { name: "ADMIN_TOKENS", value: "root:{admin_token}" }],
+    overrides: exec.any_environment(),
+  }
+
+  :started(server) = exec.start(program, options) else panic("the server didn't start")
+  if Exec.stream(server, :output)?.next() is none { panic("the server didn't get ready") }
+  server
+}
+
+fn client_with(token: Str) -> web.Client {
+  url = settings.url("URL") else panic("URL isn't set")
+  web.Client { site: web.site(url), auth: web.bearer_from_secret(token, url) }
+}
+
+pub fn admin() -> web.Client { client_with(admin_token) }
+
+pub fn signed_in(role: Str) -> web.Client {
+  body = json.object().put("role", role).put("name", role).finish()
+  client_with(admin().post_json<json.Tree>("/tokens", body).at("token").text())
+}
+
+pub fn longest_name(number: Int) -> Text { number.zero_pad(100) }
+
+// Teams of one make the most rows and the largest body.
+pub fn put_roster() {
+  teams = List.filled_by(people, at => Team {
+    name: longest_name(at),
+    site: longest_name(at % 10),
+    members: [longest_name(at)],
+  })
+
+  body = json.object().put("teams", teams).finish()
+  _ = admin().request("/roster", web.Request { method: "PUT", body: :json(body) })
+  if admin().get("/roster").body.size != body.size { panic("the roster didn't come back whole") }
+}
+
+pub fn wait_until_all_have_it(author: web.Client, id: Str, limit: Duration) {
+  deadline = Clock.now() + limit
+  while author.get_json<json.Tree>("/notices/{id}").at("delivered").int() != people {
+    if Clock.now() > deadline { panic("the notice didn't reach everyone") }
+    _ = Timer.sleep(500ms)
+  }
+}
