@@ -16,6 +16,7 @@ const who_may: List<(Str, Str, Str)> = [
   ("POST", "/notices", "author"),
   ("GET", "/notices", desk_roles),
   ("GET", "/notices/x", desk_roles),
+  ("DELETE", "/notices/x", "admin"),
   ("GET", "/notices/x/teams", desk_roles),
   ("GET", "/notices/x/deliveries", desk_roles),
   ("POST", "/notices/x/completions", "technician"),

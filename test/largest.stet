@@ -48,7 +48,7 @@ fn upload_records(id: Str) {
 
 fn main() {
   var server = start()
-  put_roster()
+  put_roster(team_size: 1)  // That makes the most rows and the largest body.
   author = signed_in("author")
   id = post_notice(author)
   upload_records(id)

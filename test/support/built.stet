@@ -10,12 +10,12 @@ const admin_token: Literal = "a-token-that-only-tests-use"
 data Team is Json { name: Text, site: Text, members: List<Text> }
 pub data Wording is Json { label: Text, subject: Text, body: Text }
 
-pub fn start() -> exec.Child {
+pub fn start(variables: List<exec.EnvVar> = []) -> exec.Child {
   program = settings.program("PROGRAM") else panic("PROGRAM isn't set")
   options = exec.Start {
     output: :pipe,
     error: :inherit,
-    settings: [exec.EnvVar { name: "ADMIN_TOKENS", value: "root:{admin_token}" }],
+    settings: [exec.EnvVar { name: "ADMIN_TOKENS", value: "root:{admin_token}" }] + variables,
     overrides: exec.any_environment(),
   }
 
@@ -38,12 +38,11 @@ pub fn signed_in(role: Str) -> web.Client {
 
 pub fn longest_name(number: Int) -> Text { number.zero_pad(100) }
 
-// Teams of one make the most rows and the largest body.
-pub fn put_roster() {
-  teams = List.filled_by(people, at => Team {
+pub fn put_roster(team_size: Size) {
+  teams = List.filled_by(people / team_size, at => Team {
     name: longest_name(at),
     site: longest_name(at % 10),
-    members: [longest_name(at)],
+    members: List.filled_by(team_size, member => longest_name(at * team_size + member)),
   })
 
   body = json.object().put("teams", teams).finish()

@@ -1,0 +1,1 @@
+// An admin removes finished notices, to make room in memory.
