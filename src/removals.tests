@@ -1,7 +1,7 @@
-import server/scenarios { kill, set_disk_fault, start, wait }
+import server/scenarios { kill, set_disk_fault, start, stored_rows, wait }
 import ./scenes {
-  Done, Draft, ServiceDesk, admin, deliveries, even_teams, open_desk, server_time, signed_in,
-  with_server,
+  Done, Draft, ServiceDesk, admin, deliveries, even_teams, open_desk, put_roster, server_time,
+  signed_in, with_server,
 }
 
 with scenarios
@@ -63,5 +63,81 @@ test "a notice whose sending is stuck can't be removed, even after its final dat
     set_disk_fault(:ok)
     wait(65s)
     expect deliveries(desk, id).size == 80 and admin().delete("/notices/{id}").status() == 204
+  })
+}
+
+fn has_stored_rows(id: Str) -> Bool {
+  ["notices", "trial_teams", "deliveries", "completions", "decisions", "sendings"].any(table => {
+    stored_rows(table).any(row => row.key.contains(id))
+  })
+}
+
+type Which = Int where 0 <= it < 3
+type Step = remove(Which) | record_all(Which) | withdraw_all(Which) | hire | wait_a_minute | crash
+type Steps = List<Step> where it.size <= 12
+
+data Posted { id: Text, send_by: Moment, is_removed: Bool = false }
+
+fn try_to_remove(desk: ServiceDesk, edit notices: List<Posted>, which: Which) {
+  Posted { id, send_by, is_removed } = copy notices[which]
+  before = notices.map(notice => shown(desk, notice.id))
+  expected = if is_removed { 404 } else if server_time() > send_by { 204 } else { 409 }
+  expect admin().delete("/notices/{id}").status() == expected
+  notices[which].is_removed = expected != 409
+  for at, notice in notices {
+    expect has_stored_rows(notice.id) == not notice.is_removed
+    expect if notice.is_removed {
+      is_gone(desk, notice.id)
+    } else {
+      shown(desk, notice.id) == before[at]
+    }
+  }
+}
+
+test "whatever came before, a removal takes all of a finished notice and nothing else" (
+  steps: Steps,
+) {
+  set_time_limit(5m)
+  with_server(() => {
+    var teams = even_teams(4, 1)
+    desk = open_desk(teams)
+
+    // Each is open for a minute longer than the one before.
+    var notices = List.filled_by(3, at => {
+      send_in = 90s + 1m * at
+      Posted {
+        send_by: server_time() + send_in,
+        id: desk.post(Draft { wait_seconds: 20, send_in }).text_at("id"),
+      }
+    })
+
+    for step in steps + [Step.wait_a_minute, :wait_a_minute, :remove(0)] {
+      people = teams.flat_map(team => team.members)
+      match step {
+        :remove(which) => try_to_remove(desk, edit notices, which)
+        :record_all(which) =>
+          _ = desk.upload(notices[which].id, people.map(person => Done(person, server_time())))
+        :withdraw_all(which) => _ = desk.withdraw(notices[which].id, people)
+        :hire => {
+          teams = even_teams(teams.size + 1, 1)
+          expect put_roster(teams).status() == 200
+        }
+        :wait_a_minute => wait(1m)
+        :crash => {
+          kill()
+          start([])
+        }
+      }
+
+      wait(1s)
+    }
+
+    // The first team has been there all along, and its inbox has just the notices that are left.
+    inbox = signed_in("portal").get("/inboxes/t0-0")
+    for notice in notices {
+      expect inbox.contains(notice.id)
+        == (not notice.is_removed
+          and deliveries(desk, notice.id).any(row => row.employee == "t0-0"))
+    }
   })
 }
