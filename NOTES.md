@@ -1,7 +1,7 @@
 # Notes
 
 ## Open questions
-- **How long must old notices be kept?** Today it's forever, in memory. When that runs out, a notice that has been accepted may not reach everyone by its final date. Its sending is retried until there's room, and shows as `is_overdue`. Removing old notices, or moving them to disk, would settle that.
+- **Should a post be refused unless there's room to send it?** Today it isn't, so a burst of posts can fill memory with notices that are all stuck. None of those may be removed, and if there's no finished one either, only a higher `STET_MEMORY` gets them out.
 
 ## Rules that must always hold
 1. Teammates get the same wording.
@@ -12,10 +12,12 @@
 6. Trial groups are made of whole teams, and are balanced by site and size. At each site, no group has two more teams than another. No group has over a quarter more people than another, rounded up.
 7. An employee can't read anyone else's inbox, learn anything of anyone else from a reply, or say who has done the task.
 8. Everyone on the roster whose record is withdrawn by `send_by` gets the notice, once only, unless a new record says that they're done.
-9. A record only goes, or moves later, by a technician's withdrawal. Uploads keep the earliest.
+9. A record only goes, or moves later, by a technician's withdrawal or with its whole notice. Uploads keep the earliest.
+10. Removing a notice never costs anyone a sending, and changes nothing of any other notice.
 
 ## Other rules
-- A notice can't be edited, withdrawn or deleted.
+- A notice can't be edited, or called off while it's open. It's still open at the very moment of `send_by`.
+- For a day, a write that's repeated with its `idempotency-key` gets its first reply, even if its notice has been removed since.
 - Someone who changes teams after delivery keeps what they got, and counts for the team that they got it in. Anyone who hasn't got the notice yet gets their new team's wording.
 - Teams have no ids, so a renamed team is recognized by its people. Those who need the notice get the wording that most of their teammates have, and a tie goes to the wording for the team's name. But when the trial ends, a team where more need the notice than have it goes by its name, so that one person who moves can't bring a losing wording to a large team. README.md gives the two limits of this.
 - A winner need only beat the default, and not every other wording.

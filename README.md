@@ -67,6 +67,7 @@ Send `authorization: Bearer TOKEN`, and JSON with RFC 3339 times. An error is `{
 | `POST /notices` | author | Starts a trial from `{title, wordings, wait_seconds, send_by, trial_percent}`, and returns its report. It takes 2 to 8 wordings. The wait has to end a minute or more before `send_by`. `trial_percent` is the share of teams to try, and is 30 if left out |
 | `GET /notices` | desk | Lists notices, newest first, each with `is_overdue` |
 | `GET /notices/:id` | desk | The report. Its `verdict` is null until the wait ends, and then has `is_convincing`, `winner`, `sent` and each group's results. `is_overdue` is true while a sending has been due for over 60 seconds and hasn't been made |
+| `DELETE /notices/:id` | admin | Removes a notice with its teams, deliveries, records and verdict, from every list and inbox, and returns 204. It's 409 `still_open` until `send_by` has passed and no sending is left to make |
 | `GET /notices/:id/teams` | desk | Lists the trial's teams, with their site, size, set and wording |
 | `GET /notices/:id/deliveries` | desk | Lists who got which wording and when, and when they did the task |
 | `POST /notices/:id/completions` | technician | Saves up to 20,000 `{records: [{employee, completed_at}]}`. It lists as `rejected` those for unknown people, or dated in the future or no later than 1 January 1970, and saves the rest |
@@ -74,7 +75,17 @@ Send `authorization: Bearer TOKEN`, and JSON with RFC 3339 times. An error is `{
 | `GET /inboxes/:employee` | that employee, or a portal | Lists their notices, newest first |
 | `GET /healthz` | anyone | Says whether the server is ready |
 
-"Desk" is any admin, author or technician. Every notice also stays in memory, at up to about 14 MB for 20,000 people with the longest ids. Leave room for that, since a sending that runs out of memory waits until there is some.
+"Desk" is any admin, author or technician.
+
+## When memory is full
+A notice stays in memory until it's removed, at up to about 14 MB for 20,000 people with the longest ids. The limit is `STET_MEMORY` (such as `2G`), or else the machine's. Keep the notices under half of it, since posting and sending need room to work in. The log warns when half is used.
+
+**To notice it,** watch `GET /notices`, on every page, for `is_overdue`. A sending that has no room waits, and so does one that the disk can't save. The log says which. Posts start to fail too, with 507, 503 or 500. `/healthz` still says that the server is ready.
+
+**To make room:**
+1. As an admin, `DELETE` notices whose `send_by` has passed. That works when memory is full. It's for good, so first save any report that you want to keep.
+2. Wait a minute. A stuck sending is retried by itself, even after `send_by`, and `is_overdue` turns false once it's made. If it doesn't, remove more.
+3. If every notice that's left is `still_open`, restart the server with a higher `STET_MEMORY`.
 
 ## What's proved, and what's tested
 The proofs take the store's library on trust, and don't rule out a request that panics and saves nothing.
@@ -100,4 +111,5 @@ Only tested:
 - The rate of false alarms, what reports and lists show, and who may call the other routes.
 - That no reply on any route lets an employee tell who else is on the roster, has got a notice or has done the task.
 - Recovery from crashes and disk faults, and a trial at the largest size.
+- That removals make room when memory is full. That test takes minutes, so run it by hand, after `stet build`: `DATA=$(mktemp -d) PROGRAM=$PWD/tmp/main PORT=8091 URL=http://127.0.0.1:8091 stet run slow/full_memory.stet`.
 - That generated histories of hires, moves, renames, records and crashes end as a plain model says.

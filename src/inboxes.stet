@@ -50,22 +50,27 @@ spec fn is_page_of(
     and every at, item in page.items { saved_message(state, employee, ids[start + at]) == item }
 }
 
-// The ids of all the notices that someone has got, newest first.
+// The ids of all the notices that someone has got, newest first. A removed notice's deliveries
+// outlast it for a moment, and don't count.
 pub fn notices_of(state: State, employee: Text) -> List<Text> {
-  claim every id: Text { result.has(id) == state.deliveries.has((id, employee)) }
+  claim every id: Text { result.has(id) == has_message(state, employee, id) }
   claim result.strictly_sorted((one, other) => one > other)
 
   keys = state.deliveries.all_with_key(it => it.employee, employee).reversed().keys()
   prove every key in keys { key.1 == employee and state.deliveries.has(key) }
 
-  keys.map(key => key.0)
+  keys.map(key => key.0).filter(id => state.notices.has(id))
+}
+
+pub spec fn has_message(state: State, employee: Text, id: Text) -> Bool {
+  state.deliveries.has((id, employee)) and state.notices.has(id)
 }
 
 fn message(state: State, employee: Text, id: Text) -> Message {
   claim saved_message(state, employee, id) == result
 
   delivery = state.deliveries.get((id, employee)) else panic("the id came from this table")
-  notice = state.notices.get(id) else panic("a notice is never removed")
+  notice = state.notices.get(id) else panic("removed notices were left out")
   wording = notice.wordings[delivery.wording]
   Message {
     notice: id,

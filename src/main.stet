@@ -15,6 +15,8 @@
 //   over. See the claims in verdicts.stet, and `State.rules`.
 // - Trial groups differ by site or size. matching.stet builds them from matched sets, and
 //   balance.stet has the bounds that they're proved to keep.
+// - Removing a notice costs someone a sending, or touches another notice. `State.rules` only lets a
+//   finished notice go, and other rows only once their notice has.
 // - Someone reads another's inbox, or acts outside their role. access.stet admits every caller.
 // - An inbox shows the wrong wording, or gives away someone else's data. See the claims in
 //   inboxes.stet and privacy.stet.
@@ -30,6 +32,7 @@ import ./completions
 import ./inboxes
 import ./notices
 import ./privacy
+import ./removals
 import ./roster
 import ./sending
 import ./state { database }
@@ -41,6 +44,7 @@ fn add_routes(edit router: http.Router<Text>) {
   notices.add_routes(edit router)
   inboxes.add_routes(edit router)
   completions.add_routes(edit router)
+  removals.add_routes(edit router)
   router.background(sending.run)
   router.health("/healthz", () => true)
 }

@@ -1,6 +1,6 @@
 // Proves that an inbox gives away nothing about anyone else. Nothing calls this code.
 import error
-import ./inboxes { Message, inbox, notices_of, saved_message }
+import ./inboxes { Message, has_message, inbox, notices_of, saved_message }
 import ./paging { Page, Wanted }
 import ./state { State }
 
@@ -14,7 +14,7 @@ fn outcome(state: State, employee: Text, wanted: Wanted) -> Outcome {
 // roster, the other wordings, the verdicts, and the notices that this employee hasn't got.
 spec fn look_alike_to(employee: Text, one: State, other: State) -> Bool {
   one.staff.has(employee) == other.staff.has(employee) and every id: Text {
-    one.deliveries.has((id, employee)) == other.deliveries.has((id, employee))
+    has_message(one, employee, id) == has_message(other, employee, id)
       and saved_message(one, employee, id) == saved_message(other, employee, id)
   }
 }

@@ -1,3 +1,4 @@
+import tasks
 import server/scenarios { kill, set_disk_fault, start, stored_rows, wait }
 import ./scenes {
   Done, Draft, ServiceDesk, admin, deliveries, even_teams, open_desk, put_roster, server_time,
@@ -67,9 +68,9 @@ test "a notice whose sending is stuck can't be removed, even after its final dat
 }
 
 fn has_stored_rows(id: Str) -> Bool {
-  ["notices", "trial_teams", "deliveries", "completions", "decisions", "sendings"].any(table => {
-    stored_rows(table).any(row => row.key.contains(id))
-  })
+  ["notices", "trial_teams", "deliveries", "completions", "decisions", "sendings", "removals"].any(
+    table => { stored_rows(table).any(row => row.key.contains(id)) }
+  )
 }
 
 type Which = Int where 0 <= it < 3
@@ -139,5 +140,64 @@ test "whatever came before, a removal takes all of a finished notice and nothing
         == (not notice.is_removed
           and deliveries(desk, notice.id).any(row => row.employee == "t0-0"))
     }
+  })
+}
+
+// It has enough rows that clearing them takes several changes.
+fn finished_notice() -> (ServiceDesk, Text) {
+  desk = open_desk(even_teams(4, rows_at_once / 2 + 1))
+  id = desk.post(Draft { wait_seconds: 1, send_in: 62s }).text_at("id")
+  _ = desk.upload(id, [Done("t0-0", server_time())])
+  wait(63s)
+  (desk, id)
+}
+
+test "a notice is gone at once, though its rows can't be cleared until after a restart" {
+  with_server(() => {
+    (desk, id) = finished_notice()
+    portal = signed_in("portal")
+    set_disk_fault(:error_after(1))
+    expect admin().with_timeout(1m).delete("/notices/{id}").status() == 204
+    expect desk.author.get("/notices/{id}").status() == 404
+    expect portal.get("/inboxes/t3-9").int_at("items.size") == 0 and has_stored_rows(id)
+
+    kill()
+    set_disk_fault(:ok)
+    start([])
+    wait(5s)
+    expect is_gone(desk, id) and not has_stored_rows(id)
+  })
+}
+
+test "whatever fails, a notice is kept whole or goes whole" {
+  set_time_limit(5m)
+  with_server(() => {
+    (desk, id) = finished_notice()
+    before = shown(desk, id)
+    reply = simulate(() => admin().delete("/notices/{id}"))
+    wait(2m)
+    if reply.end is :status(204) or not has_stored_rows(id) {
+      expect is_gone(desk, id) and not has_stored_rows(id)
+    } else {
+      expect shown(desk, id) == before
+    }
+  })
+}
+
+test "removals, an upload and a withdrawal may come at once" {
+  set_time_limit(5m)
+  with_server(() => {
+    (desk, id) = finished_notice()
+    (one, other, _, _) = simulate(
+      only: [],
+      () => tasks.all(
+        () => admin().delete("/notices/{id}"),
+        () => admin().delete("/notices/{id}"),
+        () => desk.upload(id, [Done("t1-0", server_time())]),
+        () => desk.withdraw(id, ["t0-0"]),
+      ),
+    )
+
+    expect [one.status(), other.status()].sorted() == [204, 404] and not has_stored_rows(id)
   })
 }

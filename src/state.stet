@@ -100,6 +100,12 @@ pub SendingIndexes is store.Indexes<Text, Moment> {
   fn add_keys(edit self, _notice: Text, time: Moment) { @due.add(time) }
 }
 
+pub data RemovalIndexes { due: store.Due }
+
+pub RemovalIndexes is store.Indexes<Text, Moment> {
+  fn add_keys(edit self, _notice: Text, time: Moment) { @due.add(time) }
+}
+
 pub type State {
   pub tokens: store.Table<Text, Token, store.InMemory, TokenIndexes> = store.Table(),  // by id
   pub staff: store.Table<Text, Employee> = store.Table(),  // by employee id
@@ -112,6 +118,9 @@ pub type State {
 
   // When each notice next goes to everyone who still needs it.
   pub sendings: store.Table<Text, Moment, store.InMemory, SendingIndexes> = store.Table(),
+
+  // The notices that have been removed, but whose rows are still being cleared away.
+  pub removals: store.Table<Text, Moment, store.InMemory, RemovalIndexes> = store.Table(),
 }
 
 pub State is store.Tables
@@ -133,6 +142,12 @@ pub fn State.would_miss_newcomers(self, id: Str, now: Moment) -> Bool {
   @notices.get(id) is some(notice) and now <= notice.send_by and not @sendings.has(id)
 }
 
+pub fn State.has_rows_under(self, notice: Str) -> Bool {
+  @trial_teams.count_under(notice) > 0
+    or @deliveries.count_under(notice) > 0
+    or @completions.count_under(notice) > 0
+}
+
 pub State is saved_state.Stored {
   // A token may be revoked while a request that used it is still running.
   fn check_caller(self, user: saved_state.AppUser, _now: Moment) {
@@ -143,17 +158,35 @@ pub State is saved_state.Stored {
   // This runs after every change, and if a rule is broken, nothing is saved. Each `keeps_rule` is
   // also proved for every route and job.
   fn rules(before: State, after: State, edit tx: Tx) {
-    State { tokens: _, staff, notices, trial_teams, deliveries, completions, decisions, sendings } =
-      after
+    State {
+      tokens: _,
+      staff,
+      notices,
+      trial_teams,
+      deliveries,
+      completions,
+      decisions,
+      sendings,
+      removals,
+    } = after
 
-    is_unchanged = deliveries.all_old_rows(before.deliveries, _ => false)
-      and notices.all_old_rows(before.notices, _ => false)
+    is_unchanged = deliveries.all_changes(before.deliveries, ((notice, _), old_row, new_row) => {
+      if new_row is none { not notices.has(notice) } else { old_row is none }
+    })
+      and notices.all_changes(
+        before.notices,
+        (_, old_row, new_row) => old_row is none or new_row is none,
+      )
     kept_unchanged = tx.keeps_rule("nobody's wording changes after delivery", is_unchanged)
     proved require kept_unchanged
 
-    teams_are_fixed = trial_teams.all_changes(before.trial_teams, ((notice, _), old_team, _) => {
-      old_team is none and notices.has(notice) and not before.notices.has(notice)
-    })
+    teams_are_fixed = trial_teams.all_changes(
+      before.trial_teams,
+      ((notice, _), old_team, new_team) => {
+        if new_team is none { return not notices.has(notice) }
+        old_team is none and notices.has(notice) and not before.notices.has(notice)
+      },
+    )
 
     kept_teams = tx.keeps_rule("a trial's teams are fixed when it's posted", teams_are_fixed)
     proved require kept_teams
@@ -188,31 +221,36 @@ pub State is saved_state.Stored {
       tx.keeps_rule("a completion is in the past, and never moves later", keeps_earliest)
     proved require kept_earliest
 
-    by_technician = completions.all_changes(
-      before.completions,
-      (_, _, _) => access.may_record_completions(tx.role),
-    )
+    by_technician = completions.all_changes(before.completions, ((notice, _), _, new_time) => {
+      access.may_record_completions(tx.role) or (new_time is none and not notices.has(notice))
+    })
+
     tx.guard_rule("only a technician says who has done a task", by_technician)
 
     is_due_again = completions.all_changes(before.completions, ((id, employee), _, new_time) => {
+      notice = notices.get(id) else return true
       new_time is not none
         or not staff.has(employee)
         or deliveries.has((id, employee))
         or sendings.has(id)
-        or (notices.get(id) is some(notice) and notice.send_by < tx.now)
+        or notice.send_by < tx.now
     })
 
     kept_due = tx.keeps_rule("someone whose record is withdrawn is due the notice", is_due_again)
     proved require kept_due
 
-    is_judged_once = decisions.all_changes(before.decisions, (id, old_decision, _) => {
+    is_judged_once = decisions.all_changes(before.decisions, (id, old_decision, new_decision) => {
+      if new_decision is none { return not notices.has(id) }
       old_decision is none and notices.get(id) is some(notice) and notice.trial_ends <= tx.now
     })
 
     kept_wait = tx.keeps_rule("a trial is judged once, after the whole wait", is_judged_once)
     proved require kept_wait
 
-    is_scheduled = notices.all_changes(before.notices, (id, _, _) => sendings.has(id))
+    is_scheduled = notices.all_changes(
+      before.notices,
+      (id, _, new_row) => new_row is none or sendings.has(id),
+    )
       and sendings.all_changes(before.sendings, (id, _, new_time) => {
         time = new_time else return true
         notices.get(id) is some(notice) and time <= notice.send_by
@@ -240,6 +278,30 @@ pub State is saved_state.Stored {
     kept_newcomers =
       tx.keeps_rule("a newcomer is due each notice that's still open", reaches_newcomers)
     proved require kept_newcomers
+
+    was_finished = notices.all_changes(before.notices, (id, old_row, new_row) => {
+      new_row is not none
+        or (old_row is some(notice) and notice.send_by < tx.now and not before.sendings.has(id))
+    })
+
+    kept_open = tx.keeps_rule("a notice is only removed once it has nothing to send", was_finished)
+    proved require kept_open
+
+    goes_whole = notices.all_changes(before.notices, (id, _, new_row) => {
+      new_row is not none or (removals.has(id) and not decisions.has(id))
+    })
+      and removals.all_changes(before.removals, (id, _, new_time) => {
+        new_time is not none or not after.has_rows_under(id)
+      })
+
+    kept_whole = tx.keeps_rule("a removed notice is cleared until no row is left", goes_whole)
+    proved require kept_whole
+
+    by_admin = notices.all_changes(before.notices, (_, _, new_row) => {
+      new_row is not none or access.may_remove_notices(tx.role)
+    })
+
+    tx.guard_rule("only an admin removes a notice", by_admin)
 
     // These are proved, and never run. Only the tests that break a rule on purpose skip them.
     if not tx.skips_proof {

@@ -158,3 +158,47 @@ test "someone whose record is withdrawn is due the notice" {
     state.sendings.insert("n", posted + 2h)
   })
 }
+
+fn State.remove_notice(edit self) {
+  @notices.remove("n")
+  @decisions.remove("n")
+  @removals.insert("n", posted)
+}
+
+test "a notice is only removed once it has nothing to send" {
+  expect is_allowed_by(:admin, after_verdict(), 2h + 1ms, state => state.remove_notice())
+  expect not is_allowed_by(:admin, after_verdict(), 2h, state => state.remove_notice())
+
+  var stuck = after_verdict()
+  stuck.sendings.insert("n", posted + 2h)
+  expect not is_allowed_by(:admin, stuck, 3h, state => {
+    state.remove_notice()
+    state.sendings.remove("n")
+  })
+}
+
+test "only an admin removes a notice" {
+  role = each(Role.all)
+  expect (role is :admin)
+    == is_allowed_by(role, after_verdict(), 3h, state => state.remove_notice())
+}
+
+fn State.clear_ann(edit self) {
+  @deliveries.remove(("n", "ann"))
+  @completions.remove(("n", "ann"))
+}
+
+test "a removed notice is cleared until no row is left" {
+  expect not is_allowed_by(:admin, after_verdict(), 3h, state => {
+    state.remove_notice()
+    state.removals.remove("n")
+  })
+
+  var removed = after_verdict()
+  removed.remove_notice()
+  expect is_allowed_by(:employee, removed, 3h, state => state.clear_ann())
+  expect not is_allowed_by(:employee, removed, 3h, state => {
+    state.clear_ann()
+    state.removals.remove("n")
+  })
+}
