@@ -23,7 +23,8 @@ fn show(reader: InboxReader, request: Request, wanted: Wanted) -> Page<Message> 
 }
 
 // The store's own `page` isn't used, since a proof can't tell which rows it picks. The cursor is
-// the id of the page's first notice, and anything else gets the first page.
+// the id of the page's first notice. If that has been removed, the page begins with the next older
+// one. Anything but an id gets the first page.
 pub fn inbox(state: State, employee: Text, wanted: Wanted) -> Page<Message> {
   claim succeeds == state.staff.has(employee)
   claim if succeeds {
@@ -32,9 +33,13 @@ pub fn inbox(state: State, employee: Text, wanted: Wanted) -> Page<Message> {
 
   if not state.staff.has(employee) { fail error.not_found() }
   ids = notices_of(state, employee)
-  start = ids.find(wanted.from) else 0
+  start = if is_notice_id(wanted.from) { ids.count(id => id > wanted.from) } else { 0 }
   end = min(start + wanted.limit, ids.size)
   Page { items: ids[start..end].map(id => message(state, employee, id)), next: ids.get(end) }
+}
+
+fn is_notice_id(text: Str) -> Bool {
+  text.size == 32 and text.bytes.all(c => c is '0'..='9' | 'a'..='f')
 }
 
 spec fn is_page_of(
@@ -44,7 +49,7 @@ spec fn is_page_of(
   wanted: Wanted,
   page: Page<Message>,
 ) -> Bool {
-  start = ids.find(wanted.from) else 0
+  start = if is_notice_id(wanted.from) { ids.count(id => id > wanted.from) } else { 0 }
   page.items.size == min(wanted.limit, ids.size - start)
     and page.next == ids.get(start + wanted.limit)
     and every at, item in page.items { saved_message(state, employee, ids[start + at]) == item }

@@ -98,3 +98,19 @@ test "an employee can't tell who else is on the roster, or has got a notice" {
     worlds.also_get(["/inboxes/t0-0?limit=1", "/inboxes/t0-1", "/inboxes/t2-0"])
   })
 }
+
+test "an inbox's next page carries on, though the notice that it would begin with is removed" {
+  removed = each(0, 1)
+  with_server(() => {
+    desk = open_desk(even_teams(2, 1))
+    ids = List.filled_by(3, _ => desk.post(Draft {}).text_at("id"))
+    owner = signed_in("employee", "t0-0")
+    next = owner.get("/inboxes/t0-0?limit={2 - removed}").text_at("next")
+    wait(25h)
+    expect next == ids[removed] and admin().delete("/notices/{next}").status() == 204
+
+    rest = owner.get("/inboxes/t0-0?from={next}")
+    expect rest.int_at("items.size") == removed
+    expect removed == 0 or rest.text_at("items.0.notice") == ids[0]
+  })
+}
