@@ -16,7 +16,7 @@
 // - Trial groups differ by site or size. matching.stet builds them from matched sets, and
 //   balance.stet has the bounds that they're proved to keep.
 // - Removing a notice costs someone a sending, or touches another notice. `State.rules` only lets a
-//   finished notice go, and other rows only once their notice has.
+//   finished notice go, and other rows only once their notice has. See also removals.stet.
 // - Someone reads another's inbox, or acts outside their role. access.stet admits every caller.
 // - An inbox shows the wrong wording, or gives away someone else's data. See the claims in
 //   inboxes.stet and privacy.stet.

@@ -7,13 +7,14 @@ part of state
 pub spec fn State.wordings_follow_teams(self) -> Bool {
   every key: UnderNotice {
     if @deliveries.row(key) is some(delivery) {
-      @notices.has(key.0)
-        and if @trial_teams.row((key.0, delivery.team)) is some(team) {
-          delivery.wording == team.wording
-        } else {
-          @decisions.row(key.0) is some(decision)
-            and delivery.wording == (decision.verdict.winner else 0)
-        }
+      if not @notices.has(key.0) {
+        @removals.has(key.0)
+      } else if @trial_teams.row((key.0, delivery.team)) is some(team) {
+        delivery.wording == team.wording
+      } else {
+        @decisions.row(key.0) is some(decision)
+          and delivery.wording == (decision.verdict.winner else 0)
+      }
     }
   }
 }
@@ -21,7 +22,7 @@ pub spec fn State.wordings_follow_teams(self) -> Bool {
 pub proof fn new_state_follows_teams() { claim State {}.wordings_follow_teams() }
 
 pub proof fn teammates_never_differ(state: State, notice: Text, one: Text, other: Text) {
-  require state.wordings_follow_teams()
+  require state.wordings_follow_teams() and state.notices.has(notice)
   claim if state.deliveries.row((notice, one)) is some(ours)
       and state.deliveries.row((notice, other)) is some(theirs)
       and ours.team == theirs.team {

@@ -9,7 +9,7 @@ import server/jobs
 import server/saved_state { Tx }
 import server/verbs { Verbs }
 import ./access { Admin }
-import ./state { database, State }
+import ./state { database, State, UnderNotice }
 
 pub fn add_routes(edit router: http.Router<Text>) {
   router.write("DELETE /notices/:id", remove)
@@ -30,6 +30,13 @@ fn remove(admin: Admin, request: Request, id: Str) -> Response {
 }
 
 fn remove_notice(edit state: State, id: Text, now: Moment) {
+  claim succeeds
+    == ((old state).notices.row(id) is some(notice)
+      and notice.send_by < now
+      and not (old state).sendings.has(id))
+  claim if succeeds { not state.notices.has(id) }
+  claim spares_the_rest(old state, state, id)
+
   notice = error.found(state.notices.get(id))
   if now <= notice.send_by or state.sendings.has(id) {
     fail error.conflict(
@@ -54,6 +61,8 @@ fn wait_for_room(id: Str) {
 const rows_at_once = 100
 
 fn clear_some_rows(edit state: State, edit tx: Tx, id: Str) {
+  claim spares_the_rest(old state, state, id)
+
   if state.notices.has(id) { panic("only a removed notice's rows are cleared") }
   tx.allow_when_full()
   _ = state.trial_teams.remove_range(:under(id), rows_at_once)
@@ -65,4 +74,23 @@ fn clear_some_rows(edit state: State, edit tx: Tx, id: Str) {
   } else {
     state.removals.remove(id)
   }
+}
+
+// Nothing has changed but this notice's own rows, and no sending has.
+spec fn spares_the_rest(before: State, after: State, id: Text) -> Bool {
+  identical(
+    (after.tokens, after.staff, after.sendings),
+    (before.tokens, before.staff, before.sendings),
+  )
+    and every other: Text {
+      other == id
+        or (after.notices.row(other) == before.notices.row(other)
+          and after.decisions.row(other) == before.decisions.row(other))
+    }
+    and every key: UnderNotice {
+      key.0 == id
+        or (after.trial_teams.row(key) == before.trial_teams.row(key)
+          and after.deliveries.row(key) == before.deliveries.row(key)
+          and after.completions.row(key) == before.completions.row(key))
+    }
 }

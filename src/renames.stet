@@ -74,7 +74,7 @@ pub proof fn nobody_is_the_odd_one_out(before: State, after: State, notice: Text
     if before.deliveries.has(key) { after.deliveries.row(key) == before.deliveries.row(key) }
   }
 
-  require not before.deliveries.has((notice, id))
+  require after.notices.has(notice) and not before.deliveries.has((notice, id))
 
   // Their wording is that of every teammate who gets it at the same time.
   claim every other: Text {

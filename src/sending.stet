@@ -17,6 +17,7 @@ pub fn start_trial(
   sets: [List<Team>],
   now: Moment,
 ) {
+  if state.removals.has(id) { panic("an id is never used twice") }
   state.sendings.put(id, notice.trial_ends)
   state.notices.insert(id, notice)
   for set, teams in sets {
