@@ -4,7 +4,9 @@
 import exec
 import json { Json }
 import web
-import ./support/built { people, put_roster, signed_in, start, wait_until_all_have_it, Wording }
+import ./support/built {
+  longest_name, people, put_roster, signed_in, start, wait_until_all_have_it, Wording,
+}
 
 const waiting_period = 15s
 
@@ -46,11 +48,26 @@ fn upload_records(id: Str) {
   )
 }
 
+fn withdraw_wrong_export(id: Str) {
+  technician = signed_in("technician")
+  everyone = List.filled_by(people, at => longest_name(at))
+  records = everyone.map(employee => Record { employee, completed_at: Clock.now() - 24h })
+  _ = technician.post(
+    "/notices/{id}/completions",
+    :json(json.object().put("records", records).finish()),
+  )
+
+  body = json.object().put("employees", everyone).finish()
+  receipt = technician.post_json<json.Tree>("/notices/{id}/withdrawals", body)
+  if receipt.at("withdrawn").int() != people { panic("some records weren't withdrawn") }
+}
+
 fn main() {
   var server = start()
   put_roster(team_size: 1)  // That makes the most rows and the largest body.
   author = signed_in("author")
   id = post_notice(author)
+  withdraw_wrong_export(id)
   upload_records(id)
 
   _ = exec.stop(server, :kill, 0s)
