@@ -17,7 +17,7 @@
 
 ## Other rules
 - A notice can't be edited, or called off while it's open. It's still open at the very moment of `send_by`.
-- For a day, a write that's repeated with its `idempotency-key` gets its first reply, even if its notice has been removed since.
+- For a day, a write that's repeated with its `idempotency-key` gets its first reply, even if its notice has been removed since. But a removal goes ahead without its key if there's no room for that, and its repeat then gets 404.
 - Someone who changes teams after delivery keeps what they got, and counts for the team that they got it in. Anyone who hasn't got the notice yet gets their new team's wording.
 - Teams have no ids, so a renamed team is recognized by its people. Those who need the notice get the wording that most of their teammates have, and a tie goes to the wording for the team's name. But when the trial ends, a team where more need the notice than have it goes by its name, so that one person who moves can't bring a losing wording to a large team. README.md gives the two limits of this.
 - A winner need only beat the default, and not every other wording.

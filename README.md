@@ -85,7 +85,7 @@ A notice stays in memory until it's removed, at up to about 14 MB for 20,000 peo
 **To make room:**
 1. As an admin, `DELETE` notices whose `send_by` has passed. That works when memory is full. It's for good, so first save any report that you want to keep.
 2. Wait a minute. A stuck sending is retried by itself, even after `send_by`, and `is_overdue` turns false once it's made. If it doesn't, remove more.
-3. If every notice that's left is `still_open`, restart the server with a higher `STET_MEMORY`.
+3. If every notice that's left is `still_open`, or the limit was lowered so far that removals free nothing, restart the server with a higher `STET_MEMORY`.
 
 ## What's proved, and what's tested
 The proofs take the store's library on trust, and don't rule out a request that panics and saves nothing.

@@ -19,14 +19,23 @@ pub fn add_routes(edit router: http.Router<Text>) {
 }
 
 fn remove(admin: Admin, request: Request, id: Str) -> Response {
-  response = database.write(request, admin.caller, (state, tx) => {
-    tx.allow_when_full()
-    remove_notice(edit state, id, tx.now)
-    http.empty(204)
-  })
+  response = database.write(
+    request,
+    admin.caller,
+    (state, tx) => remove_now(edit state, edit tx, id),
+  ) catch error.Error { status: 507, .. } {
+    // There may be room for the removal, and none to remember its idempotency key.
+    database.change(admin.caller, (state, tx) => remove_now(edit state, edit tx, id))
+  }
 
   wait_for_room(id)
   response
+}
+
+fn remove_now(edit state: State, edit tx: Tx, id: Str) -> Response {
+  tx.allow_when_full()
+  remove_notice(edit state, id, tx.now)
+  http.empty(204)
 }
 
 fn remove_notice(edit state: State, id: Text, now: Moment) {

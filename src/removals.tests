@@ -201,3 +201,11 @@ test "removals, an upload and a withdrawal may come at once" {
     expect [one.status(), other.status()].sorted() == [204, 404] and not has_stored_rows(id)
   })
 }
+
+test "a removal that's repeated with its idempotency key gets its first reply" {
+  with_server(() => {
+    (_, id) = finished_notice()
+    retrying = admin().with_header("idempotency-key", "tidy")
+    for _ in 0..2 { expect retrying.delete("/notices/{id}").status() == 204 }
+  })
+}
