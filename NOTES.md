@@ -30,5 +30,6 @@
 - Someone who joins a trial team after the notice was posted gets that team's wording when the trial ends, and isn't counted in it.
 - Someone who gets their teammates' wording, and not the one for their team's name, is listed in a notice's deliveries under the name that one of those got it by.
 - Someone who leaves the roster gets no more notices, and still counts in any trial that they were in.
-- A withdrawal after `send_by` starts no sending, but one that's still overdue reaches that person too.
+- A withdrawal after `send_by` starts no sending, but one that's still waiting to be made reaches that person too.
+- If the notice that an inbox's cursor names has been removed, the page begins with the next older one.
 - An empty roster is refused.

@@ -104,7 +104,7 @@ Proved of single functions, where it's only tested that the routes pass them the
 - An upload saves each good record unless an earlier time is known, and marks nobody else as done.
 - A withdrawal removes just the named people's records for that notice. It moves no sending, and starts none after `send_by`. The counts in its reply are only tested.
 - A removal is allowed exactly when its notice is past `send_by` and has no sending left. Neither it nor the clearing changes another notice's rows, the roster or any sending.
-- An inbox lists just its owner's deliveries of notices that haven't been removed, in descending order of the notices' ids, each in the wording that was saved for them.
+- An inbox lists just its owner's deliveries of notices that haven't been removed, in descending order of the notices' ids, each in the wording that was saved for them. Telling a cursor from nonsense is only tested.
 - An inbox's reply or refusal depends only on whether its owner is on the roster, and on what their own messages show. Which wording they got does, of course, depend on the draw and the verdict. The proof says nothing of how long a reply takes.
 - Only an inbox's owner or a portal is admitted to it. That a token signs in the right person is only tested.
 

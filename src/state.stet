@@ -170,13 +170,15 @@ pub State is saved_state.Stored {
       removals,
     } = after
 
-    is_unchanged = deliveries.all_changes(before.deliveries, ((notice, _), old_row, new_row) => {
+    deliveries_stay = deliveries.all_changes(before.deliveries, ((notice, _), old_row, new_row) => {
       if new_row is none { not notices.has(notice) } else { old_row is none }
     })
-      and notices.all_changes(
-        before.notices,
-        (_, old_row, new_row) => old_row is none or new_row is none,
-      )
+
+    is_unchanged = deliveries_stay
+      and notices.all_changes(before.notices, (_, old_row, new_row) => {
+        old_row is none or new_row is none
+      })
+
     kept_unchanged = tx.keeps_rule("nobody's wording changes after delivery", is_unchanged)
     proved require kept_unchanged
 
@@ -247,14 +249,12 @@ pub State is saved_state.Stored {
     kept_wait = tx.keeps_rule("a trial is judged once, after the whole wait", is_judged_once)
     proved require kept_wait
 
-    is_scheduled = notices.all_changes(
-      before.notices,
-      (id, _, new_row) => new_row is none or sendings.has(id),
-    )
-      and sendings.all_changes(before.sendings, (id, _, new_time) => {
-        time = new_time else return true
-        notices.get(id) is some(notice) and time <= notice.send_by
-      })
+    starts_due =
+      notices.all_changes(before.notices, (id, _, row) => row is none or sendings.has(id))
+    is_scheduled = starts_due and sendings.all_changes(before.sendings, (id, _, new_time) => {
+      time = new_time else return true
+      notices.get(id) is some(notice) and time <= notice.send_by
+    })
 
     kept_schedule = tx.keeps_rule("a notice is due to be sent by its final date", is_scheduled)
     proved require kept_schedule
@@ -287,12 +287,13 @@ pub State is saved_state.Stored {
     kept_open = tx.keeps_rule("a notice is only removed once it has nothing to send", was_finished)
     proved require kept_open
 
-    goes_whole = notices.all_changes(before.notices, (id, _, new_row) => {
+    starts_clearing = notices.all_changes(before.notices, (id, _, new_row) => {
       new_row is not none or (removals.has(id) and not decisions.has(id))
     })
-      and removals.all_changes(before.removals, (id, _, new_time) => {
-        new_time is not none or not after.has_rows_under(id)
-      })
+
+    goes_whole = starts_clearing and removals.all_changes(before.removals, (id, _, new_time) => {
+      new_time is not none or not after.has_rows_under(id)
+    })
 
     kept_whole = tx.keeps_rule("a removed notice is cleared until no row is left", goes_whole)
     proved require kept_whole
