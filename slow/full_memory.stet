@@ -1,6 +1,6 @@
-// Fills the built server's memory with finished notices, and then makes room by removing half of
-// them. It takes about four minutes, since a notice is open for over one. README.md says how to run
-// it.
+// Fills the built server's memory until a post is refused, and again until sendings are stuck, and
+// each time makes room by removing notices. It takes about four minutes, since a notice is open for
+// over one. README.md says how to run it.
 import exec
 import json { Json }
 import web
@@ -14,50 +14,57 @@ fn post_notice(author: web.Client, waiting_period: Duration) -> Text? {
     .put("wait_seconds", waiting_period.seconds())
     .put("send_by", Clock.now() + waiting_period + 62s)
     .finish()
-  sent = author.send("/notices", web.Request { method: "POST", body: :json(body) })
-  if sent.status() is some(503 | 507) { return none }
-  :response(response) = sent else panic("a post got no reply")
-  json.parse(response.body).at("id").text()
+  call = web.Request { method: "POST", body: :json(body) }
+  sent = author.send("/notices", call)
+  if sent.status() is some(500 | 503 | 507) { return none }
+  json.parse(sent.require_success(call).body).at("id").text()
 }
 
 fn is_overdue(author: web.Client, id: Str) -> Bool {
   author.get_json<json.Tree>("/notices/{id}").at("is_overdue").bool()
 }
 
-fn post_until_refused(author: web.Client) -> List<Text> {
+fn post_until_refused(author: web.Client, waiting_period: Duration, pause: Duration) -> List<Text> {
   var ids = List<Text>()
-  while post_notice(author, 1s) is some(id) {
+  while post_notice(author, waiting_period) is some(id) {
     ids.push(id)
     if ids.size > 100 { panic("memory never filled") }
-    _ = Timer.sleep(1500ms)
+    _ = Timer.sleep(pause)
   }
 
+  // Wait until they're all past their final dates.
+  _ = Timer.sleep(waiting_period + 63s)
   ids
 }
 
-fn main() {
-  server = start([exec.EnvVar { name: "STET_MEMORY", value: "400M" }])
-  put_roster(team_size: 4)
-  author = signed_in("author")
-
-  // These fall due when memory is full.
-  waiting = List.filled_by(12, _ => post_notice(author, 60s) else panic("refused too soon"))
-  overdue_at = Clock.now() + 60s + 62s
-  finished = post_until_refused(author)
-  _ = Timer.sleep(overdue_at - Clock.now())
-  if not waiting.any(id => is_overdue(author, id)) { panic("no sending was shown as stuck") }
-
-  for id in finished[..finished.size / 2] {
+fn remove_all(ids: [Text]) {
+  for id in ids {
     status = admin().send("/notices/{id}", web.Request { method: "DELETE" }).status()
     if status != some(204) { panic("a removal was refused") }
   }
+}
 
+fn main() {
+  server = start([exec.EnvVar { name: "STET_MEMORY", value: "200M" }])
+  put_roster(team_size: 4)
+  author = signed_in("author")
+
+  // Each of these is sent before the next is posted.
+  finished = post_until_refused(author, 1s, pause: 1200ms)
+  remove_all(finished[..finished.size / 2])
   new = post_notice(author, 1s) else panic("the removals made no room for a new notice")
-  for id in [new] + waiting {
+  wait_until_all_have_it(author, new, 10s)
+
+  // These fill memory before any of them is due, so there's no room to send them all.
+  burst = post_until_refused(author, 20s, pause: 0s)
+  stuck = burst.filter(id => is_overdue(author, id))
+  if stuck.is_empty() { panic("no sending was shown as stuck") }
+  remove_all(finished[finished.size / 2..] + burst.filter(id => not stuck.has(id)))
+  for id in stuck {
     wait_until_all_have_it(author, id, 70s)
     if is_overdue(author, id) { panic("a sending that was made is still overdue") }
   }
 
   if exec.stop(server, :term, 10s) is not :exited(0) { panic("the server didn't stop cleanly") }
-  Console.print("passed, with {finished.size} notices")
+  Console.print("passed, with {finished.size} finished notices and {stuck.size} stuck")
 }

@@ -28,47 +28,71 @@ fn show(reader: InboxReader, request: Request, wanted: Wanted) -> Page<Message> 
 pub fn inbox(state: State, employee: Text, wanted: Wanted) -> Page<Message> {
   claim succeeds == state.staff.has(employee)
   claim if succeeds {
-    is_page_of(state, employee, notices_of(state, employee), wanted, result)
+    is_page_of(state, employee, notices_of(state, employee, wanted.from), wanted.limit, result)
   }
 
   if not state.staff.has(employee) { fail error.not_found() }
-  ids = notices_of(state, employee)
-  start = if is_notice_id(wanted.from) { ids.count(id => id > wanted.from) } else { 0 }
-  end = min(start + wanted.limit, ids.size)
-  Page { items: ids[start..end].map(id => message(state, employee, id)), next: ids.get(end) }
-}
-
-fn is_notice_id(text: Str) -> Bool {
-  text.size == 32 and text.bytes.all(c => c is '0'..='9' | 'a'..='f')
+  ids = first_notices_of(state, employee, wanted.from, wanted.limit + 1)
+  items = ids.first_items(wanted.limit).map(id => message(state, employee, id))
+  Page { items, next: ids.get(wanted.limit) }
 }
 
 spec fn is_page_of(
   state: State,
   employee: Text,
   ids: [Text],
-  wanted: Wanted,
+  limit: Int,
   page: Page<Message>,
 ) -> Bool {
-  start = if is_notice_id(wanted.from) { ids.count(id => id > wanted.from) } else { 0 }
-  page.items.size == min(wanted.limit, ids.size - start)
-    and page.next == ids.get(start + wanted.limit)
-    and every at, item in page.items { saved_message(state, employee, ids[start + at]) == item }
+  page.items.size == min(limit, ids.size)
+    and page.next == ids.get(limit)
+    and every at, item in page.items { saved_message(state, employee, ids[at]) == item }
 }
 
-// The ids of all the notices that someone has got, newest first. A removed notice's deliveries
-// outlast it for a moment, and don't count.
-pub fn notices_of(state: State, employee: Text) -> List<Text> {
-  claim every id: Text { result.has(id) == has_message(state, employee, id) }
+// The ids of all the notices that someone has got, from the cursor on, newest first.
+pub spec fn notices_of(state: State, employee: Text, from: Text) -> List<Text> {
+  claim every id: Text {
+    result.has(id) == (has_message(state, employee, id) and is_from(id, from))
+  }
+
   claim result.strictly_sorted((one, other) => one > other)
 
-  keys = state.deliveries.all_with_key(it => it.employee, employee).reversed().keys()
-  prove every key in keys { key.1 == employee and state.deliveries.has(key) }
-
-  keys.map(key => key.0).filter(id => state.notices.has(id))
+  newest_first(state).filter(id => is_from(id, from) and state.deliveries.has((id, employee)))
 }
 
+// A removed notice's deliveries outlast it for a moment, and don't count.
 pub spec fn has_message(state: State, employee: Text, id: Text) -> Bool {
   state.deliveries.has((id, employee)) and state.notices.has(id)
+}
+
+fn first_notices_of(state: State, employee: Text, from: Text, count: Size) -> List<Text> {
+  claim result == notices_of(state, employee, from).first_items(count)
+
+  var found = List<Text>()
+  ids = state.notices.all().reversed().keys()
+  proof same_members_sorted(ids, newest_first(state), (one, other) => one > other)
+  for done, id in ids {
+    invariant found.size <= count
+    invariant found == ids[..done].filter(
+      earlier => is_from(earlier, from) and state.deliveries.has((earlier, employee))
+    )
+
+    if found.size == count { break }
+    if is_from(id, from) and state.deliveries.has((id, employee)) { found.push(id) }
+  }
+
+  found
+}
+
+spec fn newest_first(state: State) -> List<Text> {
+  claim every id: Text { result.has(id) == state.notices.has(id) }
+  claim result.strictly_sorted((one, other) => one > other)
+
+  state.notices.entries().map(row => row.0).reversed()
+}
+
+fn is_from(id: Text, cursor: Text) -> Bool {
+  id <= cursor or cursor.size != 32 or not cursor.bytes.all(c => c is '0'..='9' | 'a'..='f')
 }
 
 fn message(state: State, employee: Text, id: Text) -> Message {

@@ -86,12 +86,6 @@ pub data Delivery { team: Text, wording: Size, at: Moment }
 // A notice's id, and then a team's name or an employee's id.
 pub type UnderNotice = (Text, Text)
 
-pub data DeliveryIndexes { employee: store.Index<Text> }
-
-pub DeliveryIndexes is store.Indexes<UnderNotice, Delivery> {
-  fn add_keys(edit self, key: UnderNotice, _delivery: Delivery) { @employee.add(key.1) }
-}
-
 pub data Decision { verdict: Verdict, at: Moment }
 
 pub data SendingIndexes { due: store.Due }
@@ -111,8 +105,10 @@ pub type State {
   pub staff: store.Table<Text, Employee> = store.Table(),  // by employee id
   pub notices: store.Table<Text, Notice> = store.Table(),  // by id
   pub trial_teams: store.Table<UnderNotice, TrialTeam> = store.Table(),
-  pub deliveries: store.Table<UnderNotice, Delivery, store.InMemory, DeliveryIndexes> =
-    store.Table(),
+
+  // This has no index by employee. One would mix all notices' rows in memory, so that a sending had
+  // to copy the whole of it, and removing a notice freed little.
+  pub deliveries: store.Table<UnderNotice, Delivery> = store.Table(),
   pub completions: store.Table<UnderNotice, Moment> = store.Table(),  // the earliest on record
   pub decisions: store.Table<Text, Decision> = store.Table(),         // by notice
 
