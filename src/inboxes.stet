@@ -91,7 +91,11 @@ spec fn newest_first(state: State) -> List<Text> {
   state.notices.entries().map(row => row.0).reversed()
 }
 
+// Whether a notice is at the cursor or older. Ids have 32 hex digits.
 fn is_from(id: Text, cursor: Text) -> Bool {
+  // The inbox and its claims both call this, so only this claim would notice it hiding a message.
+  claim if cursor == "" or id <= cursor { result }
+
   id <= cursor or cursor.size != 32 or not cursor.bytes.all(c => c is '0'..='9' | 'a'..='f')
 }
 

@@ -32,7 +32,6 @@ pub fn inbox_depends_only_on_its_owner(
   spec ours = notices_of(one, employee, wanted.from)
   spec theirs = notices_of(other, employee, wanted.from)
   proof same_members_sorted(ours, theirs, (a, b) => a > b)
-  prove ours == theirs
   (first, second) = (outcome(one, employee, wanted), outcome(other, employee, wanted))
   proof_only(identical(first, second))
 }

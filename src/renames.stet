@@ -116,6 +116,7 @@ pub fn former_names(state: State, notice: Text, with_verdict: Bool) -> Map<Text,
   prove every other: Text { by_team.has(other) or members_of(state, other).size == 0 }
 
   for team, members in by_team {
+    // Each team that's done has its right name, and the rest have none yet.
     invariant every other: Text {
       if _rest.has(other) {
         not names.has(other)

@@ -105,6 +105,8 @@ fn deliveries_of(state: State, id: Text) -> List<Row> {
   prove every row in rows { saved.has(row) }
   prove every row in saved { row.0.0 == id and state.deliveries.row(row.0) == row.1 }
   prove every row in saved { rows.has(row) }
+
+  // They have the same rows, and are both in order, so they're equal.
   prove rows.strictly_sorted((a, b) => a.0 < b.0)
   prove saved.strictly_sorted((a, b) => a.0 < b.0)
   proof same_members_sorted(rows, saved, (a, b) => a.0 < b.0)
