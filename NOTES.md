@@ -1,7 +1,7 @@
 # Notes
 
 ## Open questions
-- **Should a post be refused unless there's room to send it?** Today it isn't, so a burst of posts can fill memory with notices that are all stuck. None of those may be removed, and if there's no finished one either, only a higher `STET_MEMORY` gets them out.
+- **Should the quiet period allow a little slack?** It runs between the moments of sending, as the ticket says, and a sending can be a few milliseconds late. So of two reminders that are set exactly `quiet_seconds` apart, the second may skip everyone whom the first reached.
 
 ## Rules that must always hold
 1. Teammates get the same wording.
@@ -13,11 +13,16 @@
 7. An employee can't read anyone else's inbox, learn anything of anyone else from a reply, or say who has done the task.
 8. Everyone on the roster whose record is withdrawn by `send_by` gets the notice, once only, unless a new record says that they're done.
 9. A record only goes, or moves later, by a technician's withdrawal or with its whole notice. Uploads keep the earliest.
-10. Removing a notice never costs anyone a sending, and changes nothing of any other notice.
+10. Removing a notice never costs anyone a sending or a reminder, and changes nothing of any other notice.
+11. Each reminder reaches exactly those who are due it, once, even across a crash. They're the people on the roster who have the notice and no record as it's sent, and got neither the notice nor a reminder of it less than `quiet_seconds` before.
+12. A reminder never reaches someone who's recorded as done. It never goes before its time, the verdict, a sending of its notice that's due, or a reminder that's ahead of it in the report.
+13. A reminder delivers the notice to nobody. It changes nobody's wording or time of delivery, and no record or verdict.
+14. Paging through an inbox never repeats a message, and only misses one that was removed, or reached the top, meanwhile.
 
 ## Other rules
+- A post isn't refused for lack of room to send it later. So a burst of posts can fill memory with notices that are all stuck, and then only a higher `STET_MEMORY` gets them out.
 - A notice can't be edited, or called off while it's open. It's still open at the very moment of `send_by`.
-- For a day, a write that's repeated with its `idempotency-key` gets its first reply, even if its notice has been removed since. But a removal goes ahead without its key if there's no room for that, and its repeat then gets 404.
+- For a day, a write that's repeated with its `idempotency-key` gets its first reply, even if its notice has been removed since. But a removal, or a reminder's cancellation, goes ahead without its key if there's no room for that, and its repeat then gets 404.
 - Someone who changes teams after delivery keeps what they got, and counts for the team that they got it in. Anyone who hasn't got the notice yet gets their new team's wording.
 - Teams have no ids, so a renamed team is recognized by its people. Those who need the notice get the wording that most of their teammates have, and a tie goes to the wording for the team's name. But when the trial ends, a team where more need the notice than have it goes by its name, so that one person who moves can't bring a losing wording to a large team. README.md gives the two limits of this.
 - A winner need only beat the default, and not every other wording.
@@ -31,5 +36,10 @@
 - Someone who gets their teammates' wording, and not the one for their team's name, is listed in a notice's deliveries under the name that one of those got it by.
 - Someone who leaves the roster gets no more notices, and still counts in any trial that they were in.
 - A withdrawal after `send_by` starts no sending, but one that's still waiting to be made reaches that person too.
-- If the notice that an inbox's cursor names has been removed, the page begins with the next older one.
+- An inbox's cursor is a place in its order. If the message that was there has been removed or reminded, the page begins with the next older one.
+- A reminder whose `at` was missing or past shows the time that it was scheduled as its `at`.
+- Reminders that have been sent count toward a notice's ten. One that's both too early and one too many is `trial_running`.
+- Someone whose last arrival was exactly `quiet_seconds` ago is reminded.
+- If the clock is set back, an arrival that now lies in the future counts as just now, and a reminder doesn't move a message's latest arrival back.
+- A blank `?status=`, `?team=` or `?site=` filters nothing.
 - An empty roster is refused.
