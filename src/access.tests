@@ -19,6 +19,7 @@ const who_may: List<(Str, Str, Str)> = [
   ("DELETE", "/notices/x", "admin"),
   ("GET", "/notices/x/teams", desk_roles),
   ("GET", "/notices/x/deliveries", desk_roles),
+  ("GET", "/notices/x/people", desk_roles),
   ("POST", "/notices/x/completions", "technician"),
   ("POST", "/notices/x/withdrawals", "technician"),
   ("GET", "/inboxes/t0-0", "portal employee"),

@@ -31,6 +31,7 @@ import ./access
 import ./completions
 import ./inboxes
 import ./notices
+import ./people
 import ./privacy
 import ./removals
 import ./roster
@@ -42,6 +43,7 @@ fn add_routes(edit router: http.Router<Text>) {
   roster.add_routes(edit router)
   tokens.add_routes(edit router)
   notices.add_routes(edit router)
+  people.add_routes(edit router)
   inboxes.add_routes(edit router)
   completions.add_routes(edit router)
   removals.add_routes(edit router)

@@ -94,3 +94,55 @@ pub fn ServiceDesk.withdraw(self, id: Str, employees: [Text]) -> Reply {
   body = json.object().put("employees", employees).finish()
   @technician.post("/notices/{id}/withdrawals", body)
 }
+
+// Twenty teams of four, with ten in Leeds and ten in York.
+pub fn two_sites() -> List<Team> {
+  var teams = even_teams(20, 4)
+  for at, edit team in teams {
+    team.site = if at < 10 { "Leeds" } else { "York" }
+  }
+
+  teams
+}
+
+// `inside` has the 24 people in the trial, and `outside` has the other 56.
+pub data Trial {
+  desk: ServiceDesk,
+  id: Text,
+  ends: Moment,
+  inside: List<Text>,
+  outside: List<Text>,
+}
+
+pub fn start_trial(draft: Draft = Draft {}) -> Trial {
+  desk = open_desk(two_sites())
+  posted = desk.post(Draft { ..draft, trial_percent: 30 })
+  id = posted.text_at("id")
+  inside = deliveries(desk, id).map(row => row.employee)
+  outside = two_sites().flat_map(team => team.members).filter(person => not inside.has(person))
+  ends = json.try_decode<Moment>(posted.json_at("trial_ends")) else panic("unreadable time")
+  Trial { desk, id, ends, inside, outside }
+}
+
+// `path` has to have a query already.
+pub fn all_pages<Item: Json + Owned>(client: TestClient, path: Str) -> List<List<Item>> {
+  var pages = List<List<Item>>(), from = ""
+  loop {
+    reply = client.get("{path}&from={from}")
+    pages.push(json.try_decode<List<Item>>(reply.json_at("items")) else panic("unreadable items"))
+    if reply.json_at("next") == "null" { return pages }
+    from = reply.text_at("next")
+  }
+}
+
+pub data Person is Json {
+  employee: Text,
+  team: Text,
+  site: Text,
+  status: Text,
+  completed_at: Moment?,
+}
+
+pub fn people(desk: ServiceDesk, id: Str, filter: Str = "") -> List<Person> {
+  all_pages<Person>(desk.author, "/notices/{id}/people?{filter}").flat_map(page => page)
+}

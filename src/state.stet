@@ -134,6 +134,19 @@ pub fn State.needs_notice(self, notice: Str, employee: Str) -> Bool {
   not @deliveries.has((notice, employee)) and not @completions.has((notice, employee))
 }
 
+pub type Status = done | left_out | not_done | unsent
+
+table status_of(has_notice: Bool, has_record: Bool) -> Status {
+  true  | true  => :done
+  false | true  => :left_out
+  true  | false => :not_done
+  false | false => :unsent
+}
+
+pub fn State.status(self, notice: Str, employee: Str) -> Status {
+  status_of(@deliveries.has((notice, employee)), @completions.has((notice, employee)))
+}
+
 pub fn State.would_miss_newcomers(self, id: Str, now: Moment) -> Bool {
   @notices.get(id) is some(notice) and now <= notice.send_by and not @sendings.has(id)
 }
