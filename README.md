@@ -71,6 +71,7 @@ Send `authorization: Bearer TOKEN`, and JSON with RFC 3339 times. An error is `{
 | `GET /notices/:id/teams` | desk | Lists the trial's teams, with their site, size, set and wording |
 | `GET /notices/:id/deliveries` | desk | Lists who got which wording and when, and when they did the task |
 | `GET /notices/:id/people` | desk | Lists everyone on today's roster by id, with `team`, `site`, `status` and `completed_at`. `status` is `done` (has the notice and a record), `left_out` (only a record), `not_done` (only the notice) or `unsent` (neither). `?status=`, `?team=` and `?site=` filter it, and combine |
+| `GET /notices/:id/progress` | desk | With `?by=team` or `?by=site`, lists today's teams or sites by `name`, with a count of each status |
 | `POST /notices/:id/completions` | technician | Saves up to 20,000 `{records: [{employee, completed_at}]}`. It lists as `rejected` those for unknown people, or dated in the future or no later than 1 January 1970, and saves the rest |
 | `POST /notices/:id/withdrawals` | technician | Removes the records of up to 20,000 `{employees: [ids]}`, and returns `{withdrawn, not_recorded}`. An id with no record, an unknown id and a repeat are `not_recorded`. A verdict that's been made stays as it is, and so does a message that's been delivered |
 | `GET /inboxes/:employee` | that employee, or a portal | Lists their notices, newest first |

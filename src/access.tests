@@ -20,6 +20,7 @@ const who_may: List<(Str, Str, Str)> = [
   ("GET", "/notices/x/teams", desk_roles),
   ("GET", "/notices/x/deliveries", desk_roles),
   ("GET", "/notices/x/people", desk_roles),
+  ("GET", "/notices/x/progress?by=team", desk_roles),
   ("POST", "/notices/x/completions", "technician"),
   ("POST", "/notices/x/withdrawals", "technician"),
   ("GET", "/inboxes/t0-0", "portal employee"),

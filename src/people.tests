@@ -11,8 +11,10 @@ fn ids(desk: ServiceDesk, id: Str, filter: Str) -> List<Text> {
 }
 
 // How many are done, left out, not done and unsent.
-fn counts(desk: ServiceDesk, id: Str) -> List<Int> {
-  ["done", "left_out", "not_done", "unsent"].map(status => ids(desk, id, "status={status}").size)
+fn counts(desk: ServiceDesk, id: Str, filter: Str = "") -> List<Int> {
+  ["done", "left_out", "not_done", "unsent"].map(
+    status => ids(desk, id, "status={status}&{filter}").size
+  )
 }
 
 test "the desk sees who's outstanding, during the wait and after the verdict" {
@@ -71,10 +73,52 @@ test "a filtered list comes in full pages" {
   })
 }
 
-test "an unknown status is refused, and an unknown notice isn't found" {
+fn progress(desk: ServiceDesk, id: Str, query: Str) -> List<Progress> {
+  all_pages<Progress>(desk.author, "/notices/{id}/progress?{query}").flat_map(page => page)
+}
+
+fn Progress.counts(self) -> List<Int> { [@done, @left_out, @not_done, @unsent] }
+
+test "progress counts each status by site and by team" {
+  with_server(() => {
+    Trial { desk, id, inside, outside, .. } = start_trial()
+    _ = desk.upload(id, [outside[0], outside[1], inside[0]].map(one => Done(one, server_time())))
+    for elapsed in [0s, 61m] {
+      wait(elapsed)
+      sites = progress(desk, id, "by=site")
+      expect sites.map(site => (site.name, site.counts().sum())) == [("Leeds", 40), ("York", 40)]
+      for site in sites { expect site.counts() == counts(desk, id, "site={site.name}") }
+
+      teams = progress(desk, id, "by=team")
+      expect teams.map(team => team.name) == two_sites().map(team => team.name).sorted()
+      for team in teams { expect team.counts() == counts(desk, id, "team={team.name}") }
+    }
+  })
+}
+
+test "progress is paged by today's names, whatever is in them" {
+  with_server(() => {
+    Trial { desk, id, .. } = start_trial()
+    var teams = two_sites()
+    for at, edit team in teams { team.name = "R&D #{at} + 100% café" }
+    _ = put_roster(teams)
+    pages = all_pages<Progress>(desk.author, "/notices/{id}/progress?by=team&limit=8")
+    expect pages.map(page => page.size) == [8, 8, 4]
+    expect pages.flat_map(page => page.map(team => team.name))
+      == teams.map(team => team.name).sorted()
+    expect desk.author.get("/notices/{id}/progress?by=site&from=nonsense").int_at("items.size") == 2
+  })
+}
+
+test "an unknown status or grouping is refused, and an unknown notice isn't found" {
   with_server(() => {
     id = start_trial().id
-    expect admin().get("/notices/{id}/people?status=late").status() == 400
-    expect admin().get("/notices/unknown/people").status() == 404
+    for list in ["people?status=late", "progress?by=floor", "progress?by=", "progress"] {
+      expect admin().get("/notices/{id}/{list}").status() == 400
+    }
+
+    for list in ["people", "progress?by=team"] {
+      expect admin().get("/notices/unknown/{list}").status() == 404
+    }
   })
 }
