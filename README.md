@@ -66,14 +66,15 @@ Send `authorization: Bearer TOKEN`, and JSON with RFC 3339 times. An error is `{
 | `GET /roster` | desk | Shows it |
 | `POST /notices` | author | Starts a trial from `{title, wordings, wait_seconds, send_by, trial_percent}`, and returns its report. It takes 2 to 8 wordings. The wait has to end a minute or more before `send_by`. `trial_percent` is the share of teams to try, and is 30 if left out |
 | `GET /notices` | desk | Lists notices, newest first, each with `is_overdue` |
-| `GET /notices/:id` | desk | The report. Its `verdict` is null until the wait ends, and then has `is_convincing`, `winner`, `sent` and each group's results. `is_overdue` is true while a sending has been due for over 60 seconds and hasn't been made |
-| `DELETE /notices/:id` | admin | Removes a notice with its teams, deliveries, records and verdict, from every list and inbox, and returns 204. It's 409 `still_open` until `send_by` has passed and no sending is left to make |
+| `GET /notices/:id` | desk | The report. Its `verdict` is null until the wait ends, and then has `is_convincing`, `winner`, `sent` and each group's results. `reminders` lists those in order of `at`, and then of scheduling. `is_overdue` is true while a sending has been due for over 60 seconds and hasn't been made |
+| `DELETE /notices/:id` | admin | Removes a notice with its teams, deliveries, records, verdict and reminders, from every list and inbox, and returns 204. It's 409 `still_open` until `send_by` has passed and no sending or reminder is left to make |
 | `GET /notices/:id/teams` | desk | Lists the trial's teams, with their site, size, set and wording |
 | `GET /notices/:id/deliveries` | desk | Lists who got which wording and when, and when they did the task |
 | `GET /notices/:id/people` | desk | Lists everyone on today's roster by id, with `team`, `site`, `status` and `completed_at`. `status` is `done` (has the notice and a record), `left_out` (only a record), `not_done` (only the notice) or `unsent` (neither). `?status=`, `?team=` and `?site=` filter it, and combine |
 | `GET /notices/:id/progress` | desk | With `?by=team` or `?by=site`, lists today's teams or sites by `name`, with a count of each status |
 | `POST /notices/:id/completions` | technician | Saves up to 20,000 `{records: [{employee, completed_at}]}`. It lists as `rejected` those for unknown people, or dated in the future or no later than 1 January 1970, and saves the rest |
 | `POST /notices/:id/withdrawals` | technician | Removes the records of up to 20,000 `{employees: [ids]}`, and returns `{withdrawn, not_recorded}`. An id with no record, an unknown id and a repeat are `not_recorded`. A verdict that's been made stays as it is, and so does a message that's been delivered |
+| `POST /notices/:id/reminders` | author | Schedules a reminder from `{at, quiet_seconds}`, and returns `{id, at, quiet_seconds, sent_at, reminded}`, of which the last two are null until it's sent. An `at` that's missing or past means now, and `quiet_seconds` is 43,200 if left out. It's 409 `trial_running` for an `at` before the wait's end, and 409 `too_many_reminders` if the notice has ten |
 | `GET /inboxes/:employee` | that employee, or a portal | Lists their notices, newest first |
 | `GET /healthz` | anyone | Says whether the server is ready |
 

@@ -30,10 +30,12 @@ fn permit(caller: SignedIn<Text>, roles: [Role]) {
   if not roles.any(role => role.code == caller.role) { fail error.forbidden(code: "not_allowed") }
 }
 
-// `State.rules` asks these two, so that no later route can let someone else do the same.
+// `State.rules` asks these, so that no later route can let someone else do the same.
 pub fn may_record_completions(role_code: Int) -> Bool { role_code == Role.technician.code }
 
 pub fn may_remove_notices(role_code: Int) -> Bool { role_code == Role.admin.code }
+
+pub fn may_schedule_reminders(role_code: Int) -> Bool { role_code == Role.author.code }
 
 pub check Admin { pub caller: SignedIn<Text> }
 

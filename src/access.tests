@@ -23,6 +23,7 @@ const who_may: List<(Str, Str, Str)> = [
   ("GET", "/notices/x/progress?by=team", desk_roles),
   ("POST", "/notices/x/completions", "technician"),
   ("POST", "/notices/x/withdrawals", "technician"),
+  ("POST", "/notices/x/reminders", "author"),
   ("GET", "/inboxes/t0-0", "portal employee"),
   ("GET", "/inboxes/t1-0", "portal"),
 ]
@@ -55,6 +56,7 @@ fn set_up_company(name: Str) -> Customer {
   wait(1s)
   _ = desk.upload(id, [Done("t0-0", server_time()), Done("t1-0", server_time())])
   _ = desk.withdraw(id, ["t1-0"])
+  _ = desk.remind(id, server_time() + 1m, 0)
   Customer { people: [admin(), desk.author, desk.technician, signed_in("portal", name)] }
 }
 

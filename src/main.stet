@@ -33,6 +33,7 @@ import ./inboxes
 import ./notices
 import ./people
 import ./privacy
+import ./reminders
 import ./removals
 import ./roster
 import ./sending
@@ -46,6 +47,7 @@ fn add_routes(edit router: http.Router<Text>) {
   people.add_routes(edit router)
   inboxes.add_routes(edit router)
   completions.add_routes(edit router)
+  reminders.add_routes(edit router)
   removals.add_routes(edit router)
   router.background(sending.run)
   router.health("/healthz", () => true)

@@ -42,14 +42,18 @@ fn remove_notice(edit state: State, id: Text, now: Moment) {
   claim succeeds
     == ((old state).notices.row(id) is some(notice)
       and notice.send_by < now
-      and not (old state).sendings.has(id))
+      and not (old state).sendings.has(id)
+      and every reminder: Text {
+        if (old state).reminders.row((id, reminder)) is some(row) { row.sent is not none }
+      })
+
   claim if succeeds { not state.notices.has(id) }
   claim spares_the_rest(old state, state, id)
 
   notice = error.found(state.notices.get(id))
-  if now <= notice.send_by or state.sendings.has(id) {
+  if now <= notice.send_by or state.sendings.has(id) or state.has_unsent_reminder(id) {
     fail error.conflict(
-      "A notice can be removed once its send_by has passed and it has no sending left to make.",
+      "A notice can be removed once its send_by has passed and it has no sending or reminder left.",
       code: "still_open",
     )
   }
@@ -77,6 +81,7 @@ fn clear_some_rows(edit state: State, edit tx: Tx, id: Str) {
   _ = state.trial_teams.remove_range(:under(id), rows_at_once)
   _ = state.deliveries.remove_range(:under(id), rows_at_once)
   _ = state.completions.remove_range(:under(id), rows_at_once)
+  _ = state.reminders.remove_range(:under(id), rows_at_once)
   if state.has_rows_under(id) {
     due = state.removals.get(id) else panic("a row that's due is there")
     state.removals.put(id, due + 1ms)
@@ -100,6 +105,7 @@ spec fn spares_the_rest(before: State, after: State, id: Text) -> Bool {
       key.0 == id
         or (after.trial_teams.row(key) == before.trial_teams.row(key)
           and after.deliveries.row(key) == before.deliveries.row(key)
-          and after.completions.row(key) == before.completions.row(key))
+          and after.completions.row(key) == before.completions.row(key)
+          and after.reminders.row(key) == before.reminders.row(key))
     }
 }

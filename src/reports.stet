@@ -1,7 +1,7 @@
 // What the service desk is told about a notice and its trial.
 import error
 import json { Json }
-import ./state { sending_time, Decision, Notice, State, Wording }
+import ./state { sending_time, Decision, Notice, Reminder, State, Wording }
 import ./verdicts { Finding, Group }
 
 pub data Report {
@@ -16,6 +16,7 @@ pub data Report {
   delivered: Int,
   is_overdue: Bool,
   verdict: VerdictView?,
+  reminders: List<ReminderView>,
 }
 
 pub data VerdictView {
@@ -37,9 +38,12 @@ pub data GroupView {
   p_value: F64?,
 }
 
+pub data ReminderView { id: Text, at: Moment, quiet_seconds: Int, sent_at: Moment?, reminded: Int? }
+
 pub Report is Json { writes_null = true }
 pub VerdictView is Json { writes_null = true }
 pub GroupView is Json { writes_null = true }
+pub ReminderView is Json { writes_null = true }
 
 pub fn report(state: State, id: Str, now: Moment) -> Report {
   notice = error.found(state.notices.get(id))
@@ -55,6 +59,23 @@ pub fn report(state: State, id: Str, now: Moment) -> Report {
     delivered: state.deliveries.count_under(id),
     is_overdue: is_overdue(state, id, now),
     verdict: state.decisions.get(id).map(decision => verdict_view(notice, decision)),
+    reminders: reminder_views(state, id),
+  }
+}
+
+// Ids sort in the order that they were made.
+fn reminder_views(state: State, notice: Str) -> List<ReminderView> {
+  rows = state.reminders.all().under(notice).to_list()
+  rows.map((((_, id), reminder)) => reminder_view(id, reminder)).sorted_by(view => view.at)
+}
+
+pub fn reminder_view(id: Str, reminder: Reminder) -> ReminderView {
+  ReminderView {
+    id,
+    at: reminder.at,
+    quiet_seconds: reminder.quiet_seconds,
+    sent_at: reminder.sent?.at,
+    reminded: reminder.sent?.people,
   }
 }
 

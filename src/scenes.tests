@@ -146,3 +146,16 @@ pub data Person is Json {
 pub fn people(desk: ServiceDesk, id: Str, filter: Str = "") -> List<Person> {
   all_pages<Person>(desk.author, "/notices/{id}/people?{filter}").flat_map(page => page)
 }
+
+pub fn ServiceDesk.remind(self, id: Str, at: Moment, quiet_seconds: Int? = none) -> Reply {
+  var body = json.object().put("at", at)
+  if quiet_seconds is some(seconds) { body = body.put("quiet_seconds", seconds) }
+  @author.post("/notices/{id}/reminders", body.finish())
+}
+
+pub data ListedReminder is Json { id: Text, at: Moment, sent_at: Moment?, reminded: Int? }
+
+pub fn reminders_of(desk: ServiceDesk, id: Str) -> List<ListedReminder> {
+  listed = desk.author.get("/notices/{id}").json_at("reminders")
+  json.try_decode<List<ListedReminder>>(listed) else panic("unreadable reminders")
+}

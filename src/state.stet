@@ -83,10 +83,18 @@ pub data TrialTeam { set: Size, wording: Size, site: Text, size: Size }
 // that it had when their teammates got the notice (see renames.stet).
 pub data Delivery { team: Text, wording: Size, at: Moment }
 
-// A notice's id, and then a team's name or an employee's id.
+// A notice's id, and then a team's name, an employee's id or a reminder's.
 pub type UnderNotice = (Text, Text)
 
 pub data Decision { verdict: Verdict, at: Moment }
+
+pub const max_reminders = 10
+
+pub type QuietSeconds = Int where it >= 0
+
+// It skips those who got the notice, or a reminder of it, less than `quiet_seconds` before.
+pub data Reminder { at: Moment, quiet_seconds: QuietSeconds, sent: Sent? }
+pub data Sent { at: Moment, people: Size }
 
 pub data SendingIndexes { due: store.Due }
 
@@ -114,6 +122,8 @@ pub type State {
 
   // When each notice next goes to everyone who still needs it.
   pub sendings: store.Table<Text, Moment, store.InMemory, SendingIndexes> = store.Table(),
+
+  pub reminders: store.Table<UnderNotice, Reminder> = store.Table(),
 
   // The notices that have been removed, but whose rows are still being cleared away.
   pub removals: store.Table<Text, Moment, store.InMemory, RemovalIndexes> = store.Table(),
@@ -155,6 +165,11 @@ pub fn State.has_rows_under(self, notice: Str) -> Bool {
   @trial_teams.count_under(notice) > 0
     or @deliveries.count_under(notice) > 0
     or @completions.count_under(notice) > 0
+    or @reminders.count_under(notice) > 0
+}
+
+pub fn State.has_unsent_reminder(self, notice: Str) -> Bool {
+  @reminders.all().under(notice).values().any(reminder => reminder.sent is none)
 }
 
 pub State is saved_state.Stored {
@@ -176,6 +191,7 @@ pub State is saved_state.Stored {
       completions,
       decisions,
       sendings,
+      reminders,
       removals,
     } = after
 
@@ -288,9 +304,26 @@ pub State is saved_state.Stored {
       tx.keeps_rule("a newcomer is due each notice that's still open", reaches_newcomers)
     proved require kept_newcomers
 
+    spares_trial = reminders.all_changes(before.reminders, ((id, _), old_row, new_row) => {
+      reminder = new_row else return true
+      old_row is not none or (notices.get(id) is some(notice) and notice.trial_ends <= reminder.at)
+    })
+
+    kept_trial = tx.keeps_rule("a reminder is set for after the wait", spares_trial)
+    proved require kept_trial
+
+    by_author = reminders.all_changes(before.reminders, (_, old_row, _) => {
+      old_row is not none or access.may_schedule_reminders(tx.role)
+    })
+
+    tx.guard_rule("only an author schedules a reminder", by_author)
+
     was_finished = notices.all_changes(before.notices, (id, old_row, new_row) => {
-      new_row is not none
-        or (old_row is some(notice) and notice.send_by < tx.now and not before.sendings.has(id))
+      if new_row is not none { return true }
+      old_row is some(notice)
+        and notice.send_by < tx.now
+        and not before.sendings.has(id)
+        and not before.has_unsent_reminder(id)
     })
 
     kept_open = tx.keeps_rule("a notice is only removed once it has nothing to send", was_finished)

@@ -202,3 +202,28 @@ test "a removed notice is cleared until no row is left" {
     state.removals.remove("n")
   })
 }
+
+fn State.set_reminder(edit self, id: Str, at: Moment) {
+  @reminders.put(("n", id), Reminder { at, quiet_seconds: 0, sent: none })
+}
+
+test "a reminder is set for after the wait" {
+  expect is_allowed_by(:author, on_trial(), 0s, state => state.set_reminder("r", posted + 1h))
+  expect not is_allowed_by(:author, on_trial(), 0s, state => state.set_reminder("r", posted + 59m))
+}
+
+test "only an author schedules a reminder" {
+  role = each(Role.all)
+  expect (role is :author)
+    == is_allowed_by(role, on_trial(), 0s, state => state.set_reminder("r", posted + 1h))
+}
+
+fn with_reminder() -> State {
+  var state = after_verdict()
+  state.set_reminder("r", posted + 2h)
+  state
+}
+
+test "a notice isn't removed while it has a reminder to send" {
+  expect not is_allowed_by(:admin, with_reminder(), 3h, state => state.remove_notice())
+}
