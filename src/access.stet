@@ -37,6 +37,10 @@ pub fn may_remove_notices(role_code: Int) -> Bool { role_code == Role.admin.code
 
 pub fn may_schedule_reminders(role_code: Int) -> Bool { role_code == Role.author.code }
 
+pub fn may_cancel_reminders(role_code: Int) -> Bool {
+  role_code == Role.author.code or role_code == Role.admin.code
+}
+
 pub check Admin { pub caller: SignedIn<Text> }
 
 pub Admin is verbs.Caller<Text> {
@@ -56,6 +60,17 @@ pub Author is verbs.Caller<Text> {
   fn admit(take by: SignedIn<Text>, _given: (), edit _tx: NoDatabase) -> Author {
     permit(by, [:author])
     Author { caller: by }
+  }
+}
+
+pub check AuthorOrAdmin { pub caller: SignedIn<Text> }
+
+pub AuthorOrAdmin is verbs.Caller<Text> {
+  checks = ["author_or_admin"]
+
+  fn admit(take by: SignedIn<Text>, _given: (), edit _tx: NoDatabase) -> AuthorOrAdmin {
+    permit(by, [:author, :admin])
+    AuthorOrAdmin { caller: by }
   }
 }
 

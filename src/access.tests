@@ -24,6 +24,7 @@ const who_may: List<(Str, Str, Str)> = [
   ("POST", "/notices/x/completions", "technician"),
   ("POST", "/notices/x/withdrawals", "technician"),
   ("POST", "/notices/x/reminders", "author"),
+  ("DELETE", "/notices/x/reminders/y", "admin author"),
   ("GET", "/inboxes/t0-0", "portal employee"),
   ("GET", "/inboxes/t1-0", "portal"),
 ]

@@ -2,13 +2,15 @@
 import error
 import json { Json }
 import server/http { Request, Response }
+import server/saved_state { Tx }
 import server/verbs { Verbs }
-import ./access { Author }
+import ./access { Author, AuthorOrAdmin }
 import ./reports
-import ./state { database, max_reminders, QuietSeconds, Reminder }
+import ./state { database, max_reminders, QuietSeconds, Reminder, State }
 
 pub fn add_routes(edit router: http.Router<Text>) {
   router.write("POST /notices/:id/reminders", schedule)
+  router.write("DELETE /notices/:id/reminders/:reminder", cancel)
 }
 
 data NewReminder is Json { at: Moment?, quiet_seconds: QuietSeconds = 43_200 }
@@ -36,4 +38,29 @@ fn schedule(author: Author, request: Request, id: Str, new: NewReminder) -> Resp
     state.reminders.insert((id, reminder_id), reminder)
     http.json_of(201, reports.reminder_view(reminder_id, reminder))
   })
+}
+
+fn cancel(by: AuthorOrAdmin, request: Request, id: Str, reminder: Str) -> Response {
+  database.write(
+    request,
+    by.caller,
+    (state, tx) => cancel_now(edit state, edit tx, id, reminder),
+  ) catch error.Error { status: 507, .. } {
+    // There may be room for the cancellation, and none to remember its idempotency key.
+    database.change(by.caller, (state, tx) => cancel_now(edit state, edit tx, id, reminder))
+  }
+}
+
+fn cancel_now(edit state: State, edit tx: Tx, id: Str, reminder_id: Str) -> Response {
+  // A removed notice's reminders outlast it for a moment.
+  if not state.notices.has(id) { fail error.not_found() }
+  reminder = error.found(state.reminders.get((id, reminder_id)))
+  if reminder.sent is not none {
+    fail error.conflict("This reminder has already been sent.", code: "already_sent")
+  }
+
+  // An unsent reminder keeps its notice from being removed, which is how room is made.
+  tx.allow_when_full()
+  state.reminders.remove((id, reminder_id))
+  http.empty(204)
 }

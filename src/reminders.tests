@@ -67,15 +67,37 @@ test "a notice may have ten reminders, even if two authors ask for the last at o
 
     expect [one.status(), other.status()].sorted() == [201, 409]
     expect is_conflict(desk.remind(id, ends), "too_many_reminders")
-    expect reminders_of(desk, id).size == 10
+    listed = reminders_of(desk, id)
+    expect listed.size == 10
+
+    expect desk.author.delete("/notices/{id}/reminders/{listed[0].id}").status() == 204
+    expect desk.remind(id, ends).status() == 201
   })
 }
 
-test "an unsent reminder keeps its notice open" {
+test "an unsent reminder keeps its notice open, until an author or an admin cancels it" {
+  by_admin = each(false, true)
   with_server(() => {
     Trial { desk, id, ends, .. } = start_trial()
-    _ = desk.remind(id, ends + 168h)
+    path = "/notices/{id}/reminders/{desk.remind(id, ends + 168h).text_at("id")}"
     wait(25h)
     expect is_conflict(admin().delete("/notices/{id}"), "still_open")
+
+    client = if by_admin { admin() } else { desk.author }
+    expect client.delete(path).status() == 204 and reminders_of(desk, id).is_empty()
+    expect client.delete(path).status() == 404
+    expect admin().delete("/notices/{id}").status() == 204
+  })
+}
+
+test "a reminder is only found under its own notice" {
+  with_server(() => {
+    Trial { desk, id, ends, .. } = start_trial()
+    reminder = desk.remind(id, ends).text_at("id")
+    for notice in [desk.post(scenes.Draft {}).text_at("id"), "unknown"] {
+      expect desk.author.delete("/notices/{notice}/reminders/{reminder}").status() == 404
+    }
+
+    expect reminders_of(desk, id).size == 1
   })
 }

@@ -318,6 +318,12 @@ pub State is saved_state.Stored {
 
     tx.guard_rule("only an author schedules a reminder", by_author)
 
+    by_author_or_admin = reminders.all_changes(before.reminders, ((notice, _), _, new_row) => {
+      new_row is not none or not notices.has(notice) or access.may_cancel_reminders(tx.role)
+    })
+
+    tx.guard_rule("only an author or an admin cancels a reminder", by_author_or_admin)
+
     was_finished = notices.all_changes(before.notices, (id, old_row, new_row) => {
       if new_row is not none { return true }
       old_row is some(notice)

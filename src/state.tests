@@ -227,3 +227,9 @@ fn with_reminder() -> State {
 test "a notice isn't removed while it has a reminder to send" {
   expect not is_allowed_by(:admin, with_reminder(), 3h, state => state.remove_notice())
 }
+
+test "only an author or an admin cancels a reminder" {
+  role = each(Role.all)
+  expect (role is :author | :admin)
+    == is_allowed_by(role, with_reminder(), 1h, state => state.reminders.remove(("n", "r")))
+}
