@@ -45,6 +45,7 @@ call $ANN /inboxes/ann
 2. **Waiting.** Technicians upload records, and each person's earliest is the one that counts. A success is a task completed after delivery and within the waiting period. People who had already done it are left out of the rates. A mistaken record can be withdrawn, and it's then as if none had been uploaded.
 3. **The verdict.** When the wait ends, each wording is compared with the default, from the records uploaded by then. Later ones don't change it. Teammates act alike, so the test compares teams, set by set (a two-sided paired randomization test). A difference is convincing if `p_value` is at most 0.05 divided by the number of wordings besides the default, and the rate by people points the same way. The winner has the best rate of those that convincingly beat the default. The default wins if it convincingly beats them all.
 4. **Sending.** The winner, or else the default, goes to everyone who has neither got the notice nor done the task. People who join the roster by `send_by` get their team's wording too, even if it has been renamed. So do those whose record is withdrawn by then. If the server is down or can't save when a sending is due, it sends as soon as it can, and a verdict after `send_by` has `is_late`.
+5. **Reminding.** An author may schedule up to ten reminders, for any time from the wait's end, even after `send_by`. Each reaches everyone who's `not_done` as it's sent, except those who got the notice, or a reminder of it, less than `quiet_seconds` before. It delivers the notice to nobody. It waits for the verdict and any sending that's due, and after an outage, reminders go in the report's order. The quiet period is measured from the moment of sending, which can be a little late, so make it shorter than the gap between two reminders that should both reach people.
 
 It takes 6 sets to convince with two wordings, and 9 with eight. A report shows `sets` beside `sets_needed`, so on a small roster, raise `trial_percent` or try fewer wordings.
 
@@ -70,7 +71,7 @@ Send `authorization: Bearer TOKEN`, and JSON with RFC 3339 times. An error is `{
 | `DELETE /notices/:id` | admin | Removes a notice with its teams, deliveries, records, verdict and reminders, from every list and inbox, and returns 204. It's 409 `still_open` until `send_by` has passed and no sending or reminder is left to make |
 | `GET /notices/:id/teams` | desk | Lists the trial's teams, with their site, size, set and wording |
 | `GET /notices/:id/deliveries` | desk | Lists who got which wording and when, and when they did the task |
-| `GET /notices/:id/people` | desk | Lists everyone on today's roster by id, with `team`, `site`, `status` and `completed_at`. `status` is `done` (has the notice and a record), `left_out` (only a record), `not_done` (only the notice) or `unsent` (neither). `?status=`, `?team=` and `?site=` filter it, and combine |
+| `GET /notices/:id/people` | desk | Lists everyone on today's roster by id, with `team`, `site`, `status`, `completed_at` and how many `reminders` they've had. `status` is `done` (has the notice and a record), `left_out` (only a record), `not_done` (only the notice) or `unsent` (neither). `?status=`, `?team=` and `?site=` filter it, and combine |
 | `GET /notices/:id/progress` | desk | With `?by=team` or `?by=site`, lists today's teams or sites by `name`, with a count of each status |
 | `POST /notices/:id/completions` | technician | Saves up to 20,000 `{records: [{employee, completed_at}]}`. It lists as `rejected` those for unknown people, or dated in the future or no later than 1 January 1970, and saves the rest |
 | `POST /notices/:id/withdrawals` | technician | Removes the records of up to 20,000 `{employees: [ids]}`, and returns `{withdrawn, not_recorded}`. An id with no record, an unknown id and a repeat are `not_recorded`. A verdict that's been made stays as it is, and so does a message that's been delivered |

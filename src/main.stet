@@ -34,6 +34,7 @@ import ./notices
 import ./people
 import ./privacy
 import ./reminders
+import ./reminding
 import ./removals
 import ./roster
 import ./sending
@@ -50,6 +51,7 @@ fn add_routes(edit router: http.Router<Text>) {
   reminders.add_routes(edit router)
   removals.add_routes(edit router)
   router.background(sending.run)
+  router.background(reminding.run)
   router.health("/healthz", () => true)
 }
 

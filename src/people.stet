@@ -13,7 +13,14 @@ pub fn add_routes(edit router: http.Router<Text>) {
   router.read("GET /notices/:id/progress", show_progress)
 }
 
-data Person { employee: Text, team: Text, site: Text, status: Status, completed_at: Moment? }
+data Person {
+  employee: Text,
+  team: Text,
+  site: Text,
+  status: Status,
+  completed_at: Moment?,
+  reminders: Int,
+}
 
 Person is Json { writes_null = true }
 
@@ -36,6 +43,7 @@ fn list(_: Desk, request: Request, id: Str, filter: Filter, wanted: Wanted) -> P
         site: place.site,
         status: state.status(id, employee),
         completed_at: state.completions.get((id, employee)),
+        reminders: state.reminded.get((id, employee))?.times else 0,
       }
 
       if filter.admits(person) { person } else { none }

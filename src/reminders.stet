@@ -1,4 +1,5 @@
 // An author schedules reminders of a notice, for those who have it and haven't done its task.
+// reminding.stet sends them.
 import error
 import json { Json }
 import server/http { Request, Response }
@@ -34,7 +35,7 @@ fn schedule(author: Author, request: Request, id: Str, new: NewReminder) -> Resp
     }
 
     reminder_id = tx.new_id()
-    reminder = Reminder { at, quiet_seconds: new.quiet_seconds, sent: none }
+    reminder = Reminder { at, quiet_seconds: new.quiet_seconds, next_try: at, sent: none }
     state.reminders.insert((id, reminder_id), reminder)
     http.json_of(201, reports.reminder_view(reminder_id, reminder))
   })

@@ -82,6 +82,7 @@ fn clear_some_rows(edit state: State, edit tx: Tx, id: Str) {
   _ = state.deliveries.remove_range(:under(id), rows_at_once)
   _ = state.completions.remove_range(:under(id), rows_at_once)
   _ = state.reminders.remove_range(:under(id), rows_at_once)
+  _ = state.reminded.remove_range(:under(id), rows_at_once)
   if state.has_rows_under(id) {
     due = state.removals.get(id) else panic("a row that's due is there")
     state.removals.put(id, due + 1ms)
@@ -106,6 +107,7 @@ spec fn spares_the_rest(before: State, after: State, id: Text) -> Bool {
         or (after.trial_teams.row(key) == before.trial_teams.row(key)
           and after.deliveries.row(key) == before.deliveries.row(key)
           and after.completions.row(key) == before.completions.row(key)
-          and after.reminders.row(key) == before.reminders.row(key))
+          and after.reminders.row(key) == before.reminders.row(key)
+          and after.reminded.row(key) == before.reminded.row(key))
     }
 }

@@ -141,6 +141,7 @@ pub data Person is Json {
   site: Text,
   status: Text,
   completed_at: Moment?,
+  reminders: Int,
 }
 
 pub fn people(desk: ServiceDesk, id: Str, filter: Str = "") -> List<Person> {

@@ -71,7 +71,7 @@ pub fn run() {
 }
 
 // The verdict and the deliveries are one change, so a crash can't leave a notice half sent.
-fn send(edit state: State, edit tx: Tx, id: Str) {
+pub fn send(edit state: State, edit tx: Tx, id: Str) {
   notice = state.notices.get(id) else panic("a notice outlasts its sendings")
   if not state.sendings.has(id) { panic("only a sending that's due is made") }
   with_verdict = not state.decisions.has(id)

@@ -93,8 +93,19 @@ pub const max_reminders = 10
 pub type QuietSeconds = Int where it >= 0
 
 // It skips those who got the notice, or a reminder of it, less than `quiet_seconds` before.
-pub data Reminder { at: Moment, quiet_seconds: QuietSeconds, sent: Sent? }
+// `next_try` starts as `at`, and moves a millisecond whenever it gives way (see reminding.stet).
+pub data Reminder { at: Moment, quiet_seconds: QuietSeconds, next_try: Moment, sent: Sent? }
 pub data Sent { at: Moment, people: Size }
+pub data ReminderIndexes { due: store.Due }
+
+pub ReminderIndexes is store.Indexes<UnderNotice, Reminder> {
+  fn add_keys(edit self, _key: UnderNotice, reminder: Reminder) {
+    if reminder.sent is none { @due.add(reminder.next_try) }
+  }
+}
+
+// How many reminders of a notice someone has had, and when the latest was.
+pub data Reminded { times: Size, at: Moment }
 
 pub data SendingIndexes { due: store.Due }
 
@@ -123,7 +134,9 @@ pub type State {
   // When each notice next goes to everyone who still needs it.
   pub sendings: store.Table<Text, Moment, store.InMemory, SendingIndexes> = store.Table(),
 
-  pub reminders: store.Table<UnderNotice, Reminder> = store.Table(),
+  pub reminders: store.Table<UnderNotice, Reminder, store.InMemory, ReminderIndexes> =
+    store.Table(),
+  pub reminded: store.Table<UnderNotice, Reminded> = store.Table(),  // by employee
 
   // The notices that have been removed, but whose rows are still being cleared away.
   pub removals: store.Table<Text, Moment, store.InMemory, RemovalIndexes> = store.Table(),
@@ -157,6 +170,12 @@ pub fn State.status(self, notice: Str, employee: Str) -> Status {
   status_of(@deliveries.has((notice, employee)), @completions.has((notice, employee)))
 }
 
+// When someone last got the notice, or a reminder of it.
+pub fn State.latest_arrival(self, notice: Str, employee: Str) -> Moment? {
+  delivery = try @deliveries.get((notice, employee))
+  max(delivery.at, @reminded.get((notice, employee))?.at else delivery.at)
+}
+
 pub fn State.would_miss_newcomers(self, id: Str, now: Moment) -> Bool {
   @notices.get(id) is some(notice) and now <= notice.send_by and not @sendings.has(id)
 }
@@ -166,6 +185,7 @@ pub fn State.has_rows_under(self, notice: Str) -> Bool {
     or @deliveries.count_under(notice) > 0
     or @completions.count_under(notice) > 0
     or @reminders.count_under(notice) > 0
+    or @reminded.count_under(notice) > 0
 }
 
 pub fn State.has_unsent_reminder(self, notice: Str) -> Bool {
@@ -192,6 +212,7 @@ pub State is saved_state.Stored {
       decisions,
       sendings,
       reminders,
+      reminded: _,
       removals,
     } = after
 

@@ -204,7 +204,7 @@ test "a removed notice is cleared until no row is left" {
 }
 
 fn State.set_reminder(edit self, id: Str, at: Moment) {
-  @reminders.put(("n", id), Reminder { at, quiet_seconds: 0, sent: none })
+  @reminders.put(("n", id), Reminder { at, quiet_seconds: 0, next_try: at, sent: none })
 }
 
 test "a reminder is set for after the wait" {
