@@ -67,7 +67,7 @@ Send `authorization: Bearer TOKEN`, and JSON with RFC 3339 times. An error is `{
 | `GET /roster` | desk | Shows it |
 | `POST /notices` | author | Starts a trial from `{title, wordings, wait_seconds, send_by, trial_percent}`, and returns its report. It takes 2 to 8 wordings. The wait has to end a minute or more before `send_by`. `trial_percent` is the share of teams to try, and is 30 if left out |
 | `GET /notices` | desk | Lists notices, newest first, each with `is_overdue` |
-| `GET /notices/:id` | desk | The report. Its `verdict` is null until the wait ends, and then has `is_convincing`, `winner`, `sent` and each group's results. `reminders` lists those in order of `at`, and then of scheduling. `is_overdue` is true while a sending has been due for over 60 seconds and hasn't been made |
+| `GET /notices/:id` | desk | The report. Its `verdict` is null until the wait ends, and then has `is_convincing`, `winner`, `sent` and each group's results. `reminders` lists those in order of `at`, and then of scheduling. `is_overdue` is true while a sending or a reminder has been due for over 60 seconds and hasn't been made |
 | `DELETE /notices/:id` | admin | Removes a notice with its teams, deliveries, records, verdict and reminders, from every list and inbox, and returns 204. It's 409 `still_open` until `send_by` has passed and no sending or reminder is left to make |
 | `GET /notices/:id/teams` | desk | Lists the trial's teams, with their site, size, set and wording |
 | `GET /notices/:id/deliveries` | desk | Lists who got which wording and when, and when they did the task |

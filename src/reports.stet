@@ -79,9 +79,12 @@ pub fn reminder_view(id: Str, reminder: Reminder) -> ReminderView {
   }
 }
 
-// A sending's time stays as it is while it's retried, and its row goes when it's made.
+// A sending's time stays as it is while it's retried, and its row goes when it's made. An unsent
+// reminder counts as a sending.
 pub fn is_overdue(state: State, id: Str, now: Moment) -> Bool {
-  state.sendings.get(id) is some(due) and now - due > sending_time
+  if state.sendings.get(id) is some(due) and now - due > sending_time { return true }
+  reminders = state.reminders.all().under(id).values()
+  reminders.any(reminder => reminder.sent is none and now - reminder.at > sending_time)
 }
 
 fn verdict_view(notice: Notice, decision: Decision) -> VerdictView {

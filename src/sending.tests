@@ -1,8 +1,8 @@
 import tasks
 import server/scenarios { anonymous, kill, set_disk_fault, start, wait }
 import ./scenes {
-  Done, Draft, ServiceDesk, deliveries, even_teams, open_desk, put_roster, server_time, signed_in,
-  with_server,
+  Done, Draft, ServiceDesk, deliveries, even_teams, open_desk, put_roster, reminders_of,
+  server_time, signed_in, with_server,
 }
 
 with scenarios
@@ -307,6 +307,26 @@ fn is_overdue(desk: ServiceDesk, id: Str) -> Bool {
   in_report = desk.author.get("/notices/{id}").json_at("is_overdue")
   expect desk.author.get("/notices").json_at("items.0.is_overdue") == in_report
   in_report == "true"
+}
+
+test "a reminder that can't be saved is overdue after a minute, until it's sent" {
+  with_server(() => {
+    (desk, id) = post_trial()
+    wait(2h)
+    at = server_time() + 1m
+    for delay in [0s, 0s, 1s, 168h] { _ = desk.remind(id, at + delay, 0) }
+    set_disk_fault(:full)
+    wait(at + 59s - server_time())
+    expect not is_overdue(desk, id)
+    wait(2s)
+    expect is_overdue(desk, id)
+    wait(9m)
+
+    set_disk_fault(:ok)
+    wait(65s)
+    expect not is_overdue(desk, id)
+    expect reminders_of(desk, id).map(reminder => reminder.reminded) == [48, 48, 48, none]
+  })
 }
 
 test "a sending that can't be saved is overdue after a minute, until it's made" {
