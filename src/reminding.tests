@@ -1,7 +1,8 @@
+import tasks
 import server/scenarios { kill, move_clock, start, wait }
 import ./scenes {
-  Done, Draft, ServiceDesk, Trial, admin, deliveries, people, put_roster, reminders_of, server_time,
-  start_trial, two_sites, with_server,
+  Done, Draft, ServiceDesk, Trial, admin, deliveries, even_teams, open_desk, people, put_roster,
+  reminders_of, server_time, start_trial, two_sites, with_server,
 }
 
 with scenarios
@@ -171,5 +172,68 @@ test "a reminder with no quiet period still goes after the clock is set back" {
     }
 
     expect reach(desk, id) == [0, 80, 80]
+  })
+}
+
+test "whatever fails, a reminder that's retried is scheduled once, and reaches everyone once" {
+  set_time_limit(5m)
+  with_server(() => {
+    desk = open_desk(even_teams(4, 2))
+    id = desk.post(Draft { wait_seconds: 2 }).text_at("id")
+    at = server_time() + 2s
+    retrying = ServiceDesk { ..desk, author: desk.author.with_header("idempotency-key", "chase") }
+    _ = desk.remind(id, at, 0)
+    simulate(() => {
+      _ = retrying.remind(id, at, 0)
+      wait(5s)
+    })
+
+    expect retrying.remind(id, at, 0).status() == 201
+    wait(2m)
+    expect reach(desk, id) == [8, 8] and reminded(desk, id, 2).size == 8
+  })
+}
+
+test "a reminder, its cancellation and a record may come at once" {
+  set_time_limit(5m)
+  with_server(() => {
+    desk = open_desk(even_teams(4, 2))
+    id = desk.post(Draft { wait_seconds: 1 }).text_at("id")
+    at = server_time() + 2s
+    (first, _) = (desk.remind(id, at, 0).text_at("id"), desk.remind(id, at, 0))
+    (cancel, _) = simulate(only: [], () => {
+      wait(at - server_time())
+      tasks.all(
+        () => admin().delete("/notices/{id}/reminders/{first}"),
+        () => desk.upload(id, [Done("t0-0", at)]),
+      )
+    })
+
+    wait(5s)
+    counts = reach(desk, id)
+    expect (cancel.status(), counts.size) is (204, 1) | (409, 2)
+    expect counts.all(count => count is some(7 | 8))
+    expect people(desk, id).all(person => {
+      person.reminders
+        == if person.status == "done" { counts.count(n => n == 8) } else { counts.size }
+    })
+  })
+}
+
+test "a notice isn't removed from under a reminder that's scheduled at the same time" {
+  set_time_limit(5m)
+  with_server(() => {
+    desk = open_desk(even_teams(4, 2))
+    id = desk.post(Draft { wait_seconds: 1, send_in: 62s }).text_at("id")
+    wait(63s)
+    (removal, reminder) = simulate(
+      only: [],
+      () => tasks.all(
+        () => admin().delete("/notices/{id}"),
+        () => desk.remind(id, server_time() + 1h),
+      ),
+    )
+
+    expect (removal.status(), reminder.status()) is (204, 404) | (409, 201)
   })
 }

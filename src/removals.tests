@@ -12,15 +12,18 @@ fn is_still_open(id: Str) -> Bool {
   reply.status() == 409 and reply.text_at("error") == "still_open"
 }
 
+const parts = ["", "/teams", "/deliveries", "/people", "/progress?by=site"]
+
 fn is_gone(desk: ServiceDesk, id: Str) -> Bool {
-  replies = ["", "/teams", "/deliveries"].map(part => desk.author.get("/notices/{id}{part}"))
-    + [desk.upload(id, []), desk.withdraw(id, []), admin().delete("/notices/{id}")]
+  replies = parts.map(part => desk.author.get("/notices/{id}{part}"))
+    + [desk.upload(id, []), desk.withdraw(id, []), desk.remind(id, server_time())]
+    + [admin().delete("/notices/{id}")]
   replies.all(reply => reply.status() == 404)
 }
 
 // All that the desk is shown of a notice.
 fn shown(desk: ServiceDesk, id: Str) -> List<Text> {
-  ["", "/teams", "/deliveries"].map(part => desk.author.get("/notices/{id}{part}").body)
+  parts.map(part => desk.author.get("/notices/{id}{part}").body)
 }
 
 test "a notice can be removed after its final date, and goes whole and alone" {
@@ -68,9 +71,9 @@ test "a notice whose sending is stuck can't be removed, even after its final dat
 }
 
 fn has_stored_rows(id: Str) -> Bool {
-  ["notices", "trial_teams", "deliveries", "completions", "decisions", "sendings", "removals"].any(
-    table => { stored_rows(table).any(row => row.key.contains(id)) }
-  )
+  tables =
+    "notices trial_teams deliveries completions decisions sendings reminders reminded removals"
+  tables.words().any(table => stored_rows(table).any(row => row.key.contains(id)))
 }
 
 type Which = Int where 0 <= it < 3
@@ -148,6 +151,7 @@ fn finished_notice() -> (ServiceDesk, Text) {
   desk = open_desk(even_teams(4, rows_at_once / 2 + 1))
   id = desk.post(Draft { wait_seconds: 1, send_in: 62s }).text_at("id")
   _ = desk.upload(id, [Done("t0-0", server_time())])
+  _ = desk.remind(id, server_time() + 1s, 0)
   wait(63s)
   (desk, id)
 }

@@ -212,7 +212,7 @@ pub State is saved_state.Stored {
       decisions,
       sendings,
       reminders,
-      reminded: _,
+      reminded,
       removals,
     } = after
 
@@ -344,6 +344,34 @@ pub State is saved_state.Stored {
     })
 
     tx.guard_rule("only an author or an admin cancels a reminder", by_author_or_admin)
+
+    goes_once = reminders.all_changes(before.reminders, ((notice, _), old_row, new_row) => {
+      old_row?.sent is none or (new_row is none and not notices.has(notice))
+    })
+
+    kept_once = tx.keeps_rule("a reminder that's been sent stays sent", goes_once)
+    proved require kept_once
+
+    waits = reminders.all_changes(before.reminders, ((notice, _), _, new_row) => {
+      reminder = new_row else return true
+      sent = reminder.sent else return true
+      reminder.at <= sent.at == tx.now
+        and before.decisions.has(notice)
+        and not before.sendings.has(notice)
+    })
+
+    kept_waiting =
+      tx.keeps_rule("a reminder waits for its time, the verdict and any sending", waits)
+    proved require kept_waiting
+
+    // Which of those it reaches is proved at the end.
+    spares_the_done = reminded.all_changes(before.reminded, (key, _, new_row) => {
+      if new_row is none { return not notices.has(key.0) }
+      before.decisions.has(key.0) and before.deliveries.has(key) and not completions.has(key)
+    })
+
+    kept_done = tx.keeps_rule("only those who haven't done the task are reminded", spares_the_done)
+    proved require kept_done
 
     was_finished = notices.all_changes(before.notices, (id, old_row, new_row) => {
       if new_row is not none { return true }

@@ -233,3 +233,38 @@ test "only an author or an admin cancels a reminder" {
   expect (role is :author | :admin)
     == is_allowed_by(role, with_reminder(), 1h, state => state.reminders.remove(("n", "r")))
 }
+
+fn State.mark_sent(edit self, at: Moment) {
+  _ = @reminders.update(("n", "r"), reminder => { reminder.sent = Sent { at, people: 0 } })
+}
+
+test "a reminder waits for its time, the verdict and any sending" {
+  expect is_allowed_from(with_reminder(), 2h, state => state.mark_sent(posted + 2h))
+  expect not is_allowed_from(with_reminder(), 119m, state => state.mark_sent(posted + 119m))
+  expect not is_allowed_from(with_reminder(), 119m, state => state.mark_sent(posted + 2h))
+
+  var undecided = with_reminder(), sending = with_reminder()
+  undecided.decisions.remove("n")
+  sending.sendings.insert("n", posted + 2h)
+  for before in [undecided, sending] {
+    expect not is_allowed_from(before, 2h, state => state.mark_sent(posted + 2h))
+  }
+}
+
+test "a reminder that's been sent stays sent" {
+  var sent = with_reminder()
+  sent.mark_sent(posted + 2h)
+  expect not is_allowed_by(:author, sent, 3h, state => state.mark_sent(posted + 3h))
+  expect not is_allowed_by(:author, sent, 3h, state => state.set_reminder("r", posted + 2h))
+  expect not is_allowed_by(:author, sent, 3h, state => state.reminders.remove(("n", "r")))
+}
+
+fn State.remind(edit self, employee: Str) {
+  @reminded.put(("n", employee), Reminded { times: 1, at: posted + 2h })
+}
+
+test "only those who haven't done the task are reminded" {
+  expect is_allowed_from(with_reminder(), 2h, state => state.remind("bo"))
+  expect not is_allowed_from(with_reminder(), 2h, state => state.remind("ann"))
+  expect not is_allowed_from(with_reminder(), 2h, state => state.remind("stranger"))
+}
