@@ -9,13 +9,17 @@ import ./state { database, State }
 
 pub fn add_routes(edit router: http.Router<Text>) { router.read("GET /inboxes/:employee", show) }
 
-pub data Message is Json {
+pub data Message {
   notice: Text,
   subject: Text,
   body: Text,
   delivered_at: Moment,
   is_done: Bool,
+  reminders: Int,
+  reminded_at: Moment?,
 }
+
+pub Message is Json { writes_null = true }
 
 // privacy.stet has a proof about `inbox`, so put any new logic there and not in this handler.
 fn show(reader: InboxReader, request: Request, wanted: Wanted) -> Page<Message> {
@@ -105,12 +109,15 @@ fn message(state: State, employee: Text, id: Text) -> Message {
   delivery = state.deliveries.get((id, employee)) else panic("the id came from this table")
   notice = state.notices.get(id) else panic("removed notices were left out")
   wording = notice.wordings[delivery.wording]
+  reminded = state.reminded.get((id, employee))
   Message {
     notice: id,
     subject: wording.subject,
     body: wording.body,
     delivered_at: delivery.at,
     is_done: state.completions.has((id, employee)),
+    reminders: reminded?.times else 0,
+    reminded_at: reminded?.at,
   }
 }
 
@@ -125,5 +132,7 @@ pub spec fn saved_message(state: State, employee: Text, id: Text) -> Message? {
     body: wording.body,
     delivered_at: delivery.at,
     is_done: state.completions.row((id, employee)) is not none,
+    reminders: state.reminded.row((id, employee))?.times else 0,
+    reminded_at: state.reminded.row((id, employee))?.at,
   }
 }

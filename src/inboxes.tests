@@ -1,8 +1,8 @@
 import server/scenarios { anonymous, wait }
 import server/two_worlds
 import ./scenes {
-  Done, Draft, admin, server_time, deliveries, even_teams, open_desk, put_roster, signed_in,
-  with_server,
+  Done, Draft, Trial, admin, server_time, deliveries, even_teams, open_desk, put_roster,
+  reminders_of, signed_in, start_trial, with_server,
 }
 
 with scenarios
@@ -71,6 +71,29 @@ test "an inbox comes a page at a time, and an unknown cursor gets the first" {
   })
 }
 
+test "someone who's reminded still has one message, which counts their reminders" {
+  with_server(() => {
+    Trial { desk, id, inside, outside, .. } = start_trial()
+    (ann, bo, di, portal) = (outside[0], inside[0], inside[1], signed_in("portal"))
+    _ = desk.upload(id, [Done(ann, server_time()), Done(bo, server_time())])
+    wait(61m)
+    before = portal.get("/inboxes/{di}").body
+    for times in 1..=2 {
+      _ = desk.remind(id, server_time(), 0)
+      wait(1s)
+      sent_at = reminders_of(desk, id)[times - 1].sent_at else panic("it wasn't sent")
+      expect portal.get("/inboxes/{di}").body == before.replace(
+        `"reminders":0,"reminded_at":null`,
+        "\"reminders\":{times},\"reminded_at\":\"{sent_at}\"",
+      )
+    }
+
+    expect portal.get("/inboxes/{di}").int_at("items.0.reminders") == 2
+    expect portal.get("/inboxes/{bo}").contains(`"reminders":0,"reminded_at":null`)
+    expect portal.get("/inboxes/{ann}").int_at("items.size") == 0
+  })
+}
+
 // These cover what the proof in privacy.stet leaves out: signing in, and every other route.
 test "an employee can't tell whether others have done the task, or how the trial came out" {
   set_time_limit(5m)
@@ -84,6 +107,20 @@ test "an employee can't tell whether others have done the task, or how the trial
     _ = worlds.secretly(owner: desk.author, outsiders, () => desk.upload(id, records))
     wait(10s)
     worlds.also_get(["/inboxes/t0-0?limit=1", "/inboxes/t0-1"])
+  })
+}
+
+test "an employee can't tell who else has been reminded" {
+  set_time_limit(5m)
+  two_worlds.run(with_server, worlds => {
+    desk = open_desk(even_teams(2, 1))
+    ids = List.filled_by(2, _ => desk.post(Draft { wait_seconds: 1 }).text_at("id"))
+    outsiders = [signed_in("employee", "t0-0"), anonymous()]
+    _ = desk.upload(ids[0], [Done("t0-0", server_time())])
+    wait(2s)
+    _ = worlds.secretly(owner: desk.author, outsiders, () => desk.remind(ids[0], server_time(), 0))
+    wait(1s)
+    worlds.also_get(["/inboxes/t0-0?limit=1", "/inboxes/t1-0"])
   })
 }
 
