@@ -77,7 +77,7 @@ Send `authorization: Bearer TOKEN`, and JSON with RFC 3339 times. An error is `{
 | `POST /notices/:id/withdrawals` | technician | Removes the records of up to 20,000 `{employees: [ids]}`, and returns `{withdrawn, not_recorded}`. An id with no record, an unknown id and a repeat are `not_recorded`. A verdict that's been made stays as it is, and so does a message that's been delivered |
 | `POST /notices/:id/reminders` | author | Schedules a reminder from `{at, quiet_seconds}`, and returns `{id, at, quiet_seconds, sent_at, reminded}`, of which the last two are null until it's sent. An `at` that's missing or past means now, and `quiet_seconds` is 43,200 if left out. It's 409 `trial_running` for an `at` before the wait's end, and 409 `too_many_reminders` if the notice has ten |
 | `DELETE /notices/:id/reminders/:reminder` | author or admin | Cancels a reminder, even when memory is full, and returns 204. It's 409 `already_sent` once it's been sent |
-| `GET /inboxes/:employee` | that employee, or a portal | Lists their notices, newest first. Each has how many `reminders` they've had, and `reminded_at` for the latest |
+| `GET /inboxes/:employee` | that employee, or a portal | Lists their notices by latest arrival, whether delivery or reminder, newest first, and the later posted first on a tie. Each has how many `reminders` they've had, and `reminded_at` for the latest |
 | `GET /healthz` | anyone | Says whether the server is ready |
 
 "Desk" is any admin, author or technician.

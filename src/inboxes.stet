@@ -26,42 +26,56 @@ fn show(reader: InboxReader, request: Request, wanted: Wanted) -> Page<Message> 
   database.read(request, state => inbox(state, reader.employee, wanted))
 }
 
-// The store's own `page` isn't used, since a proof can't tell which rows it picks. The cursor is
-// the id of the page's first notice. If that has been removed, the page begins with the next older
-// one. Anything but an id gets the first page.
+// A message's latest arrival, and then its notice's id. An inbox has the greatest first. A place
+// only ever moves up, so a message that paging has passed never comes again.
+pub type Place = (Moment, Text)
+
+// The cursor is the place of the page's first message. If that has been removed or has moved up,
+// the page begins with the next older one. Anything but a cursor gets the first page.
 pub fn inbox(state: State, employee: Text, wanted: Wanted) -> Page<Message> {
   claim succeeds == state.staff.has(employee)
   claim if succeeds {
-    is_page_of(state, employee, notices_of(state, employee, wanted.from), wanted.limit, result)
+    is_page_of(
+      state,
+      employee,
+      saved_places(state, employee, read_cursor(wanted.from)),
+      wanted.limit,
+      result,
+    )
   }
 
   if not state.staff.has(employee) { fail error.not_found() }
-  ids = first_notices_of(state, employee, wanted.from, wanted.limit + 1)
-  items = ids.first_items(wanted.limit).map(id => message(state, employee, id))
-  Page { items, next: ids.get(wanted.limit) }
+  places = places_of(state, employee, read_cursor(wanted.from))
+  items = places.first_items(wanted.limit).map(place => message(state, employee, place.1))
+  Page { items, next: places.get(wanted.limit).map(cursor) }
 }
 
 spec fn is_page_of(
   state: State,
   employee: Text,
-  ids: [Text],
+  places: [Place],
   limit: Int,
   page: Page<Message>,
 ) -> Bool {
-  page.items.size == min(limit, ids.size)
-    and page.next == ids.get(limit)
-    and every at, item in page.items { saved_message(state, employee, ids[at]) == item }
+  page.items.size == min(limit, places.size)
+    and page.next == places.get(limit).map(cursor)
+    and every at, item in page.items { saved_message(state, employee, places[at].1) == item }
 }
 
-// The ids of all the notices that someone has got, from the cursor on, newest first.
-pub spec fn notices_of(state: State, employee: Text, from: Text) -> List<Text> {
-  claim every id: Text {
-    result.has(id) == (has_message(state, employee, id) and is_from(id, from))
+// The places of all the messages that someone has, from the cursor on, newest first.
+pub spec fn saved_places(state: State, employee: Text, from: Place?) -> List<Place> {
+  claim every place: Place {
+    result.has(place)
+      == (saved_place(state, employee, place.1) == place and place <= (from else place))
   }
 
   claim result.strictly_sorted((one, other) => one > other)
 
-  newest_first(state).filter(id => is_from(id, from) and state.deliveries.has((id, employee)))
+  state.notices.entries()
+    .filter_map(row => saved_place(state, employee, row.0))
+    .filter(place => place <= (from else place))
+    .sorted()
+    .reversed()
 }
 
 // A removed notice's deliveries outlast it for a moment, and don't count.
@@ -69,38 +83,33 @@ pub spec fn has_message(state: State, employee: Text, id: Text) -> Bool {
   state.deliveries.has((id, employee)) and state.notices.has(id)
 }
 
-fn first_notices_of(state: State, employee: Text, from: Text, count: Size) -> List<Text> {
-  claim result == notices_of(state, employee, from).first_items(count)
-
-  var found = List<Text>()
-  ids = state.notices.all().reversed().keys()
-  proof same_members_sorted(ids, newest_first(state), (one, other) => one > other)
-  for done, id in ids {
-    invariant found.size <= count
-    invariant found == ids[..done].filter(
-      earlier => is_from(earlier, from) and state.deliveries.has((earlier, employee))
-    )
-
-    if found.size == count { break }
-    if is_from(id, from) and state.deliveries.has((id, employee)) { found.push(id) }
-  }
-
-  found
+spec fn saved_place(state: State, employee: Text, id: Text) -> Place? {
+  if not has_message(state, employee, id) { return none }
+  delivery = try state.deliveries.row((id, employee))
+  reminded = state.reminded.row((id, employee)) else return (delivery.at, id)
+  (max(delivery.at, reminded.at), id)
 }
 
-spec fn newest_first(state: State) -> List<Text> {
-  claim every id: Text { result.has(id) == state.notices.has(id) }
-  claim result.strictly_sorted((one, other) => one > other)
+// Any notice may have arrived last, so this looks at them all.
+fn places_of(state: State, employee: Text, from: Place?) -> List<Place> {
+  claim result == saved_places(state, employee, from)
 
-  state.notices.entries().map(row => row.0).reversed()
+  state.notices.all()
+    .keys()
+    .filter_map(id => state.latest_arrival(id, employee).map(at => (at, id)))
+    .filter(place => place <= (from else place))
+    .sorted()
+    .reversed()
 }
 
-// Whether a notice is at the cursor or older. Ids have 32 hex digits.
-fn is_from(id: Text, cursor: Text) -> Bool {
-  // The inbox and its claims both call this, so only this claim would notice it hiding a message.
-  claim if cursor == "" or id <= cursor { result }
+fn cursor(place: Place) -> Text { "{place.0.sort_key()}-{place.1}" }
 
-  id <= cursor or cursor.size != 32 or not cursor.bytes.all(c => c is '0'..='9' | 'a'..='f')
+// Ids have 32 hex digits.
+pub fn read_cursor(text: Str) -> Place? {
+  (time, rest) = text.cut('-')
+  id = try rest
+  if id.size != 32 or not id.bytes.all(c => c is '0'..='9' | 'a'..='f') { return none }
+  (try Moment.from_sort_key(time), id)
 }
 
 fn message(state: State, employee: Text, id: Text) -> Message {

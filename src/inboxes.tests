@@ -1,9 +1,10 @@
-import server/scenarios { anonymous, wait }
+import server/scenarios { TestClient, anonymous, wait }
 import server/two_worlds
 import ./scenes {
-  Done, Draft, Trial, admin, server_time, deliveries, even_teams, open_desk, put_roster,
+  Done, Draft, Trial, admin, all_pages, server_time, deliveries, even_teams, open_desk, put_roster,
   reminders_of, signed_in, start_trial, with_server,
 }
+import ./state { Delivery, Employee, Notice, Wording }
 
 with scenarios
 
@@ -144,10 +145,102 @@ test "an inbox's next page carries on, though the notice that it would begin wit
     owner = signed_in("employee", "t0-0")
     next = owner.get("/inboxes/t0-0?limit={2 - removed}").text_at("next")
     wait(25h)
-    expect next == ids[removed] and admin().delete("/notices/{next}").status() == 204
+    expect owner.get("/inboxes/t0-0?from={next}").text_at("items.0.notice") == ids[removed]
+    expect admin().delete("/notices/{ids[removed]}").status() == 204
 
     rest = owner.get("/inboxes/t0-0?from={next}")
     expect rest.int_at("items.size") == removed
     expect removed == 0 or rest.text_at("items.0.notice") == ids[0]
   })
+}
+
+// The notices in an inbox, which have to be the same when it's read one at a time.
+fn notices_in(portal: TestClient, employee: Str) -> List<Text> {
+  whole = all_pages<Message>(portal, "/inboxes/{employee}?limit=100")
+  expect all_pages<Message>(portal, "/inboxes/{employee}?limit=1").flat_map(page => page)
+    == whole[0]
+  whole[0].map(item => item.notice)
+}
+
+test "an inbox is in order of each message's latest delivery or reminder" {
+  with_server(() => {
+    Trial { desk, id: a, outside, .. } =
+      start_trial(Draft { wait_seconds: 7 * 86_400, send_in: 200h })
+    b = desk.post(Draft { trial_percent: 30 }).text_at("id")
+    in_second = deliveries(desk, b).map(row => row.employee)
+    (gus, portal) = (outside.filter(person => not in_second.has(person))[0], signed_in("portal"))
+    wait(169h)
+    expect notices_in(portal, gus) == [a, b]
+
+    _ = desk.remind(b, server_time() + 24h)
+    wait(25h)
+    expect notices_in(portal, gus) == [b, a]
+  })
+}
+
+test "of messages that arrived at the same moment, the later posted comes first" {
+  var state = State {}
+  state.staff.insert("ann", Employee { team: "red", site: "north" })
+  (ids, posted_at) = (["1", "2", "3"].map(digit => digit.repeat(32)), Moment.epoch())
+  wordings = ["a", "b"].map(label => Wording { label, subject: label, body: label })
+  for id in ids {
+    state.notices.insert(id, Notice {
+      title: "Laptops",
+      wordings,
+      sets: 1,
+      posted_at,
+      trial_ends: posted_at + 1h,
+      send_by: posted_at + 2h,
+    })
+
+    state.deliveries.insert((id, "ann"), Delivery { team: "red", wording: 0, at: posted_at })
+  }
+
+  first = inbox(state, "ann", Wanted { limit: 1 })
+  rest = inbox(state, "ann", Wanted { from: first.next else panic("there's no second page") })
+  expect (first.items + rest.items).map(item => item.notice) == ids.reversed()
+}
+
+type Which = Int where 0 <= it < 4
+type Meanwhile = turn_page | remind(Which) | remove(Which) | post
+type Meanwhiles = List<Meanwhile> where it.size <= 10
+
+fn page_through(steps: [Meanwhile]) {
+  with_server(() => {
+    (desk, portal) = (open_desk(even_teams(2, 1)), signed_in("portal"))
+    ids = List.filled_by(4, _ => desk.post(Draft { wait_seconds: 1, send_in: 62s }).text_at("id"))
+    wait(63s)
+
+    // `ahead` has the messages that haven't been shown, and haven't moved or gone.
+    var ahead = ids.reversed(), page = portal.get("/inboxes/t0-0?limit=1")
+    expect page.text_at("items.0.notice") == ahead.remove(0)
+    for step in steps + List.filled(3, Meanwhile.turn_page) {
+      match step {
+        :turn_page => if page.json_at("next") != "null" {
+          page = portal.get("/inboxes/t0-0?limit=1&from={page.text_at("next")}")
+          expect page.int_at("items.size") == min(ahead.size, 1)
+          if not ahead.is_empty() { expect page.text_at("items.0.notice") == ahead.remove(0) }
+        }
+        :remind(which) => _ = desk.remind(ids[which], server_time(), 0)
+        :remove(which) => _ = admin().delete("/notices/{ids[which]}")
+        :post => _ = desk.post(Draft {})
+      }
+
+      if step is :remind(which) | :remove(which) { ahead.retain(id => id != ids[which]) }
+      wait(1s)
+    }
+
+    expect ahead.is_empty() and page.json_at("next") == "null"
+  })
+}
+
+test "paging repeats nothing, and only misses what's removed or reminded meanwhile" (
+  steps: Meanwhiles,
+) {
+  set_time_limit(5m)
+  page_through(steps)
+}
+
+test "paging keeps its place when the message at the cursor is reminded" {
+  page_through([:remind(2), :turn_page, :remind(1), :remind(3)])
 }

@@ -1,6 +1,6 @@
 // Proves that an inbox gives away nothing about anyone else. Nothing calls this code.
 import error
-import ./inboxes { Message, has_message, inbox, notices_of, saved_message }
+import ./inboxes { Message, has_message, inbox, read_cursor, saved_message, saved_places }
 import ./paging { Page, Wanted }
 import ./state { State }
 
@@ -10,8 +10,9 @@ fn outcome(state: State, employee: Text, wanted: Wanted) -> Outcome {
   :replied(inbox(state, employee, wanted) catch refusal { return :refused(refusal) })
 }
 
-// The two may differ in anything else: other people's deliveries and completions, the rest of the
-// roster, the other wordings, the verdicts, and the notices that this employee hasn't got.
+// The two may differ in anything else: other people's deliveries, completions and reminders, the
+// rest of the roster, the other wordings, the verdicts, and the notices that this employee hasn't
+// got.
 spec fn look_alike_to(employee: Text, one: State, other: State) -> Bool {
   one.staff.has(employee) == other.staff.has(employee) and every id: Text {
     has_message(one, employee, id) == has_message(other, employee, id)
@@ -29,8 +30,8 @@ pub fn inbox_depends_only_on_its_owner(
   proved require look_alike_to(employee, one, other)
   claim result
 
-  spec ours = notices_of(one, employee, wanted.from)
-  spec theirs = notices_of(other, employee, wanted.from)
+  spec ours = saved_places(one, employee, read_cursor(wanted.from))
+  spec theirs = saved_places(other, employee, read_cursor(wanted.from))
   proof same_members_sorted(ours, theirs, (a, b) => a > b)
   (first, second) = (outcome(one, employee, wanted), outcome(other, employee, wanted))
   proof_only(identical(first, second))

@@ -39,7 +39,11 @@ test "a notice can be removed after its final date, and goes whole and alone" {
 
     people = teams.flat_map(team => team.members)
     other_before = shown(desk, other)
-    messages = people.map(person => portal.get("/inboxes/{person}").json_at("items.0"))
+    messages = people.map(person => {
+      inbox = portal.get("/inboxes/{person}")
+      inbox.json_at(if inbox.text_at("items.0.notice") == other { "items.0" } else { "items.1" })
+    })
+
     expect admin().delete("/notices/{id}").status() == 204
     for _ in 0..2 {
       expect is_gone(desk, id) and shown(desk, other) == other_before
