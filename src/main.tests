@@ -3,8 +3,8 @@
 import json { Json }
 import server/scenarios { kill, start, wait }
 import ./scenes {
-  Done, Draft, ServiceDesk, Team, deliveries, open_desk, put_roster, server_time, signed_in,
-  with_server,
+  Done, Draft, ServiceDesk, Team, deliveries, open_desk, put_roster, reminders_of, server_time,
+  signed_in, with_server,
 }
 
 with scenarios
@@ -26,6 +26,8 @@ type Action =
   | urgent_group_completes
   | withdraw_team(Place)
   | withdraw_all
+  | remind(Halves, Halves)  // how long from now, and its quiet period
+  | cancel_reminder
   | wait_half_the_trial
   | crash
 
@@ -41,9 +43,13 @@ type Model {
   done: Map<Text, Moment> = Map(),
   sent: Text? = none,
   names_used: Int = 0,
+  reminders: List<Planned> = [],  // in the report's order
+  last_heard: Map<Text, Moment> = Map(),
+  times_reminded: Map<Text, Int> = Map(),
 }
 
 data Received { team: Text, wording: Text }
+data Planned { id: Text, at: Moment, quiet: Duration, reminded: Int? = none }
 
 fn Model.new_name(edit self) -> Text {
   @names_used += 1
@@ -69,7 +75,10 @@ fn Model.deliver(edit self, with_verdict: Bool = false) {
     }
 
     wording = (@by_name.get(name) else @sent) else continue
-    for person in waiting { @got[person] = Received { team: name, wording } }
+    for person in waiting {
+      @got[person] = Received { team: name, wording }
+      @last_heard[person] = server_time()
+    }
   }
 }
 
@@ -84,6 +93,68 @@ fn Model.withdraw(edit self, desk: ServiceDesk, id: Str, people: [Text]) {
   expect reply.int_at("withdrawn") == recorded
     and reply.int_at("not_recorded") == people.size - recorded
   @done.retain((person, _) => not people.has(person))
+}
+
+// Quiet periods end well between the moments at which anything happens, so that it doesn't matter
+// how long the steps take.
+fn Model.schedule(edit self, desk: ServiceDesk, id: Str, delay: Halves, quiet_halves: Halves) {
+  (at, quiet) = (server_time() + 30m * delay, max(30m * quiet_halves - 15m, 0s))
+  reply = desk.remind(id, at, quiet.seconds())
+  if at < @posted_at + 1h {
+    expect reply.text_at("error") == "trial_running"
+  } else if @reminders.size == 10 {
+    expect reply.text_at("error") == "too_many_reminders"
+  } else {
+    @reminders.push(Planned { id: reply.text_at("id"), at, quiet })
+    @reminders.sort_by(reminder => reminder.at)
+  }
+}
+
+fn Model.cancel(edit self, desk: ServiceDesk, id: Str) {
+  last = @reminders.last() else return
+  status = desk.author.delete("/notices/{id}/reminders/{last.id}").status()
+  expect status == if last.reminded is none { 204 } else { 409 }
+  if status == 204 { _ = @reminders.pop() }
+}
+
+fn Model.status(self, person: Str) -> Text {
+  if @got.has(person) {
+    if @done.has(person) { "done" } else { "not_done" }
+  } else {
+    if @done.has(person) { "left_out" } else { "unsent" }
+  }
+}
+
+fn Model.remind(edit self, now: Moment) {
+  for at, reminder in copy @reminders {
+    if reminder.reminded is not none or reminder.at > now { continue }
+    due = @teams.flat_map(team => team.members).filter(person => {
+      @status(person) == "not_done"
+        and @last_heard.get(person) is some(time)
+        and now - time >= reminder.quiet
+    })
+
+    @reminders[at].reminded = due.size
+    for person in due {
+      @last_heard[person] = now
+      @times_reminded.increment(person)
+    }
+  }
+}
+
+fn Model.check_people(self, desk: ServiceDesk, id: Str) {
+  expect reminders_of(desk, id).map(listed => (listed.id, listed.reminded))
+    == @reminders.map(planned => (planned.id, planned.reminded))
+  expected = @teams.flat_map(team => team.members.map(person => scenes.Person {
+    employee: person,
+    team: team.name,
+    site: team.site,
+    status: @status(person),
+    completed_at: @done.get(person),
+    reminders: @times_reminded.get(person) else 0,
+  }))
+
+  expect scenes.people(desk, id) == expected.sorted_by(person => person.employee)
 }
 
 fn Model.act(edit self, desk: ServiceDesk, id: Str, action: Action) {
@@ -118,6 +189,8 @@ fn Model.act(edit self, desk: ServiceDesk, id: Str, action: Action) {
     }
     :withdraw_team(at) => @withdraw(desk, id, roster[at].members)
     :withdraw_all => @withdraw(desk, id, @done.keys())
+    :remind(delay, quiet) => @schedule(desk, id, delay, quiet)
+    :cancel_reminder => @cancel(desk, id)
     :wait_half_the_trial => wait(30m)
     :crash => {
       kill()
@@ -156,6 +229,8 @@ fn Model.catch_up(edit self, desk: ServiceDesk, id: Str) {
   expect Map.of(saved, row => (row.employee, Received { team: row.team, wording: row.wording }))
     == @got
   expect saved.all(row => row.completed_at == @done.get(row.employee))
+  @remind(server_time())
+  @check_people(desk, id)
 }
 
 fn post_trial(desk: ServiceDesk, teams: [Team]) -> (Text, Model) {
@@ -204,6 +279,7 @@ fn play(sizes: [Headcount], actions: [Action], expected_winner: Text? = none) {
       if model.got.get(person) is some(got) {
         expect inbox.int_at("items.size") == 1
           and inbox.text_at("items.0.body") == "{got.wording} body"
+        expect inbox.int_at("items.0.reminders") == (model.times_reminded.get(person) else 0)
       } else {
         expect inbox.int_at("items.size") == 0
       }
@@ -234,4 +310,15 @@ test "the server agrees with the model whenever a wrong export is withdrawn" (
   wrong_export = List.filled_by(team_count / 2, at => Action.team_completes(at, :before_posting))
   waits = List.filled(halves, Action.wait_half_the_trial)
   play([], wrong_export + waits + actions + [Action.withdraw_all])
+}
+
+type Reminders = List<(Halves, Halves)> where it.size <= 4
+
+test "the server agrees with the model when reminders are set during the wait" (
+  reminders: Reminders,
+  actions: Actions,
+) {
+  set_time_limit(5m)
+  half = [Action.wait_half_the_trial]
+  play([], half + reminders.map(((delay, quiet)) => Action.remind(delay, quiet)) + half + actions)
 }
