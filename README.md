@@ -98,26 +98,28 @@ The proofs take the store's library on trust, and don't rule out a request that 
 Proved for every route and job:
 - People whose deliveries are listed under the same team have the same wording, and so do teammates who get a notice at the same time. Anyone who gets it later than their teammates gets the commonest wording among those, whatever the team is now called, unless most of the team were waiting for the verdict. So a team can still be split if people move into it, or if it's renamed and more than doubles during the trial.
 - A saved notice, delivery or verdict is never changed, and no verdict is saved before the wait ends. A delivery, a trial's team or a verdict only goes once its notice has.
-- A notice only goes after `send_by`, with no sending left to make. Its verdict goes with it, and its other rows stay due to be cleared until none is left. That the clearing runs is only tested.
+- A notice only goes after `send_by`, with no sending or reminder left to make. Its verdict goes with it, and its other rows stay due to be cleared until none is left. That the clearing runs is only tested.
 - A saved verdict is made from its own notice's records. Each person counts for the team that they got it in, and is a success exactly if their saved completion is after their own delivery and within the wait.
 - A person's time of completion is never moved later, though it may be withdrawn and then recorded afresh.
 - In a new trial, no group has over a quarter more people than another, rounded up, or two more of a site's teams. Everyone in its teams who needs the notice gets it at once. That the saved sizes and sites are the roster's, and that a trial is found when there is one, are only tested.
 - A sending is scheduled for no later than `send_by`, when a notice is posted and whenever someone joins by then, or needs it again because their record is withdrawn by then. It's only marked as done once everyone on the roster has the notice or has done the task. That it runs on time is only tested.
+- A reminder is set for no earlier than the wait's end. It's never sent before its time, the verdict, a sending of its notice that's due, or an unsent reminder with an earlier `at`, or the same `at` and an earlier id. Once sent, it stays as it is until its notice goes.
+- The change that marks a reminder as sent gives one more reminder to exactly those who are due it, and saves how many they were. It changes no notice, delivery, record or verdict. Nobody is reminded in any other way, or while they're recorded as done. That a reminder is sent on time is only tested.
 
 Proved of single functions, where it's only tested that the routes pass them the request and send their answer:
 - A wording beats the default exactly if its p-value is within the limit and it's ahead both by teams and by people. If any does, the one with the best rate wins, and the first listed on a tie. The default wins exactly if it beats them all, and otherwise there's no winner. That the p-value is right is only tested.
 - An upload saves each good record unless an earlier time is known, and marks nobody else as done.
 - A withdrawal removes just the named people's records for that notice. It moves no sending, and starts none after `send_by`. The counts in its reply are only tested.
-- A removal is allowed exactly when its notice is past `send_by` and has no sending left. Neither it nor the clearing changes another notice's rows, the roster or any sending.
-- An inbox lists just its owner's deliveries of notices that haven't been removed, in descending order of the notices' ids, each in the wording that was saved for them. Telling a cursor from nonsense is only tested.
-- An inbox's reply or refusal depends only on whether its owner is on the roster, and on what their own messages show. Which wording they got does, of course, depend on the draw and the verdict. The proof says nothing of how long a reply takes.
+- A removal is allowed exactly when its notice is past `send_by` and has no sending or unsent reminder left. Neither it nor the clearing changes another notice's rows, the roster or any sending.
+- An inbox lists just its owner's deliveries of notices that haven't been removed, by latest arrival and then by id, newest first, each with the wording and the reminders that were saved for them. A page has the first of those from its cursor on, and its `next` reads back as the place of the one that follows, given that ids have 32 hex digits. Paging while an inbox changes, and telling a cursor from nonsense, are only tested.
+- An inbox's reply or refusal depends only on whether its owner is on the roster, and on what their own messages show, including when they arrived. Which wording they got does, of course, depend on the draw and the verdict. The proof says nothing of how long a reply takes.
 - Only an inbox's owner or a portal is admitted to it. That a token signs in the right person is only tested.
 
-Checked on every change: only a technician says who has done a task or withdraws a record, and only an admin removes a notice.
+Checked on every change: only a technician says who has done a task or withdraws a record, only an admin removes a notice, only an author schedules a reminder, and only an author or an admin cancels one.
 
 Only tested:
-- The rate of false alarms, what reports and lists show (including `is_overdue`), and who may call the other routes.
-- That no reply on any route lets an employee tell who else is on the roster, has got a notice or has done the task.
+- The rate of false alarms, what reports and lists show (including `is_overdue`, statuses and progress), the limit of ten reminders, and who may call the other routes.
+- That no reply on any route lets an employee tell who else is on the roster, has got a notice or a reminder, or has done the task.
 - Recovery from crashes and disk faults, and a trial at the largest size.
 - That removals make room when memory is full. That test takes minutes, so run it by hand, after `stet build`: `DATA=$(mktemp -d) PROGRAM=$PWD/tmp/main PORT=8091 URL=http://127.0.0.1:8091 stet run slow/full_memory.stet`.
-- That generated histories of hires, moves, renames, records, withdrawals and crashes end as a plain model says.
+- That generated histories of hires, moves, renames, records, withdrawals, reminders and crashes end as a plain model says.

@@ -38,7 +38,7 @@ pub fn inbox(state: State, employee: Text, wanted: Wanted) -> Page<Message> {
     is_page_of(
       state,
       employee,
-      saved_places(state, employee, read_cursor(wanted.from)),
+      places_of(state, employee, read_cursor(wanted.from)),
       wanted.limit,
       result,
     )
@@ -62,8 +62,22 @@ spec fn is_page_of(
     and every at, item in page.items { saved_message(state, employee, places[at].1) == item }
 }
 
-// The places of all the messages that someone has, from the cursor on, newest first.
-pub spec fn saved_places(state: State, employee: Text, from: Place?) -> List<Place> {
+// A removed notice's deliveries outlast it for a moment, and don't count.
+pub spec fn saved_place(state: State, employee: Text, id: Text) -> Place? {
+  // A place tells its owner nothing that their message doesn't.
+  claim if saved_message(state, employee, id) is some(shown) {
+    result == (max(shown.delivered_at, shown.reminded_at else shown.delivered_at), id)
+  }
+
+  if not state.notices.has(id) { return none }
+  delivery = try state.deliveries.row((id, employee))
+  reminded = state.reminded.row((id, employee)) else return (delivery.at, id)
+  (max(delivery.at, reminded.at), id)
+}
+
+// The places of all the messages that someone has, from the cursor on, newest first. Any notice may
+// have arrived last, so this looks at them all.
+pub fn places_of(state: State, employee: Text, from: Place?) -> List<Place> {
   claim every place: Place {
     result.has(place)
       == (saved_place(state, employee, place.1) == place and place <= (from else place))
@@ -71,45 +85,42 @@ pub spec fn saved_places(state: State, employee: Text, from: Place?) -> List<Pla
 
   claim result.strictly_sorted((one, other) => one > other)
 
-  state.notices.entries()
-    .filter_map(row => saved_place(state, employee, row.0))
-    .filter(place => place <= (from else place))
-    .sorted()
-    .reversed()
+  var places = List<Place>()
+  ids = state.notices.all().keys()
+  for done, id in ids {
+    invariant every place: Place {
+      places.has(place)
+        == (ids[..done].has(place.1)
+          and saved_place(state, employee, place.1) == place
+          and place <= (from else place))
+    }
+
+    invariant places.strictly_sorted((one, other) => one.1 < other.1)
+
+    arrival = state.latest_arrival(id, employee) else continue
+    here: Place = (arrival, id)
+    if here <= (from else here) { places.push(here) }
+  }
+
+  places.sorted().reversed()
 }
 
-// A removed notice's deliveries outlast it for a moment, and don't count.
-pub spec fn has_message(state: State, employee: Text, id: Text) -> Bool {
-  state.deliveries.has((id, employee)) and state.notices.has(id)
+fn cursor(place: Place) -> Text {
+  // The inbox and its claims both use cursors, so only this would notice one hiding a message.
+  claim read_cursor(result) == if is_id(place.1) { place } else { none }
+
+  "{place.0.sort_key()}-{place.1}"
 }
 
-spec fn saved_place(state: State, employee: Text, id: Text) -> Place? {
-  if not has_message(state, employee, id) { return none }
-  delivery = try state.deliveries.row((id, employee))
-  reminded = state.reminded.row((id, employee)) else return (delivery.at, id)
-  (max(delivery.at, reminded.at), id)
-}
-
-// Any notice may have arrived last, so this looks at them all.
-fn places_of(state: State, employee: Text, from: Place?) -> List<Place> {
-  claim result == saved_places(state, employee, from)
-
-  state.notices.all()
-    .keys()
-    .filter_map(id => state.latest_arrival(id, employee).map(at => (at, id)))
-    .filter(place => place <= (from else place))
-    .sorted()
-    .reversed()
-}
-
-fn cursor(place: Place) -> Text { "{place.0.sort_key()}-{place.1}" }
-
-// Ids have 32 hex digits.
 pub fn read_cursor(text: Str) -> Place? {
   (time, rest) = text.cut('-')
   id = try rest
-  if id.size != 32 or not id.bytes.all(c => c is '0'..='9' | 'a'..='f') { return none }
+  if not is_id(id) { return none }
   (try Moment.from_sort_key(time), id)
+}
+
+fn is_id(text: Str) -> Bool {
+  text.size == 32 and text.bytes.all(c => c is '0'..='9' | 'a'..='f')
 }
 
 fn message(state: State, employee: Text, id: Text) -> Message {

@@ -17,9 +17,12 @@
 //   balance.stet has the bounds that they're proved to keep.
 // - Removing a notice costs someone a sending, or touches another notice. `State.rules` only lets a
 //   finished notice go, and other rows only once their notice has. See also removals.stet.
+// - A reminder goes twice, or before the verdict, or to someone who's done. `State.rules` refuses
+//   that. The rule at the top of reminding.stet says exactly whom it reaches, and that it changes
+//   no delivery, record or verdict.
 // - Someone reads another's inbox, or acts outside their role. access.stet admits every caller.
-// - An inbox shows the wrong wording, or gives away someone else's data. See the claims in
-//   inboxes.stet and privacy.stet.
+// - An inbox shows the wrong wording, repeats or loses a message as it's paged, or gives away
+//   someone else's data. See the claims in inboxes.stet and privacy.stet.
 
 import cores
 import settings

@@ -1,6 +1,6 @@
 // Proves that an inbox gives away nothing about anyone else. Nothing calls this code.
 import error
-import ./inboxes { Message, has_message, inbox, read_cursor, saved_message, saved_places }
+import ./inboxes { Message, inbox, read_cursor, saved_message, saved_place, places_of }
 import ./paging { Page, Wanted }
 import ./state { State }
 
@@ -15,7 +15,7 @@ fn outcome(state: State, employee: Text, wanted: Wanted) -> Outcome {
 // got.
 spec fn look_alike_to(employee: Text, one: State, other: State) -> Bool {
   one.staff.has(employee) == other.staff.has(employee) and every id: Text {
-    has_message(one, employee, id) == has_message(other, employee, id)
+    saved_place(one, employee, id) == saved_place(other, employee, id)
       and saved_message(one, employee, id) == saved_message(other, employee, id)
   }
 }
@@ -30,8 +30,8 @@ pub fn inbox_depends_only_on_its_owner(
   proved require look_alike_to(employee, one, other)
   claim result
 
-  spec ours = saved_places(one, employee, read_cursor(wanted.from))
-  spec theirs = saved_places(other, employee, read_cursor(wanted.from))
+  ours = places_of(one, employee, read_cursor(wanted.from))
+  theirs = places_of(other, employee, read_cursor(wanted.from))
   proof same_members_sorted(ours, theirs, (a, b) => a > b)
   (first, second) = (outcome(one, employee, wanted), outcome(other, employee, wanted))
   proof_only(identical(first, second))

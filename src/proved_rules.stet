@@ -1,5 +1,5 @@
-// The rules that `State.rules` has proved for every route and job, but doesn't run. tallies.stet
-// and renames.stet have one more each.
+// The rules that `State.rules` has proved for every route and job, but doesn't run. tallies.stet,
+// renames.stet and reminding.stet have one more each.
 part of state
 
 // The rules look at one change at a time. This is true of a new store, and every change keeps it

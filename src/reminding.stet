@@ -5,6 +5,82 @@ import server/saved_state { Tx }
 import ./sending
 import ./state { database, QuietSeconds, Reminded, Reminder, Sent, State, UnderNotice }
 
+// Nobody is reminded but by a reminder that the same change marks as sent, and that's sent rightly.
+pub spec fn reminders_reach_those_due(before: State, after: State, now: Moment) -> Bool {
+  every key: UnderNotice {
+    if is_newly_sent(before, after, key) {
+      is_next(before, key)
+        and reaches_those_due(before, after, key, now)
+        and changes_nothing_else(before, after)
+    }
+  }
+    and every key: UnderNotice {
+      if after.reminded.has(key) and after.reminded.row(key) != before.reminded.row(key) {
+        any id: Text { is_newly_sent(before, after, (key.0, id)) }
+      }
+    }
+}
+
+spec fn is_newly_sent(before: State, after: State, key: UnderNotice) -> Bool {
+  after.reminders.row(key)?.sent is not none and before.reminders.row(key)?.sent is none
+}
+
+// It's the first of its notice's unsent reminders, by time and then by id.
+spec fn is_next(state: State, key: UnderNotice) -> Bool {
+  state.reminders.row(key) is some(ours) and ours.sent is none and every id: Text {
+    if state.reminders.row((key.0, id)) is some(other) and other.sent is none {
+      ours.at < other.at or (ours.at == other.at and key.1 <= id)
+    }
+  }
+}
+
+spec fn reaches_those_due(before: State, after: State, key: UnderNotice, now: Moment) -> Bool {
+  reminder = before.reminders.row(key) else return false
+  owed = everyone_owed(before, key.0, reminder.quiet_seconds, now)
+  after.reminders.row(key)?.sent?.people == owed.size and every person: UnderNotice {
+    if person.0 == key.0 and is_owed(before, person, reminder.quiet_seconds, now) {
+      is_one_more(before.reminded.row(person), after.reminded.row(person), now)
+    } else {
+      after.reminded.row(person) == before.reminded.row(person)
+    }
+  }
+}
+
+spec fn is_one_more(earlier: Reminded?, later: Reminded?, now: Moment) -> Bool {
+  later is some(row)
+    and row.times == (earlier?.times else 0) + 1
+    and row.at == max(now, earlier?.at else now)
+}
+
+spec fn everyone_owed(state: State, notice: Text, quiet: QuietSeconds, now: Moment) -> List<Text> {
+  claim every id: Text { result.has(id) == is_owed(state, (notice, id), quiet, now) }
+  claim result.strictly_sorted((one, other) => one < other)
+
+  state.staff.entries().map(row => row.0).filter(id => is_owed(state, (notice, id), quiet, now))
+}
+
+spec fn is_owed(
+  state: State,
+  person: UnderNotice,
+  quiet_seconds: QuietSeconds,
+  now: Moment,
+) -> Bool {
+  delivery = state.deliveries.row(person) else return false
+  quiet = Duration.from_seconds(quiet_seconds)
+  is_too_soon = now - delivery.at < quiet
+    or (state.reminded.row(person) is some(reminded) and now - reminded.at < quiet)
+  state.staff.has(person.1)
+    and not state.completions.has(person)
+    and (quiet_seconds == 0 or not is_too_soon)
+}
+
+spec fn changes_nothing_else(before: State, after: State) -> Bool {
+  identical(
+    (after.notices, after.deliveries, after.completions, after.decisions),
+    (before.notices, before.deliveries, before.completions, before.decisions),
+  )
+}
+
 // Runs for as long as the server does.
 pub fn run() {
   jobs.when_due(database, state => state.reminders.times(it => it.due), take_turn)
@@ -28,13 +104,24 @@ fn take_turn(edit state: State, edit tx: Tx, key: UnderNotice) {
 
 // Ids sort in the order that they were made, so a tie goes to the first that was scheduled.
 fn next_in_line(state: State, notice: Str) -> UnderNotice {
+  claim result.0 == notice and is_next(state, result)
+
   unsent = state.reminders.all().under(notice).to_list().filter(row => row.1.sent is none)
-  first = unsent.min_by(row => row.1.at) else panic("a reminder that's due is unsent")
+  prove every id: Text {
+    if state.reminders.row((notice, id)) is some(other) and other.sent is none {
+      unsent.has(((notice, id), other))
+    }
+  }
+
+  first =
+    unsent.min_by(row => (row.1.at, row.0.1[..])) else panic("a reminder that's due is unsent")
   first.0
 }
 
 // Everyone is reminded in the change that marks it as sent, so a crash can't lose or repeat it.
 fn send(edit state: State, key: UnderNotice, now: Moment) {
+  claim if succeeds { reaches_those_due(old state, state, key, now) }
+
   notice = key.0
   reminder = state.reminders.get(key) else panic("the key came from this table")
   if not state.notices.has(notice) { panic("a notice outlasts its unsent reminders") }
@@ -49,7 +136,23 @@ fn send(edit state: State, key: UnderNotice, now: Moment) {
     .keys()
     .filter(employee => is_due(state, notice, employee, reminder.quiet_seconds, now))
 
-  for employee in due {
+  prove due.strictly_sorted((one, other) => one < other)
+  prove every employee: Text {
+    due.has(employee) == is_owed(state, (notice, employee), reminder.quiet_seconds, now)
+  }
+
+  spec owed = everyone_owed(state, notice, reminder.quiet_seconds, now)
+  proof same_members_sorted(due, owed, (one, other) => one < other)
+  for done, employee in due {
+    invariant every person: UnderNotice {
+      if person.0 == notice and due[..done].has(person.1) {
+        is_one_more((old state).reminded.row(person), state.reminded.row(person), now)
+      } else {
+        state.reminded.row(person) == (old state).reminded.row(person)
+      }
+    }
+
+    prove not due[..done].has(employee)
     earlier = state.reminded.get((notice, employee))
     state.reminded.put((notice, employee), Reminded {
       times: (earlier?.times else 0) + 1,
@@ -61,6 +164,8 @@ fn send(edit state: State, key: UnderNotice, now: Moment) {
 }
 
 fn is_due(state: State, notice: Str, employee: Str, quiet: QuietSeconds, now: Moment) -> Bool {
+  claim if state.staff.has(employee) { result == is_owed(state, (notice, employee), quiet, now) }
+
   if state.status(notice, employee) is not :not_done { return false }
   arrival = state.latest_arrival(notice, employee) else panic("they have the notice")
 

@@ -6,6 +6,7 @@ import json { Json }
 import server/saved_state { Tx }
 import server/store
 import ./access
+import ./reminding
 import ./renames
 import ./tallies
 import ./verdicts { Verdict }
@@ -189,7 +190,13 @@ pub fn State.has_rows_under(self, notice: Str) -> Bool {
 }
 
 pub fn State.has_unsent_reminder(self, notice: Str) -> Bool {
-  @reminders.all().under(notice).values().any(reminder => reminder.sent is none)
+  claim result == any id: Text {
+    @reminders.row((notice, id)) is some(row) and row.sent is none
+  }
+
+  rows = @reminders.all().under(notice).to_list()
+  prove every row in rows { @reminders.row((notice, row.0.1)) == row.1 }
+  rows.any(row => row.1.sent is none)
 }
 
 pub State is saved_state.Stored {
@@ -410,6 +417,7 @@ pub State is saved_state.Stored {
       proved require new_trials_are_balanced(before, after)
       proved require new_trials_have_whole_teams(before, after)
       proved require tallies.verdicts_follow_records(before, after)
+      proved require reminding.reminders_reach_those_due(before, after, tx.now)
     }
   }
 }
