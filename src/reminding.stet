@@ -126,8 +126,6 @@ fn send(edit state: State, key: UnderNotice, now: Moment) {
   reminder = state.reminders.get(key) else panic("the key came from this table")
   if not state.notices.has(notice) { panic("a notice outlasts its unsent reminders") }
   if not state.decisions.has(notice) { panic("a notice's first sending makes its verdict") }
-
-  // A step that fails is tried again.
   if now < reminder.at {
     fail error.other("the clock went back as a reminder fell due")
   }

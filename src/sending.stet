@@ -17,6 +17,12 @@ pub fn start_trial(
   sets: [List<Team>],
   now: Moment,
 ) {
+  // `State.rules` asks the same, and without these two its proof for a post only just passes.
+  claim if (old state).wordings_follow_teams() { state.wordings_follow_teams() }
+  claim if (old state).wordings_follow_teams() {
+    renames.deliveries_follow_teammates(old state, state)
+  }
+
   if state.removals.has(id) { panic("an id is never used twice") }
   state.sendings.put(id, notice.trial_ends)
   state.notices.insert(id, notice)
