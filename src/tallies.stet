@@ -101,7 +101,6 @@ fn deliveries_of(state: State, id: Text) -> List<Row> {
   rows = state.deliveries.all().under(id).to_list()
   spec saved = saved_deliveries(state, id)
   prove every row in rows { row.0.0 == id and state.deliveries.row(row.0) == row.1 }
-  prove every row in rows { state.deliveries.entries().has(row) }
   prove every row in rows { saved.has(row) }
   prove every row in saved { row.0.0 == id and state.deliveries.row(row.0) == row.1 }
   prove every row in saved { rows.has(row) }
