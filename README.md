@@ -83,12 +83,12 @@ Send `authorization: Bearer TOKEN`, and JSON with RFC 3339 times. An error is `{
 "Desk" is any admin, author or technician.
 
 ## When memory is full
-A notice stays in memory until it's removed, at up to about 14 MB for 20,000 people with the longest ids. The limit is `STET_MEMORY` (such as `2G`), or else the machine's. Keep the notices under half of it, since posting and sending need room to work in. The log warns when half is used.
+A notice stays in memory until it's removed, at up to about 14 MB for 20,000 people with the longest ids. Reminding them all adds about a fifth, however many reminders it has. The limit is `STET_MEMORY` (such as `2G`), or else the machine's. Keep the notices under half of it, since posting and sending need room to work in. The log warns when half is used.
 
-**To notice it,** watch `GET /notices`, on every page, for `is_overdue`. A sending that has no room waits, and so does one that the disk can't save. The log says which. Posts start to fail too, with 507, 503 or 500. `/healthz` still says that the server is ready.
+**To notice it,** watch `GET /notices`, on every page, for `is_overdue`. A sending or a reminder that has no room waits, and so does one that the disk can't save. The log says which. Posts start to fail too, with 507, 503 or 500. `/healthz` still says that the server is ready.
 
 **To make room:**
-1. As an admin, `DELETE` notices whose `send_by` has passed. That works when memory is full. It's for good, so first save any report that you want to keep.
+1. As an admin, `DELETE` notices whose `send_by` has passed. That works when memory is full, and so does cancelling an unsent reminder that keeps one open. It's for good, so first save any report that you want to keep.
 2. Wait a minute. A stuck sending is retried by itself, even after `send_by`, and `is_overdue` turns false once it's made. If it doesn't, remove more.
 3. If every notice that's left is `still_open`, or the limit was lowered so far that removals free nothing, restart the server with a higher `STET_MEMORY`.
 
@@ -120,6 +120,6 @@ Checked on every change: only a technician says who has done a task or withdraws
 Only tested:
 - The rate of false alarms, what reports and lists show (including `is_overdue`, statuses and progress), the limit of ten reminders, and who may call the other routes.
 - That no reply on any route lets an employee tell who else is on the roster, has got a notice or a reminder, or has done the task.
-- Recovery from crashes and disk faults, and a trial at the largest size.
-- That removals make room when memory is full. That test takes minutes, so run it by hand, after `stet build`: `DATA=$(mktemp -d) PROGRAM=$PWD/tmp/main PORT=8091 URL=http://127.0.0.1:8091 stet run slow/full_memory.stet`.
+- Recovery from crashes and disk faults, and a trial with ten reminders at the largest size.
+- That a reminder can be cancelled when memory is full, and that removals make room then. That test takes minutes, so run it by hand, after `stet build`: `DATA=$(mktemp -d) PROGRAM=$PWD/tmp/main PORT=8091 URL=http://127.0.0.1:8091 stet run slow/full_memory.stet`.
 - That generated histories of hires, moves, renames, records, withdrawals, reminders and crashes end as a plain model says.

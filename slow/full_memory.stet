@@ -1,6 +1,6 @@
 // Fills the built server's memory until a post is refused, and again until sendings are stuck, and
-// each time makes room by removing notices. It takes about four minutes, since a notice is open for
-// over one. README.md says how to run it.
+// each time makes room by removing notices, once by cancelling a reminder first. It takes about
+// four minutes, since a notice is open for over one. README.md says how to run it.
 import exec
 import json { Json }
 import web
@@ -49,9 +49,19 @@ fn main() {
   put_roster(team_size: 4)
   author = signed_in("author")
 
+  held_open = post_notice(author, 1s) else panic("there's no room for one notice")
+  next_week = json.object().put("at", Clock.now() + 168h).finish()
+  reminder =
+    author.post_json<json.Tree>("/notices/{held_open}/reminders", next_week).at("id").text()
+
   // Each of these is sent before the next is posted.
   finished = post_until_refused(author, 1s, pause: 1200ms)
-  remove_all(finished[..finished.size / 2])
+  cancel = web.Request { method: "DELETE", headers: [("idempotency-key", "tidy")] }
+  if author.send("/notices/{held_open}/reminders/{reminder}", cancel).status() != some(204) {
+    panic("a cancellation was refused")
+  }
+
+  remove_all([held_open] + finished[..finished.size / 2])
   new = post_notice(author, 1s) else panic("the removals made no room for a new notice")
   wait_until_all_have_it(author, new, 10s)
 

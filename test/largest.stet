@@ -62,6 +62,41 @@ fn withdraw_wrong_export(id: Str) {
   if receipt.at("withdrawn").int() != people { panic("some records weren't withdrawn") }
 }
 
+// Ten reminders fall due together, as the wait ends.
+fn schedule_reminders(author: web.Client, id: Str) {
+  at = author.get_json<json.Tree>("/notices/{id}").at("trial_ends").text()
+  body = json.object().put("at", at).put("quiet_seconds", 0).finish()
+  for _ in 0..10 { _ = author.post("/notices/{id}/reminders", :json(body)) }
+}
+
+data Reminder { reminded: Int? }
+data Report is Json { reminders: List<Reminder> }
+data Progress { done: Int, not_done: Int }
+data ProgressPage is Json { items: List<Progress> }
+
+fn check_reminders(author: web.Client, id: Str) {
+  deadline = Clock.now() + 30s
+  while author.get_json<Report>("/notices/{id}").reminders.any(one => one.reminded is none) {
+    if Clock.now() > deadline { panic("a reminder wasn't sent") }
+    _ = Timer.sleep(500ms)
+  }
+
+  sites = author.get_json<ProgressPage>("/notices/{id}/progress?by=site").items
+  (done, not_done) = (sites.sum(site => site.done), sites.sum(site => site.not_done))
+  if done + not_done != people { panic("the progress doesn't add up") }
+  if author.get_json<Report>("/notices/{id}").reminders.count(one => one.reminded == not_done)
+      != 10 {
+    panic("a reminder reached the wrong number")
+  }
+
+  teams = author.get_json<ProgressPage>("/notices/{id}/progress?by=team&limit=1000").items
+  if teams.size != 1_000 { panic("a page of teams is short") }
+
+  // This filter looks at everyone.
+  listed = author.get_json<json.Tree>("/notices/{id}/people?status=done&limit=1000")
+  if listed.at("items").items().count() != done { panic("some who are done weren't listed") }
+}
+
 fn main() {
   var server = start()
   put_roster(team_size: 1)  // That makes the most rows and the largest body.
@@ -69,11 +104,13 @@ fn main() {
   id = post_notice(author)
   withdraw_wrong_export(id)
   upload_records(id)
+  schedule_reminders(author, id)
 
   _ = exec.stop(server, :kill, 0s)
   server = start()
   wait_until_all_have_it(author, id, waiting_period + 30s)
   winner = author.get_json<json.Tree>("/notices/{id}").at("verdict").at("winner").text()
   if winner != "w5" { panic("the wrong wording won") }
+  check_reminders(author, id)
   if exec.stop(server, :term, 10s) is not :exited(0) { panic("the server didn't stop cleanly") }
 }
