@@ -113,6 +113,8 @@ fn cursor(place: Place) -> Text {
 }
 
 pub fn read_cursor(text: Str) -> Place? {
+  claim if text == "" { result is none }
+
   (time, rest) = text.cut('-')
   id = try rest
   if not is_id(id) { return none }

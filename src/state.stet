@@ -334,7 +334,8 @@ pub State is saved_state.Stored {
 
     spares_trial = reminders.all_changes(before.reminders, ((id, _), old_row, new_row) => {
       reminder = new_row else return true
-      old_row is not none or (notices.get(id) is some(notice) and notice.trial_ends <= reminder.at)
+      old_row?.at == reminder.at
+        or (notices.get(id) is some(notice) and notice.trial_ends <= reminder.at)
     })
 
     kept_trial = tx.keeps_rule("a reminder is set for after the wait", spares_trial)

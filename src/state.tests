@@ -210,6 +210,7 @@ fn State.set_reminder(edit self, id: Str, at: Moment) {
 test "a reminder is set for after the wait" {
   expect is_allowed_by(:author, on_trial(), 0s, state => state.set_reminder("r", posted + 1h))
   expect not is_allowed_by(:author, on_trial(), 0s, state => state.set_reminder("r", posted + 59m))
+  expect not is_allowed_from(with_reminder(), 0s, state => state.set_reminder("r", posted + 59m))
 }
 
 test "only an author schedules a reminder" {
