@@ -45,7 +45,7 @@ call $ANN /inboxes/ann
 2. **Waiting.** Technicians upload records, and each person's earliest is the one that counts. A success is a task completed after delivery and within the waiting period. People who had already done it are left out of the rates. A mistaken record can be withdrawn, and it's then as if none had been uploaded.
 3. **The verdict.** When the wait ends, each wording is compared with the default, from the records uploaded by then. Later ones don't change it. Teammates act alike, so the test compares teams, set by set (a two-sided paired randomization test). A difference is convincing if `p_value` is at most 0.05 divided by the number of wordings besides the default, and the rate by people points the same way. The winner has the best rate of those that convincingly beat the default. The default wins if it convincingly beats them all.
 4. **Sending.** The winner, or else the default, goes to everyone who has neither got the notice nor done the task. People who join the roster by `send_by` get their team's wording too, even if it has been renamed. So do those whose record is withdrawn by then. If the server is down or can't save when a sending is due, it sends as soon as it can, and a verdict after `send_by` has `is_late`.
-5. **Reminding.** An author may schedule up to ten reminders, for any time from the wait's end, even after `send_by`. Each reaches everyone who's `not_done` as it's sent, except those who got the notice, or a reminder of it, less than `quiet_seconds` before. It delivers the notice to nobody. It waits for the verdict and any sending that's due, and after an outage, reminders go in the report's order. The quiet period is measured from the moment of sending, which can be a little late, so make it shorter than the gap between two reminders that should both reach people.
+5. **Reminding.** An author may schedule up to ten reminders, for any time from the wait's end, even after `send_by`. Each reaches everyone who's `not_done` as it's sent, except those who got the notice, or a reminder of it, less than 99% of `quiet_seconds` before. It delivers the notice to nobody. It waits for the verdict and any sending that's due, and after an outage, reminders go in the report's order. The quiet period is measured from the moment of sending, which can be a little late. The 1% of slack lets reminders that are set `quiet_seconds` apart each reach people, unless one is later than that.
 
 It takes 6 sets to convince with two wordings, and 9 with eight. A report shows `sets` beside `sets_needed`, so on a small roster, raise `trial_percent` or try fewer wordings.
 

@@ -131,7 +131,7 @@ fn Model.remind(edit self, now: Moment) {
     due = @teams.flat_map(team => team.members).filter(person => {
       @status(person) == "not_done"
         and @last_heard.get(person) is some(time)
-        and now - time >= reminder.quiet
+        and (now - time) * 100 >= reminder.quiet * 99
     })
 
     @reminders[at].reminded = due.size

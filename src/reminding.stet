@@ -66,12 +66,15 @@ spec fn is_owed(
   now: Moment,
 ) -> Bool {
   delivery = state.deliveries.row(person) else return false
-  quiet = Duration.from_seconds(quiet_seconds)
-  is_too_soon = now - delivery.at < quiet
-    or (state.reminded.row(person) is some(reminded) and now - reminded.at < quiet)
+  is_too_soon = is_quiet(now - delivery.at, quiet_seconds)
+    or (state.reminded.row(person) is some(reminded) and is_quiet(now - reminded.at, quiet_seconds))
   state.staff.has(person.1)
     and not state.completions.has(person)
     and (quiet_seconds == 0 or not is_too_soon)
+}
+
+spec fn is_quiet(elapsed: Duration, quiet_seconds: QuietSeconds) -> Bool {
+  elapsed.micros() * 100 < quiet_seconds * 1_000_000 * 99
 }
 
 spec fn changes_nothing_else(before: State, after: State) -> Bool {
@@ -161,6 +164,9 @@ fn send(edit state: State, key: UnderNotice, now: Moment) {
   state.reminders.put(key, Reminder { ..reminder, sent: Sent { at: now, people: due.size } })
 }
 
+// Only 99% of a quiet period has to pass, since the reminder before may have been a little late.
+const quiet_second = 990ms
+
 fn is_due(state: State, notice: Str, employee: Str, quiet: QuietSeconds, now: Moment) -> Bool {
   claim if state.staff.has(employee) { result == is_owed(state, (notice, employee), quiet, now) }
 
@@ -168,5 +174,5 @@ fn is_due(state: State, notice: Str, employee: Str, quiet: QuietSeconds, now: Mo
   arrival = state.latest_arrival(notice, employee) else panic("they have the notice")
 
   // If the clock has been set back, an arrival may lie in the future, and counts as just now.
-  max(now - arrival, 0s) >= Duration.from_seconds(quiet)
+  max(now - arrival, 0s) >= quiet_second * quiet
 }

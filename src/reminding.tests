@@ -4,6 +4,7 @@ import ./scenes {
   Done, Draft, ServiceDesk, Trial, admin, deliveries, even_teams, open_desk, people, put_roster,
   reminders_of, server_time, start_trial, two_sites, with_server,
 }
+import ./state { Delivery }
 
 with scenarios
 
@@ -59,6 +60,52 @@ test "a reminder skips those who got the notice, or a reminder, within its quiet
       reminder.sent_at is some(time) and reminder.at <= time < reminder.at + 5s
     })
   })
+}
+
+fn time_sent(desk: ServiceDesk, id: Str, which: Size) -> Moment {
+  reminders_of(desk, id)[which].sent_at else panic("it wasn't sent")
+}
+
+test "reminders a whole quiet period apart each reach everyone, though the first is late" {
+  with_server(() => {
+    Trial { desk, id, ends, .. } = start_trial(team_count: 40)
+    for delay in [24h, 36h, 48h] { _ = desk.remind(id, ends + delay) }
+    wait(2h)
+    kill()
+    wait(ends + 24h + 5s - server_time())
+    start([])
+    for delay in [36h, 48h] {
+      wait(1s)
+      wait(ends + delay - server_time())
+    }
+
+    wait(1s)
+    expect time_sent(desk, id, 1) - time_sent(desk, id, 0) <= 12h - 4s
+    expect reach(desk, id) == [160, 160, 160]
+  })
+}
+
+test "a reminder skips just those whose last arrival was under 99% of its quiet period ago" {
+  with_server(() => {
+    Trial { desk, id, ends, .. } = start_trial(team_count: 40)
+    _ = desk.remind(id, ends, 0)
+    wait(61m)
+    arrival = time_sent(desk, id, 0)
+    for delay in [989s, 990s] { _ = desk.remind(id, arrival + delay, 1_000) }
+    for delay in [989s, 990s, 991s] { wait(arrival + delay - server_time()) }
+    expect [1, 2].map(which => (time_sent(desk, id, which) - arrival).seconds()) == [989, 990]
+    expect reach(desk, id) == [160, 0, 160]
+  })
+}
+
+// A scene's reminders go a few milliseconds late, so it can't reach the very moment.
+test "someone is due a reminder at exactly 99% of its quiet period" {
+  (quiet, least) = each((1, 990ms), (1_000, 990s), (43_200, 42_768s))
+  var state = State {}
+  at = Moment.epoch()
+  state.deliveries.insert(("n", "ann"), Delivery { team: "red", wording: 0, at })
+  expect is_due(state, "n", "ann", quiet, at + least)
+  expect not is_due(state, "n", "ann", quiet, at + least - 1us)
 }
 
 test "a reminder that fell due in an outage follows the verdict's sending, and goes once" {

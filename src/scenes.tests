@@ -95,17 +95,18 @@ pub fn ServiceDesk.withdraw(self, id: Str, employees: [Text]) -> Reply {
   @technician.post("/notices/{id}/withdrawals", body)
 }
 
-// Twenty teams of four, with ten in Leeds and ten in York.
-pub fn two_sites() -> List<Team> {
-  var teams = even_teams(20, 4)
+// Teams of four, with half in Leeds and half in York.
+pub fn two_sites(count: Size = 20) -> List<Team> {
+  var teams = even_teams(count, 4)
   for at, edit team in teams {
-    team.site = if at < 10 { "Leeds" } else { "York" }
+    team.site = if at < count / 2 { "Leeds" } else { "York" }
   }
 
   teams
 }
 
-// `inside` has the 24 people in the trial, and `outside` has the other 56.
+// `inside` has the people in the trial, and `outside` has the rest. With 20 teams, that's 24
+// and 56.
 pub data Trial {
   desk: ServiceDesk,
   id: Text,
@@ -114,12 +115,13 @@ pub data Trial {
   outside: List<Text>,
 }
 
-pub fn start_trial(draft: Draft = Draft {}) -> Trial {
-  desk = open_desk(two_sites())
+pub fn start_trial(draft: Draft = Draft {}, team_count: Size = 20) -> Trial {
+  teams = two_sites(team_count)
+  desk = open_desk(teams)
   posted = desk.post(Draft { ..draft, trial_percent: 30 })
   id = posted.text_at("id")
   inside = deliveries(desk, id).map(row => row.employee)
-  outside = two_sites().flat_map(team => team.members).filter(person => not inside.has(person))
+  outside = teams.flat_map(team => team.members).filter(person => not inside.has(person))
   ends = json.try_decode<Moment>(posted.json_at("trial_ends")) else panic("unreadable time")
   Trial { desk, id, ends, inside, outside }
 }

@@ -93,7 +93,7 @@ pub const max_reminders = 10
 
 pub type QuietSeconds = Int where it >= 0
 
-// It skips those who got the notice, or a reminder of it, less than `quiet_seconds` before.
+// It skips those who got the notice, or a reminder of it, less than 99% of `quiet_seconds` before.
 // `next_try` starts as `at`, and moves a millisecond whenever it gives way (see reminding.stet).
 pub data Reminder { at: Moment, quiet_seconds: QuietSeconds, next_try: Moment, sent: Sent? }
 pub data Sent { at: Moment, people: Size }
