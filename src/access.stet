@@ -35,6 +35,8 @@ pub fn may_record_completions(role_code: Int) -> Bool { role_code == Role.techni
 
 pub fn may_remove_notices(role_code: Int) -> Bool { role_code == Role.admin.code }
 
+pub fn may_correct_wordings(role_code: Int) -> Bool { role_code == Role.author.code }
+
 pub fn may_schedule_reminders(role_code: Int) -> Bool { role_code == Role.author.code }
 
 pub fn may_cancel_reminders(role_code: Int) -> Bool {

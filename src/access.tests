@@ -17,6 +17,7 @@ const who_may: List<(Str, Str, Str)> = [
   ("GET", "/notices", desk_roles),
   ("GET", "/notices/x", desk_roles),
   ("DELETE", "/notices/x", "admin"),
+  ("POST", "/notices/x/corrections", "author"),
   ("GET", "/notices/x/teams", desk_roles),
   ("GET", "/notices/x/deliveries", desk_roles),
   ("GET", "/notices/x/people", desk_roles),
@@ -57,6 +58,7 @@ fn set_up_company(name: Str) -> Customer {
   wait(1s)
   _ = desk.upload(id, [Done("t0-0", server_time()), Done("t1-0", server_time())])
   _ = desk.withdraw(id, ["t1-0"])
+  _ = desk.correct(id, "plain", "Mended")
   _ = desk.remind(id, server_time() + 1m, 0)
   Customer { people: [admin(), desk.author, desk.technician, signed_in("portal", name)] }
 }

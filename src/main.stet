@@ -32,6 +32,7 @@ import server/http
 import server/saved_state
 import ./access
 import ./completions
+import ./corrections
 import ./inboxes
 import ./notices
 import ./people
@@ -48,6 +49,7 @@ fn add_routes(edit router: http.Router<Text>) {
   roster.add_routes(edit router)
   tokens.add_routes(edit router)
   notices.add_routes(edit router)
+  corrections.add_routes(edit router)
   people.add_routes(edit router)
   inboxes.add_routes(edit router)
   completions.add_routes(edit router)

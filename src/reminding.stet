@@ -79,8 +79,8 @@ spec fn is_quiet(elapsed: Duration, quiet_seconds: QuietSeconds) -> Bool {
 
 spec fn changes_nothing_else(before: State, after: State) -> Bool {
   identical(
-    (after.notices, after.deliveries, after.completions, after.decisions),
-    (before.notices, before.deliveries, before.completions, before.decisions),
+    (after.notices, after.corrections, after.deliveries, after.completions, after.decisions),
+    (before.notices, before.corrections, before.deliveries, before.completions, before.decisions),
   )
 }
 

@@ -9,7 +9,7 @@ import server/jobs
 import server/saved_state { Tx }
 import server/verbs { Verbs }
 import ./access { Admin }
-import ./state { database, State, UnderNotice }
+import ./state { database, State, UnderNotice, VersionKey }
 
 pub fn add_routes(edit router: http.Router<Text>) {
   router.write("DELETE /notices/:id", remove)
@@ -78,6 +78,7 @@ fn clear_some_rows(edit state: State, edit tx: Tx, id: Str) {
 
   if state.notices.has(id) { panic("only a removed notice's rows are cleared") }
   tx.allow_when_full()
+  _ = state.corrections.remove_range(:under(id), rows_at_once)
   _ = state.trial_teams.remove_range(:under(id), rows_at_once)
   _ = state.deliveries.remove_range(:under(id), rows_at_once)
   _ = state.completions.remove_range(:under(id), rows_at_once)
@@ -101,6 +102,9 @@ spec fn spares_the_rest(before: State, after: State, id: Text) -> Bool {
       other == id
         or (after.notices.row(other) == before.notices.row(other)
           and after.decisions.row(other) == before.decisions.row(other))
+    }
+    and every key: VersionKey {
+      key.0 == id or after.corrections.row(key) == before.corrections.row(key)
     }
     and every key: UnderNotice {
       key.0 == id

@@ -17,7 +17,7 @@ const parts = ["", "/teams", "/deliveries", "/people", "/progress?by=site"]
 fn is_gone(desk: ServiceDesk, id: Str) -> Bool {
   replies = parts.map(part => desk.author.get("/notices/{id}{part}"))
     + [desk.upload(id, []), desk.withdraw(id, []), desk.remind(id, server_time())]
-    + [admin().delete("/notices/{id}")]
+    + [desk.correct(id, "plain", "Mended"), admin().delete("/notices/{id}")]
   replies.all(reply => reply.status() == 404)
 }
 
@@ -32,6 +32,7 @@ test "a notice can be removed after its final date, and goes whole and alone" {
     (desk, portal) = (open_desk(teams), signed_in("portal"))
     (id, other) = (desk.post(Draft {}).text_at("id"), desk.post(Draft {}).text_at("id"))
     expect is_still_open(id)
+    for notice in [id, other] { _ = desk.correct(notice, "plain", "Mended") }
     wait(61m)
     expect is_still_open(id)
     for notice in [id, other] { _ = desk.upload(notice, [Done("t0-0", server_time())]) }
@@ -75,8 +76,8 @@ test "a notice whose sending is stuck can't be removed, even after its final dat
 }
 
 fn has_stored_rows(id: Str) -> Bool {
-  tables =
-    "notices trial_teams deliveries completions decisions sendings reminders reminded removals"
+  tables = "notices corrections trial_teams deliveries completions decisions sendings reminders "
+    + "reminded removals"
   tables.words().any(table => stored_rows(table).any(row => row.key.contains(id)))
 }
 
@@ -155,6 +156,7 @@ fn finished_notice() -> (ServiceDesk, Text) {
   desk = open_desk(even_teams(4, rows_at_once / 2 + 1))
   id = desk.post(Draft { wait_seconds: 1, send_in: 62s }).text_at("id")
   _ = desk.upload(id, [Done("t0-0", server_time())])
+  _ = desk.correct(id, "plain", "Mended")
   _ = desk.remind(id, server_time() + 1s, 0)
   wait(63s)
   (desk, id)
@@ -174,6 +176,16 @@ test "a notice is gone at once, though its rows can't be cleared until after a r
     start([])
     wait(5s)
     expect is_gone(desk, id) and not has_stored_rows(id)
+  })
+}
+
+test "a notice with more corrections than other rows is cleared of them all" {
+  with_server(() => {
+    desk = open_desk(even_teams(2, 1))
+    id = desk.post(Draft {}).text_at("id")
+    for at in 0..=rows_at_once { expect desk.correct(id, "plain", "{at}").status() == 200 }
+    wait(25h)
+    expect admin().delete("/notices/{id}").status() == 204 and not has_stored_rows(id)
   })
 }
 

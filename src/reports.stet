@@ -50,7 +50,9 @@ pub fn report(state: State, id: Str, now: Moment) -> Report {
   Report {
     id,
     title: notice.title,
-    wordings: notice.wordings,
+    wordings: List.filled_by(notice.wordings.size, wording => {
+      state.text_of(id, notice, wording, state.latest_version(id, wording))
+    }),
     posted_at: notice.posted_at,
     trial_ends: notice.trial_ends,
     send_by: notice.send_by,

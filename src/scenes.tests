@@ -69,6 +69,18 @@ pub fn Draft.body(self) -> Text {
 
 pub fn ServiceDesk.post(self, draft: Draft) -> Reply { @author.post("/notices", draft.body()) }
 
+data SentCorrection is Json { label: Text, subject: Text?, body: Text? }
+
+pub fn ServiceDesk.correct(
+  self,
+  id: Str,
+  label: Str,
+  subject: Text? = none,
+  body: Text? = none,
+) -> Reply {
+  @author.post("/notices/{id}/corrections", json.encode(SentCorrection { label, subject, body }))
+}
+
 pub data Delivered is Json {
   employee: Text,
   team: Text,

@@ -77,6 +77,12 @@ pub data Notice {
 
 pub fn Notice.label(self, wording: Size) -> Text { @wordings[wording].label }
 
+// A wording's whole text after a correction. Version 0 is as it was posted, and has no row.
+pub data Correction { subject: Title, body: Body }
+
+// A notice's id, a wording, and one of its versions.
+pub type VersionKey = (Text, Size, Size)
+
 // A team in a trial, as it was when the trial began.
 pub data TrialTeam { set: Size, wording: Size, site: Text, size: Size }
 
@@ -124,6 +130,7 @@ pub type State {
   pub tokens: store.Table<Text, Token, store.InMemory, TokenIndexes> = store.Table(),  // by id
   pub staff: store.Table<Text, Employee> = store.Table(),  // by employee id
   pub notices: store.Table<Text, Notice> = store.Table(),  // by id
+  pub corrections: store.Table<VersionKey, Correction> = store.Table(),
   pub trial_teams: store.Table<UnderNotice, TrialTeam> = store.Table(),
 
   // This has no index by employee. One would mix all notices' rows in memory, so that a sending had
@@ -152,6 +159,17 @@ pub fn State.wording_for(self, notice: Str, team: Str) -> Size? {
   if @trial_teams.get((notice, team)) is some(in_trial) { return in_trial.wording }
   decision = try @decisions.get(notice)
   decision.verdict.chosen()
+}
+
+pub fn State.latest_version(self, notice: Str, wording: Size) -> Size {
+  @corrections.count_under((notice, wording))
+}
+
+pub fn State.text_of(self, id: Str, notice: Notice, wording: Size, version: Size) -> Wording {
+  posted = notice.wordings[wording]
+  if version == 0 { return posted }
+  correction = @corrections.get((id, wording, version)) else panic("a notice keeps its versions")
+  Wording { label: posted.label, subject: correction.subject, body: correction.body }
 }
 
 pub fn State.needs_notice(self, notice: Str, employee: Str) -> Bool {
@@ -183,6 +201,7 @@ pub fn State.would_miss_newcomers(self, id: Str, now: Moment) -> Bool {
 
 pub fn State.has_rows_under(self, notice: Str) -> Bool {
   @trial_teams.count_under(notice) > 0
+    or @corrections.count_under(notice) > 0
     or @deliveries.count_under(notice) > 0
     or @completions.count_under(notice) > 0
     or @reminders.count_under(notice) > 0
@@ -213,6 +232,7 @@ pub State is saved_state.Stored {
       tokens: _,
       staff,
       notices,
+      corrections,
       trial_teams,
       deliveries,
       completions,
@@ -227,13 +247,31 @@ pub State is saved_state.Stored {
       if new_row is none { not notices.has(notice) } else { old_row is none }
     })
 
+    versions_stay = corrections.all_changes(before.corrections, (key, old_row, new_row) => {
+      if new_row is none { not notices.has(key.0) } else { old_row is none }
+    })
+
     is_unchanged = deliveries_stay
+      and versions_stay
       and notices.all_changes(before.notices, (_, old_row, new_row) => {
         old_row is none or new_row is none
       })
 
     kept_unchanged = tx.keeps_rule("nobody's wording changes after delivery", is_unchanged)
     proved require kept_unchanged
+
+    is_in_time = corrections.all_changes(before.corrections, (key, _, new_row) => {
+      new_row is none or (notices.get(key.0) is some(notice) and tx.now <= notice.send_by)
+    })
+
+    kept_in_time = tx.keeps_rule("a wording is only corrected by its final date", is_in_time)
+    proved require kept_in_time
+
+    author_corrects = corrections.all_changes(before.corrections, (_, _, new_row) => {
+      new_row is none or access.may_correct_wordings(tx.role)
+    })
+
+    tx.guard_rule("only an author corrects a wording", author_corrects)
 
     teams_are_fixed = trial_teams.all_changes(
       before.trial_teams,

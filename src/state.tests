@@ -72,6 +72,27 @@ test "nobody's wording changes after delivery" {
   })
 }
 
+fn State.correct(edit self, subject: Title) {
+  @corrections.put(("n", 1, 1), Correction { subject, body: "Please update." })
+}
+
+test "a version of a wording stays as it is" {
+  var corrected = on_trial()
+  corrected.correct("A")
+  expect not is_allowed_by(:author, corrected, 0s, state => state.correct("B"))
+  expect not is_allowed_by(:author, corrected, 0s, state => state.corrections.remove(("n", 1, 1)))
+}
+
+test "a wording is only corrected by its final date" {
+  expect is_allowed_by(:author, on_trial(), 2h, state => state.correct("A"))
+  expect not is_allowed_by(:author, on_trial(), 2h + 1ms, state => state.correct("A"))
+}
+
+test "only an author corrects a wording" {
+  role = each(Role.all)
+  expect (role is :author) == is_allowed_by(role, on_trial(), 0s, state => state.correct("A"))
+}
+
 test "a trial's teams are fixed when it's posted" {
   expect not is_allowed(0s, state => state.trial_teams.insert(("n", "blue"), red_on_trial))
   expect not is_allowed(0s, state => state.trial_teams.remove(("n", "red")))

@@ -1,0 +1,152 @@
+import tasks
+import server/scenarios { Reply, kill, set_disk_fault, start, wait }
+import ./scenes {
+  Draft, ServiceDesk, Trial, admin, even_teams, open_desk, server_time, signed_in, start_trial,
+  with_server,
+}
+import ./state { Notice, Wording }
+
+with scenarios
+
+// It has 48 people in six sets, and 112 outside.
+fn lunch_trial() -> Trial {
+  start_trial(Draft { labels: ["plain", "lunch"] }, team_count: 40)
+}
+
+type Shown = (Text, Text)  // a subject and a body
+
+const plain: Shown = ("plain subject", "plain body")
+const lunch: Shown = ("lunch subject", "lunch body")
+
+fn shown_at(reply: Reply, path: Str) -> Shown {
+  (reply.text_at("{path}.subject"), reply.text_at("{path}.body"))
+}
+
+fn reported(desk: ServiceDesk, id: Str) -> List<Shown> {
+  report = desk.author.get("/notices/{id}")
+  List.filled_by(report.int_at("wordings.size"), at => shown_at(report, "wordings.{at}"))
+}
+
+test "a correction changes just the text that it gives, in its own notice's report" {
+  with_server(() => {
+    Trial { desk, id, .. } = lunch_trial()
+    other = desk.post(Draft { labels: ["plain", "lunch"] }).text_at("id")
+    before = desk.author.get("/notices/{id}").body
+    reply = desk.correct(id, "plain", body: "Mended")
+    expect reply.status() == 200 and reply.body == before.replace("plain body", "Mended")
+    expect desk.author.get("/notices/{id}").body == reply.body
+    expect reported(desk, other) == [plain, lunch]
+
+    _ = desk.author.post("/notices/{id}/corrections", `{"label":"lunch","subject":"A","body":null}`)
+    expect reported(desk, id) == [(plain.0, "Mended"), ("A", lunch.1)]
+  })
+}
+
+test "corrections build on each other, and survive a crash" {
+  with_server(() => {
+    Trial { desk, id, .. } = lunch_trial()
+    _ = desk.correct(id, "plain", subject: "A")
+    _ = desk.correct(id, "plain", body: "B")
+    _ = desk.correct(id, "plain", subject: "C")
+    kill()
+    start([])
+    expect reported(desk, id) == [("C", "B"), lunch]
+  })
+}
+
+test "a correction that's refused changes nothing" {
+  with_server(() => {
+    Trial { desk, id, inside, .. } = lunch_trial()
+    for author in [
+      admin(),
+      desk.technician,
+      signed_in("portal"),
+      signed_in("employee", inside[0]),
+    ] {
+      expect ServiceDesk { ..desk, author }.correct(id, "plain", "A").status() == 403
+    }
+
+    expect desk.correct("unknown", "plain", "A").status() == 404
+    for label in ["Plain", "", "x".repeat(101)] {
+      unknown = desk.correct(id, label, "A")
+      expect unknown.status() == 400 and unknown.text_at("error") == "unknown_wording"
+    }
+
+    expect desk.correct(id, "plain").status() == 400
+    for body in ["", " ", "x".repeat(10_001)] {
+      expect desk.correct(id, "plain", "A", body).status() == 400
+    }
+
+    for subject in [" ", "x".repeat(301)] {
+      expect desk.correct(id, "plain", subject, "B").status() == 400
+    }
+
+    set_disk_fault(:full)
+    expect desk.correct(id, "plain", "A").status() == 507
+    set_disk_fault(:ok)
+
+    wait(24h + 1s)
+    late = desk.correct(id, "plain", "A")
+    expect late.status() == 409 and late.text_at("error") == "too_late"
+    expect reported(desk, id) == [plain, lunch]
+  })
+}
+
+test "a wording can be corrected at the very moment of send_by, and no later" {
+  (posted_at, send_by) = (Moment.epoch(), Moment.epoch() + 2h)
+  var state = State {}
+  state.notices.insert("n", Notice {
+    title: "Laptops",
+    wordings: ["a", "b"].map(label => Wording { label, subject: label, body: label }),
+    sets: 1,
+    posted_at,
+    trial_ends: posted_at + 1h,
+    send_by,
+  })
+
+  new = NewCorrection { label: "b", subject: "Mended", body: none }
+  expect correct(edit state, "n", new, send_by + 1us) fails error.Error { status: 409, .. }
+  correct(edit state, "n", new, send_by)
+  expect reports.report(state, "n", send_by).wordings[1].subject == "Mended"
+}
+
+test "a correction that's retried with its key doesn't undo a later one" {
+  with_server(() => {
+    Trial { desk, id, .. } = lunch_trial()
+    retrying = ServiceDesk { ..desk, author: desk.author.with_header("idempotency-key", "typo") }
+    first = retrying.correct(id, "plain", "A")
+    _ = desk.correct(id, "plain", "B")
+    expect retrying.correct(id, "plain", "A").body == first.body
+    expect reported(desk, id)[0].0 == "B"
+  })
+}
+
+test "whatever fails, a correction is saved whole if it got its 200, and never in part" {
+  set_time_limit(5m)
+  with_server(() => {
+    desk = open_desk(even_teams(2, 1))
+    id = desk.post(Draft {}).text_at("id")
+    reply = simulate(() => desk.correct(id, "plain", "A", "B"))
+    wait(2m)
+    saved = reported(desk, id)[0]
+    expect saved == ("A", "B") or (saved == plain and reply.end is not :status(200))
+  })
+}
+
+test "two authors may correct a subject and a body at once" {
+  set_time_limit(5m)
+  with_server(() => {
+    desk = open_desk(even_teams(2, 1))
+    other = ServiceDesk { ..desk, author: signed_in("author", "Priya") }
+    id = desk.post(Draft {}).text_at("id")
+    _ = simulate(
+      only: [],
+      () => tasks.all(
+        () => desk.correct(id, "plain", subject: "A"),
+        () => other.correct(id, "plain", body: "B"),
+      ),
+    )
+
+    expect reported(desk, id)[0] == ("A", "B")
+  })
+}
