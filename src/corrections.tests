@@ -1,8 +1,8 @@
 import tasks
 import server/scenarios { Reply, kill, set_disk_fault, start, wait }
 import ./scenes {
-  Draft, ServiceDesk, Trial, admin, even_teams, open_desk, server_time, signed_in, start_trial,
-  with_server,
+  Done, Draft, ServiceDesk, Team, Trial, admin, deliveries, even_teams, open_desk, put_roster,
+  two_sites, server_time, signed_in, start_trial, with_server,
 }
 import ./state { Notice, Wording }
 
@@ -27,6 +27,83 @@ fn reported(desk: ServiceDesk, id: Str) -> List<Shown> {
   List.filled_by(report.int_at("wordings.size"), at => shown_at(report, "wordings.{at}"))
 }
 
+fn inbox_of(employee: Str) -> List<Shown> {
+  inbox = signed_in("portal").get("/inboxes/{employee}")
+  List.filled_by(inbox.int_at("items.size"), at => shown_at(inbox, "items.{at}"))
+}
+
+fn delivered(desk: ServiceDesk, id: Str) -> Int {
+  desk.author.get("/notices/{id}").int_at("delivered")
+}
+
+test "a correction sends nothing, and the rest of the staff get it after the verdict" {
+  with_server(() => {
+    Trial { desk, id, outside, .. } = lunch_trial()
+    (gus, mended) = (outside[0], "Please install the update.")
+    reply = desk.correct(id, "plain", body: mended)
+    expect reply.status() == 200 and reply.int_at("delivered") == 48
+    expect [shown_at(reply, "wordings.0"), shown_at(reply, "wordings.1")]
+      == [(plain.0, mended), lunch]
+    wait(59m)
+    expect delivered(desk, id) == 48 and inbox_of(gus).is_empty()
+    wait(2m)
+    expect delivered(desk, id) == 160 and inbox_of(gus) == [(plain.0, mended)]
+  })
+}
+
+test "a corrected wording only goes out if it wins" {
+  lunch_wins = each(true, false)
+  with_server(() => {
+    Trial { desk, id, outside, .. } = lunch_trial()
+    _ = desk.correct(id, "lunch", "A", "B")
+    wait(1s)
+    keen = deliveries(desk, id).filter(row => row.wording == "lunch")
+    expect keen.size == 24
+    if lunch_wins {
+      _ = desk.upload(id, keen.map(row => Done(row.employee, server_time())))
+    }
+
+    wait(61m)
+    if lunch_wins {
+      report = desk.author.get("/notices/{id}")
+      expect report.text_at("verdict.winner") == "lunch"
+      expect report.json_at("verdict.groups.1.p_value") == "0.03125"
+    }
+
+    expect inbox_of(outside[0]) == [if lunch_wins { ("A", "B") } else { plain }]
+  })
+}
+
+test "a correction after the verdict leaves it as it is, and reaches a new team" {
+  with_server(() => {
+    Trial { desk, id, outside, .. } = lunch_trial()
+    wait(61m)
+    verdict = desk.author.get("/notices/{id}").json_at("verdict")
+    reply = desk.correct(id, "plain", body: "Mended")
+    expect reply.json_at("verdict") == verdict and reply.int_at("delivered") == 160
+
+    _ = put_roster(two_sites(40) + [Team { name: "new", members: ["ann", "bo"] }])
+    wait(1s)
+    expect delivered(desk, id) == 162 and inbox_of(outside[0]) == [plain]
+    for hire in ["ann", "bo"] { expect inbox_of(hire) == [(plain.0, "Mended")] }
+  })
+}
+
+test "a message keeps the text that it came with, even when it's reminded" {
+  with_server(() => {
+    Trial { desk, id, ends, outside, .. } = lunch_trial()
+    ann = deliveries(desk, id).filter(row => row.wording == "plain")[0].employee
+    _ = desk.remind(id, ends + 1h, 0)
+    _ = desk.correct(id, "plain", "A", "B")
+    expect inbox_of(ann) == [plain]
+    wait(61m)
+    _ = desk.correct(id, "plain", "C", "D")
+    wait(1h)
+    expect desk.author.get("/notices/{id}").int_at("reminders.0.reminded") == 160
+    expect inbox_of(ann) == [plain] and inbox_of(outside[0]) == [("A", "B")]
+  })
+}
+
 test "a correction changes just the text that it gives, in its own notice's report" {
   with_server(() => {
     Trial { desk, id, .. } = lunch_trial()
@@ -44,13 +121,15 @@ test "a correction changes just the text that it gives, in its own notice's repo
 
 test "corrections build on each other, and survive a crash" {
   with_server(() => {
-    Trial { desk, id, .. } = lunch_trial()
+    Trial { desk, id, outside, .. } = lunch_trial()
     _ = desk.correct(id, "plain", subject: "A")
     _ = desk.correct(id, "plain", body: "B")
     _ = desk.correct(id, "plain", subject: "C")
     kill()
     start([])
     expect reported(desk, id) == [("C", "B"), lunch]
+    wait(61m)
+    expect inbox_of(outside[0]) == [("C", "B")]
   })
 }
 

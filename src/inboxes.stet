@@ -130,7 +130,7 @@ fn message(state: State, employee: Text, id: Text) -> Message {
 
   delivery = state.deliveries.get((id, employee)) else panic("the id came from this table")
   notice = state.notices.get(id) else panic("removed notices were left out")
-  wording = notice.wordings[delivery.wording]
+  wording = state.text_of(id, notice, delivery.wording, delivery.version)
   reminded = state.reminded.get((id, employee))
   Message {
     notice: id,
@@ -146,12 +146,11 @@ fn message(state: State, employee: Text, id: Text) -> Message {
 // All that an employee may learn of a notice.
 pub spec fn saved_message(state: State, employee: Text, id: Text) -> Message? {
   delivery = try state.deliveries.row((id, employee))
-  notice = try state.notices.row(id)
-  wording = try notice.wordings.get(delivery.wording)
+  (subject, body) = try state.saved_text(id, delivery.wording, delivery.version)
   Message {
     notice: id,
-    subject: wording.subject,
-    body: wording.body,
+    subject,
+    body,
     delivered_at: delivery.at,
     is_done: state.completions.row((id, employee)) is not none,
     reminders: state.reminded.row((id, employee))?.times else 0,

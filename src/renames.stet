@@ -152,11 +152,25 @@ fn former_name(
   proved require members == members_of(state, team)
   claim is_name_for(state, notice, team, with_verdict, result else team)
 
+  received = deciding(state, notice, team, members, with_verdict)
+  commoner_than(state.wording_for(notice, team), received)?.team
+}
+
+// The deliveries that the rest of a team follows.
+pub fn deciding(
+  state: State,
+  notice: Text,
+  team: Text,
+  members: [(Text, Employee)],
+  with_verdict: Bool,
+) -> List<Delivery> {
+  proved require members == members_of(state, team)
+  claim result == deciding_deliveries(state, notice, team, with_verdict)
+
   received: List<Delivery> = members.filter_map(row => state.deliveries.get((notice, row.0)))
   waiting = members.count(row => state.needs_notice(notice, row.0))
   prove waiting == count_waiting(state, notice, team)
-  if with_verdict and received.size < waiting { return none }
-  commoner_than(state.wording_for(notice, team), received)?.team
+  if with_verdict and received.size < waiting { [] } else { received }
 }
 
 // Returns a delivery of the commonest wording, unless `usual` is as common as any.

@@ -8,6 +8,7 @@ import ./state {
   database, Decision, Delivery, Notice, State, TrialTeam, UnderNotice, people_added, teams_added,
 }
 import ./tallies
+import ./versions
 
 // Saves a new notice, and delivers it to the teams in its trial.
 pub fn start_trial(
@@ -41,7 +42,7 @@ pub fn start_trial(
     }
   }
 
-  deliver(edit state, id, Map(), now)
+  deliver(edit state, id, Map(), Map(), now)
 }
 
 // Whether the trial teams that were saved add up to these sets, and the start of one more.
@@ -89,12 +90,19 @@ pub fn send(edit state: State, edit tx: Tx, id: Str) {
   }
 
   former_names = renames.former_names(state, id, with_verdict)
-  deliver(edit state, id, former_names, tx.now)
+  kept_versions = versions.kept_versions(state, id, former_names, with_verdict)
+  deliver(edit state, id, former_names, kept_versions, tx.now)
   state.sendings.remove(id)
 }
 
 // Delivers a notice to everyone who needs it and whose team has a wording so far.
-fn deliver(edit state: State, id: Str, former_names: Map<Text, Text>, now: Moment) {
+fn deliver(
+  edit state: State,
+  id: Str,
+  former_names: Map<Text, Text>,
+  kept_versions: Map<Text, Size>,
+  now: Moment,
+) {
   everyone = state.staff.all().keys()
   for done, employee_id in everyone {
     invariant every at in 0..done {
@@ -117,6 +125,7 @@ fn deliver(edit state: State, id: Str, former_names: Map<Text, Text>, now: Momen
     employee = state.staff.get(employee_id) else panic("the id came from this table")
     team = former_names.get(employee.team) else employee.team
     wording = state.wording_for(id, team) else continue
-    state.deliveries.insert((id, employee_id), Delivery { team, wording, at: now })
+    version = kept_versions.get(employee.team) else state.latest_version(id, wording)
+    state.deliveries.insert((id, employee_id), Delivery { team, wording, at: now, version })
   }
 }

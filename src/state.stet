@@ -87,8 +87,9 @@ pub type VersionKey = (Text, Size, Size)
 pub data TrialTeam { set: Size, wording: Size, site: Text, size: Size }
 
 // A notice in someone's inbox. `team` is the one that they were in when it arrived, under the name
-// that it had when their teammates got the notice (see renames.stet).
-pub data Delivery { team: Text, wording: Size, at: Moment }
+// that it had when their teammates got the notice (see renames.stet). `version` says which text of
+// the wording they got (see versions.stet).
+pub data Delivery { team: Text, wording: Size, at: Moment, version: Size = 0 }
 
 // A notice's id, and then a team's name, an employee's id or a reminder's.
 pub type UnderNotice = (Text, Text)
@@ -163,6 +164,15 @@ pub fn State.wording_for(self, notice: Str, team: Str) -> Size? {
 
 pub fn State.latest_version(self, notice: Str, wording: Size) -> Size {
   @corrections.count_under((notice, wording))
+}
+
+// A version's subject and body.
+pub spec fn State.saved_text(self, id: Text, wording: Size, version: Size) -> (Text, Text)? {
+  notice = try @notices.row(id)
+  posted = try notice.wordings.get(wording)
+  if version == 0 { return (posted.subject, posted.body) }
+  correction = try @corrections.row((id, wording, version))
+  (correction.subject, correction.body)
 }
 
 pub fn State.text_of(self, id: Str, notice: Notice, wording: Size, version: Size) -> Wording {
