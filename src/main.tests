@@ -14,6 +14,7 @@ const team_count = 16
 type Place = Int where 0 <= it < team_count
 type Headcount = Int where 1 <= it <= 3
 type Halves = Int where 0 <= it <= 4  // of the wait, of which four go past the final date
+type Label = plain | urgent
 type Age = just_now | before_posting
 
 type Action =
@@ -28,6 +29,7 @@ type Action =
   | withdraw_all
   | remind(Halves, Halves)  // how long from now, and its quiet period
   | cancel_reminder
+  | correct(Label)
   | wait_half_the_trial
   | crash
 
@@ -46,6 +48,8 @@ type Model {
   reminders: List<Planned> = [],  // in the report's order
   last_heard: Map<Text, Moment> = Map(),
   times_reminded: Map<Text, Int> = Map(),
+  corrected: Map<Text, Int> = Map(),  // how often each wording has been
+  bodies: Map<Text, Text> = Map(),    // by person
 }
 
 data Received { team: Text, wording: Text }
@@ -62,6 +66,30 @@ fn count_with(received: [Received], wording: Text?) -> Int {
   received.count(got => got.wording == wording)
 }
 
+// Later corrections sort later.
+fn Model.latest_body(self, wording: Str) -> Text {
+  "{wording} body" + "!".repeat(@corrected.get(wording) else 0)
+}
+
+fn Model.body_for(self, teammates: [Text], wording: Str) -> Text {
+  theirs = teammates
+    .filter(person => @got.get(person)?.wording == wording)
+    .filter_map(person => @bodies.get(person))
+  theirs.max_by(body => (theirs.count(other => other == body), body[..])) else @latest_body(wording)
+}
+
+fn Model.correct(edit self, desk: ServiceDesk, id: Str, wording: Str) {
+  reply = desk.correct(id, wording, body: @latest_body(wording) + "!")
+  if server_time() > @posted_at + 105m {
+    expect reply.text_at("error") == "too_late"
+  } else {
+    @corrected.increment(wording)
+    for at, label in Label.all {
+      expect reply.text_at("wordings.{at}.body") == @latest_body(label.name)
+    }
+  }
+}
+
 fn Model.deliver(edit self, with_verdict: Bool = false) {
   for team in copy @teams {
     received = team.members.sorted().filter_map(person => @got.get(person))
@@ -75,7 +103,10 @@ fn Model.deliver(edit self, with_verdict: Bool = false) {
     }
 
     wording = (@by_name.get(name) else @sent) else continue
+    was_waiting = with_verdict and received.size < waiting.size and not @by_name.has(team.name)
+    body = if was_waiting { @latest_body(wording) } else { @body_for(team.members, wording) }
     for person in waiting {
+      @bodies[person] = body
       @got[person] = Received { team: name, wording }
       @last_heard[person] = server_time()
     }
@@ -191,6 +222,7 @@ fn Model.act(edit self, desk: ServiceDesk, id: Str, action: Action) {
     :withdraw_all => @withdraw(desk, id, @done.keys())
     :remind(delay, quiet) => @schedule(desk, id, delay, quiet)
     :cancel_reminder => @cancel(desk, id)
+    :correct(label) => @correct(desk, id, label.name)
     :wait_half_the_trial => wait(30m)
     :crash => {
       kill()
@@ -276,9 +308,8 @@ fn play(sizes: [Headcount], actions: [Action], expected_winner: Text? = none) {
     portal = signed_in("portal")
     for person in model.teams.flat_map(team => team.members) {
       inbox = portal.get("/inboxes/{person}")
-      if model.got.get(person) is some(got) {
-        expect inbox.int_at("items.size") == 1
-          and inbox.text_at("items.0.body") == "{got.wording} body"
+      if model.bodies.get(person) is some(body) {
+        expect inbox.int_at("items.size") == 1 and inbox.text_at("items.0.body") == body
         expect inbox.int_at("items.0.reminders") == (model.times_reminded.get(person) else 0)
       } else {
         expect inbox.int_at("items.size") == 0
@@ -321,4 +352,17 @@ test "the server agrees with the model when reminders are set during the wait" (
   set_time_limit(5m)
   half = [Action.wait_half_the_trial]
   play([], half + reminders.map(((delay, quiet)) => Action.remind(delay, quiet)) + half + actions)
+}
+
+type Moves = List<(Place, Place)> where it.size <= 6
+
+test "the server agrees with the model when teams are mixed between corrections" (
+  moves: Moves,
+  actions: Actions,
+) {
+  set_time_limit(5m)
+  both = [Action.correct(:plain), :correct(:urgent)]
+  verdict = [Action.wait_half_the_trial, :wait_half_the_trial]
+  mixing = moves.flat_map(((from, to)) => [Action.move(from, to), :hire(to)])
+  play([], both + mixing + verdict + both + mixing + actions)
 }
