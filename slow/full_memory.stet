@@ -50,6 +50,11 @@ fn main() {
   author = signed_in("author")
 
   held_open = post_notice(author, 1s) else panic("there's no room for one notice")
+  correction = json.encode(Wording { label: "a", subject: "a", body: "a".repeat(10_000) })
+  for _ in 0..200 {
+    _ = author.post("/notices/{held_open}/corrections", :json(correction))
+  }
+
   next_week = json.object().put("at", Clock.now() + 168h).finish()
   reminder =
     author.post_json<json.Tree>("/notices/{held_open}/reminders", next_week).at("id").text()

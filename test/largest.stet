@@ -33,10 +33,9 @@ data Delivery { employee: Text, wording: Text }
 data Deliveries is Json { items: List<Delivery> }
 
 // Everyone who got wording w5 does the task, and their records repeat to fill the upload.
-fn upload_records(id: Str) {
+fn upload_records(id: Str, trial: [Delivery]) {
   technician = signed_in("technician")
-  trial = technician.get_json<Deliveries>("/notices/{id}/deliveries?limit=1000")
-  (keen, now) = (trial.items.filter(row => row.wording == "w5"), Clock.now())
+  (keen, now) = (trial.filter(row => row.wording == "w5"), Clock.now())
   records = List.filled_by(people, at => Record {
     employee: keen[at % keen.size].employee,
     completed_at: now,
@@ -60,6 +59,25 @@ fn withdraw_wrong_export(id: Str) {
   body = json.object().put("employees", everyone).finish()
   receipt = technician.post_json<json.Tree>("/notices/{id}/withdrawals", body)
   if receipt.at("withdrawn").int() != people { panic("some records weren't withdrawn") }
+}
+
+fn correct_wordings(author: web.Client, id: Str) {
+  for at in 0..8 {
+    wording = Wording { label: "w{at}", subject: "s".repeat(300), body: "b".repeat(10_000) }
+    _ = author.post("/notices/{id}/corrections", :json(json.encode(wording)))
+  }
+}
+
+// The trial's people keep what they got, and everyone else has the correction.
+fn check_texts(trial: [Delivery]) {
+  portal = signed_in("portal")
+  for employee in [trial[0].employee] + List.filled_by(100, at => longest_name(at * 200)) {
+    wording = trial.first_where(row => row.employee == employee)?.wording else "b"
+    inbox = portal.get_json<json.Tree>("/inboxes/{employee}")
+    if inbox.at("items").item(0).at("body").text() != wording.last_bytes(1).repeat(10_000) {
+      panic("someone has the wrong text")
+    }
+  }
 }
 
 // Ten reminders fall due together, as the wait ends.
@@ -103,7 +121,9 @@ fn main() {
   author = signed_in("author")
   id = post_notice(author)
   withdraw_wrong_export(id)
-  upload_records(id)
+  trial = author.get_json<Deliveries>("/notices/{id}/deliveries?limit=1000").items
+  upload_records(id, trial)
+  correct_wordings(author, id)
   schedule_reminders(author, id)
 
   _ = exec.stop(server, :kill, 0s)
@@ -111,6 +131,7 @@ fn main() {
   wait_until_all_have_it(author, id, waiting_period + 30s)
   winner = author.get_json<json.Tree>("/notices/{id}").at("verdict").at("winner").text()
   if winner != "w5" { panic("the wrong wording won") }
+  check_texts(trial)
   check_reminders(author, id)
   if exec.stop(server, :term, 10s) is not :exited(0) { panic("the server didn't stop cleanly") }
 }
