@@ -5,6 +5,9 @@
 // - Teammates get different wordings, or someone's wording changes. `State.rules` in state.stet
 //   refuses that, and `teammates_never_differ` shows that those rules are enough. renames.stet
 //   keeps a team together when its name changes.
+// - A correction changes a delivered message or anything but a text, or gives teammates different
+//   texts. It only adds a version (corrections.stet), and `State.rules` has the rest proved, from
+//   proved_rules.stet and versions.stet.
 // - A task that was done before delivery counts as a success. `State.rules` only allows the verdict
 //   that tallies.stet describes, from each person's own delivery and completion.
 // - Someone who needs a notice is left out. `State.rules` keeps a sending due until nobody is, and

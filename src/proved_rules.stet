@@ -1,5 +1,5 @@
 // The rules that `State.rules` has proved for every route and job, but doesn't run. tallies.stet,
-// renames.stet and reminding.stet have one more each.
+// renames.stet, versions.stet and reminding.stet have one more each.
 part of state
 
 // The rules look at one change at a time. This is true of a new store, and every change keeps it
@@ -27,6 +27,28 @@ pub proof fn teammates_never_differ(state: State, notice: Text, one: Text, other
       and state.deliveries.row((notice, other)) is some(theirs)
       and ours.team == theirs.team {
     ours.wording == theirs.wording
+  }
+}
+
+// Whatever is corrected, a message reads as it did until its notice is removed.
+spec fn messages_keep_their_text(before: State, after: State) -> Bool {
+  every key: UnderNotice {
+    if text_in_inbox(before, key) is some(text) and after.notices.has(key.0) {
+      text_in_inbox(after, key) == text
+    }
+  }
+}
+
+spec fn text_in_inbox(state: State, key: UnderNotice) -> (Text, Text)? {
+  delivery = try state.deliveries.row(key)
+  state.saved_text(key.0, delivery.wording, delivery.version)
+}
+
+spec fn corrections_change_nothing_else(before: State, after: State) -> Bool {
+  every key: VersionKey {
+    if after.corrections.has(key) and not before.corrections.has(key) {
+      identical(after, State { ..before, corrections: after.corrections })
+    }
   }
 }
 
@@ -61,7 +83,7 @@ pub spec fn teams_added(before: State, after: State, site: Text, wording: Int) -
 }
 
 // Everyone in a trial's teams who needs the notice gets it as it's posted.
-spec fn new_trials_have_whole_teams(before: State, after: State) -> Bool {
+pub spec fn new_trials_have_whole_teams(before: State, after: State) -> Bool {
   every key: UnderNotice {
     if after.notices.has(key.0)
         and not before.notices.has(key.0)

@@ -174,5 +174,5 @@ fn is_due(state: State, notice: Str, employee: Str, quiet: QuietSeconds, now: Mo
   arrival = state.latest_arrival(notice, employee) else panic("they have the notice")
 
   // If the clock has been set back, an arrival may lie in the future, and counts as just now.
-  max(now - arrival, 0s) >= quiet_second * quiet
+  max(now - arrival, 0s) / quiet_second >= quiet
 }

@@ -41,7 +41,7 @@ spec fn count_with(received: [Delivery], wording: Size?) -> Int {
   received.count(row => row.wording == wording)
 }
 
-spec fn deciding_deliveries(
+pub spec fn deciding_deliveries(
   state: State,
   notice: Text,
   team: Text,
@@ -105,6 +105,12 @@ pub proof fn nobody_is_the_odd_one_out(before: State, after: State, notice: Text
   }
 }
 
+pub fn by_team(state: State) -> Map<Text, List<(Text, Employee)>> {
+  claim every team: Text { (result.get(team) else []) == members_of(state, team) }
+
+  state.staff.all().to_list().group_by(row => row.1.team)
+}
+
 // Returns the former name of each team that needs one, by its present name.
 pub fn former_names(state: State, notice: Text, with_verdict: Bool) -> Map<Text, Text> {
   claim every team: Text {
@@ -112,10 +118,8 @@ pub fn former_names(state: State, notice: Text, with_verdict: Bool) -> Map<Text,
   }
 
   var names = Map<Text, Text>()
-  by_team = state.staff.all().to_list().group_by(row => row.1.team)
-  prove every other: Text { by_team.has(other) or members_of(state, other).size == 0 }
-
-  for team, members in by_team {
+  teams = by_team(state)
+  for team, members in teams {
     // Each team that's done has its right name, and the rest have none yet.
     invariant every other: Text {
       if _rest.has(other) {

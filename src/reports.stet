@@ -50,9 +50,7 @@ pub fn report(state: State, id: Str, now: Moment) -> Report {
   Report {
     id,
     title: notice.title,
-    wordings: List.filled_by(notice.wordings.size, wording => {
-      state.text_of(id, notice, wording, state.latest_version(id, wording))
-    }),
+    wordings: latest_wordings(state, id, notice),
     posted_at: notice.posted_at,
     trial_ends: notice.trial_ends,
     send_by: notice.send_by,
@@ -63,6 +61,12 @@ pub fn report(state: State, id: Str, now: Moment) -> Report {
     verdict: state.decisions.get(id).map(decision => verdict_view(notice, decision)),
     reminders: reminder_views(state, id),
   }
+}
+
+fn latest_wordings(state: State, id: Str, notice: Notice) -> List<Wording> {
+  List.filled_by(notice.wordings.size, wording => {
+    state.text_of(id, notice, wording, state.latest_version(id, wording))
+  })
 }
 
 // Ids sort in the order that they were made.

@@ -5,7 +5,8 @@ import server/saved_state { Tx }
 import ./matching { Team }
 import ./renames
 import ./state {
-  database, Decision, Delivery, Notice, State, TrialTeam, UnderNotice, people_added, teams_added,
+  database, Decision, Delivery, Notice, State, TrialTeam, UnderNotice, new_trials_have_whole_teams,
+  people_added, teams_added,
 }
 import ./tallies
 import ./versions
@@ -18,10 +19,12 @@ pub fn start_trial(
   sets: [List<Team>],
   now: Moment,
 ) {
-  // `State.rules` asks the same, and without these two its proof for a post only just passes.
+  // `State.rules` asks the same, and without these its proof for a post only just passes.
+  claim new_trials_have_whole_teams(old state, state)
   claim if (old state).wordings_follow_teams() { state.wordings_follow_teams() }
   claim if (old state).wordings_follow_teams() {
     renames.deliveries_follow_teammates(old state, state)
+      and versions.deliveries_have_right_versions(old state, state)
   }
 
   if state.removals.has(id) { panic("an id is never used twice") }
@@ -118,6 +121,10 @@ fn deliver(
         key.0 == id
           and state.staff.row(key.1) is some(recipient)
           and delivery.team == (former_names.get(recipient.team) else recipient.team)
+          and state.wording_for(id, delivery.team) == delivery.wording
+          and delivery.version
+            == (kept_versions.get(recipient.team)
+              else state.corrections.count_in(:under((id, delivery.wording))))
       }
     }
 

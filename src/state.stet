@@ -10,6 +10,7 @@ import ./reminding
 import ./renames
 import ./tallies
 import ./verdicts { Verdict }
+import ./versions
 
 pub type Name = Text
   where not it.is_blank() and it.size <= 100, "must have 1 to 100 bytes, and not be blank"
@@ -463,6 +464,12 @@ pub State is saved_state.Stored {
         after.wordings_follow_teams() and renames.deliveries_follow_teammates(before, after)
       }
 
+      proved require if before.wordings_follow_teams() {
+        versions.deliveries_have_right_versions(before, after)
+      }
+
+      proved require messages_keep_their_text(before, after)
+      proved require corrections_change_nothing_else(before, after)
       proved require new_trials_are_balanced(before, after)
       proved require new_trials_have_whole_teams(before, after)
       proved require tallies.verdicts_follow_records(before, after)
