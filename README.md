@@ -49,6 +49,11 @@ call $ANN /inboxes/ann
 
 It takes 6 sets to convince with two wordings, and 9 with eight. A report shows `sets` beside `sets_needed`, so on a small roster, raise `trial_percent` or try fewer wordings.
 
+## Correcting a typo
+Until `send_by`, an author may correct a wording's subject or body, as often as they like. The report shows the latest text, and the notice goes out with it, but:
+- **A delivered message keeps its text,** even when it's reminded. So the verdict is on the text that the trial's teams got.
+- **Teammates get the same text.** Someone who gets the notice after their teammates, such as a new hire, gets the text that those have, typo and all. NOTES.md says what happens when people have changed teams.
+
 ## Keeping the roster
 Teams have no ids, so a renamed team is recognized by its people. That has two limits:
 - A trial team that's renamed, and more than doubles during the trial, can be split. Its newcomers get the wording for its new name.
@@ -68,7 +73,8 @@ Send `authorization: Bearer TOKEN`, and JSON with RFC 3339 times. An error is `{
 | `POST /notices` | author | Starts a trial from `{title, wordings, wait_seconds, send_by, trial_percent}`, and returns its report. It takes 2 to 8 wordings. The wait has to end a minute or more before `send_by`. `trial_percent` is the share of teams to try, and is 30 if left out |
 | `GET /notices` | desk | Lists notices, newest first, each with `is_overdue` |
 | `GET /notices/:id` | desk | The report. Its `verdict` is null until the wait ends, and then has `is_convincing`, `winner`, `sent` and each group's results. `reminders` lists those in order of `at`, and then of scheduling. `is_overdue` is true while a sending or a reminder has been due for over 60 seconds and hasn't been made |
-| `DELETE /notices/:id` | admin | Removes a notice with its teams, deliveries, records, verdict and reminders, from every list and inbox, and returns 204. It's 409 `still_open` until `send_by` has passed and no sending or reminder is left to make |
+| `POST /notices/:id/corrections` | author | Corrects a wording from `{label, subject, body}`, and returns the report. The limits are as when posting. A `subject` or a `body` that's left out stays as it is, and leaving out both is 400. It's 400 `unknown_wording` for an unknown label, and 409 `too_late` after `send_by`. It sends nothing |
+| `DELETE /notices/:id` | admin | Removes a notice with its corrections, teams, deliveries, records, verdict and reminders, from every list and inbox, and returns 204. It's 409 `still_open` until `send_by` has passed and no sending or reminder is left to make |
 | `GET /notices/:id/teams` | desk | Lists the trial's teams, with their site, size, set and wording |
 | `GET /notices/:id/deliveries` | desk | Lists who got which wording and when, and when they did the task |
 | `GET /notices/:id/people` | desk | Lists everyone on today's roster by id, with `team`, `site`, `status`, `completed_at` and how many `reminders` they've had. `status` is `done` (has the notice and a record), `left_out` (only a record), `not_done` (only the notice) or `unsent` (neither). `?status=`, `?team=` and `?site=` filter it, and combine |
@@ -83,7 +89,7 @@ Send `authorization: Bearer TOKEN`, and JSON with RFC 3339 times. An error is `{
 "Desk" is any admin, author or technician.
 
 ## When memory is full
-A notice stays in memory until it's removed, at up to about 14 MB for 20,000 people with the longest ids. Reminding them all adds about a fifth, however many reminders it has. The limit is `STET_MEMORY` (such as `2G`), or else the machine's. Keep the notices under half of it, since posting and sending need room to work in. The log warns when half is used.
+A notice stays in memory until it's removed, at up to about 14 MB for 20,000 people with the longest ids. Reminding them all adds about a fifth, however many reminders it has. Each correction keeps its text too, of up to about 10 KB. The limit is `STET_MEMORY` (such as `2G`), or else the machine's. Keep the notices under half of it, since posting and sending need room to work in. The log warns when half is used.
 
 **To notice it,** watch `GET /notices`, on every page, for `is_overdue`. A sending or a reminder that has no room waits, and so does one that the disk can't save. The log says which. Posts start to fail too, with 507, 503 or 500. `/healthz` still says that the server is ready.
 
@@ -97,29 +103,32 @@ The proofs take the store's library on trust, and don't rule out a request that 
 
 Proved for every route and job:
 - People whose deliveries are listed under the same team have the same wording, and so do teammates who get a notice at the same time. Anyone who gets it later than their teammates gets the commonest wording among those, whatever the team is now called, unless most of the team were waiting for the verdict. So a team can still be split if people move into it, or if it's renamed and more than doubles during the trial.
-- A saved notice, delivery or verdict is never changed, and no verdict is saved before the wait ends. A delivery, a trial's team or a verdict only goes once its notice has.
+- That's about which wording they get, and this is about its text. Teammates who get it at the same time get the same version. It's the commonest among those on their team who already have that wording, and the newest on a tie. It's the latest if there are none, or if the team is outside the trial and most of it was waiting for the verdict. So people who are listed under one team can have different versions, if its members have changed.
+- A delivered message's subject and body never change. A correction is saved no later than `send_by`, and the change that saves it changes nothing else.
+- A saved notice, correction, delivery or verdict is never changed, and no verdict is saved before the wait ends. A correction, a delivery, a trial's team or a verdict only goes once its notice has.
 - A notice only goes after `send_by`, with no sending or reminder left to make. Its verdict goes with it, and its other rows stay due to be cleared until none is left. That the clearing runs is only tested.
 - A saved verdict is made from its own notice's records. Each person counts for the team that they got it in, and is a success exactly if their saved completion is after their own delivery and within the wait.
 - A person's time of completion is never moved later, though it may be withdrawn and then recorded afresh.
 - In a new trial, no group has over a quarter more people than another, rounded up, or two more of a site's teams. Everyone in its teams who needs the notice gets it at once. That the saved sizes and sites are the roster's, and that a trial is found when there is one, are only tested.
 - A sending is scheduled for no later than `send_by`, when a notice is posted and whenever someone joins by then, or needs it again because their record is withdrawn by then. It's only marked as done once everyone on the roster has the notice or has done the task. That it runs on time is only tested.
 - A reminder is set for no earlier than the wait's end. It's never sent before its time, the verdict, a sending of its notice that's due, or an unsent reminder with an earlier `at`, or the same `at` and an earlier id. Once sent, it stays as it is until its notice goes.
-- The change that marks a reminder as sent gives one more reminder to exactly those who are due it, and saves how many they were. It changes no notice, delivery, record or verdict. Nobody is reminded in any other way, or while they're recorded as done. That a reminder is sent on time is only tested.
+- The change that marks a reminder as sent gives one more reminder to exactly those who are due it, and saves how many they were. It changes no notice, correction, delivery, record or verdict. Nobody is reminded in any other way, or while they're recorded as done. That a reminder is sent on time is only tested.
 
 Proved of single functions, where it's only tested that the routes pass them the request and send their answer:
 - A wording beats the default exactly if its p-value is within the limit and it's ahead both by teams and by people. If any does, the one with the best rate wins, and the first listed on a tie. The default wins exactly if it beats them all, and otherwise there's no winner. That the p-value is right is only tested.
+- A correction is accepted exactly when its notice has that label and `send_by` hasn't passed. The wording's latest text then has the subject or body that was given, and the rest as it was, and no other wording's changes. One that's refused changes nothing. The limits on its text, and that the report shows it, are only tested.
 - An upload saves each good record unless an earlier time is known, and marks nobody else as done.
 - A withdrawal removes just the named people's records for that notice. It moves no sending, and starts none after `send_by`. The counts in its reply are only tested.
 - A removal is allowed exactly when its notice is past `send_by` and has no sending or unsent reminder left. Neither it nor the clearing changes another notice's rows, the roster or any sending.
-- An inbox lists just its owner's deliveries of notices that haven't been removed, by latest arrival and then by id, newest first, each with the wording and the reminders that were saved for them. A page has the first of those from its cursor on, and its `next` reads back as the place of the one that follows, given that ids have 32 hex digits. Paging while an inbox changes, and telling a cursor from nonsense, are only tested.
-- An inbox's reply or refusal depends only on whether its owner is on the roster, and on what their own messages show, including when they arrived. Which wording they got does, of course, depend on the draw and the verdict. The proof says nothing of how long a reply takes.
+- An inbox lists just its owner's deliveries of notices that haven't been removed, by latest arrival and then by id, newest first, each with the version of the wording and the reminders that were saved for them. A page has the first of those from its cursor on, and its `next` reads back as the place of the one that follows, given that ids have 32 hex digits. Paging while an inbox changes, and telling a cursor from nonsense, are only tested.
+- An inbox's reply or refusal depends only on whether its owner is on the roster, and on what their own messages show, including when they arrived. Which wording they got does, of course, depend on the draw and the verdict, and its version on their teammates'. The proof says nothing of how long a reply takes.
 - Only an inbox's owner or a portal is admitted to it. That a token signs in the right person is only tested.
 
-Checked on every change: only a technician says who has done a task or withdraws a record, only an admin removes a notice, only an author schedules a reminder, and only an author or an admin cancels one.
+Checked on every change: only a technician says who has done a task or withdraws a record, only an admin removes a notice, only an author corrects a wording or schedules a reminder, and only an author or an admin cancels one.
 
 Only tested:
 - The rate of false alarms, what reports and lists show (including `is_overdue`, statuses and progress), the limit of ten reminders, and who may call the other routes.
 - That no reply on any route lets an employee tell who else is on the roster, has got a notice or a reminder, or has done the task.
-- Recovery from crashes and disk faults, and a trial with ten reminders at the largest size.
+- Recovery from crashes and disk faults, and a trial with corrections and ten reminders at the largest size.
 - That a reminder can be cancelled when memory is full, and that removals make room then. That test takes minutes, so run it by hand, after `stet build`: `DATA=$(mktemp -d) PROGRAM=$PWD/tmp/main PORT=8091 URL=http://127.0.0.1:8091 stet run slow/full_memory.stet`.
-- That generated histories of hires, moves, renames, records, withdrawals, reminders and crashes end as a plain model says.
+- That generated histories of hires, moves, renames, records, withdrawals, reminders, corrections and crashes end as a plain model says.
