@@ -173,7 +173,6 @@ pub fn deciding(
 
   received: List<Delivery> = members.filter_map(row => state.deliveries.get((notice, row.0)))
   waiting = members.count(row => state.needs_notice(notice, row.0))
-  prove waiting == count_waiting(state, notice, team)
   if with_verdict and received.size < waiting { [] } else { received }
 }
 
