@@ -56,7 +56,7 @@ Until `send_by`, an author may correct a wording's subject or body, as often as 
 
 ## Keeping the roster
 Teams have no ids, so a renamed team is recognized by its people. That has two limits:
-- A trial team that's renamed, and more than doubles during the trial, can be split. Its newcomers get the wording for its new name.
+- A trial team that's renamed during the trial can be split, if its newcomers then outnumber those on it who have the notice. That can happen because it grew, or because people were replaced. Its newcomers get the wording for its new name.
 - A waiting team that takes over a trial team's name gets that name's wording, even if it lost.
 
 **Never give an employee's id to another person, and revoke a leaver's token** with `DELETE /tokens/:id`. The token stops working when they leave the roster, but works again if their id returns, and so would open the inbox of whoever has that id.
@@ -102,25 +102,27 @@ A notice stays in memory until it's removed, at up to about 14 MB for 20,000 peo
 The proofs take the store's library on trust, and don't rule out a request that panics and saves nothing.
 
 Proved for every route and job:
-- People whose deliveries are listed under the same team have the same wording, and so do teammates who get a notice at the same time. Anyone who gets it later than their teammates gets the commonest wording among those, whatever the team is now called, unless most of the team were waiting for the verdict. So a team can still be split if people move into it, or if it's renamed and more than doubles during the trial.
-- That's about which wording they get, and this is about its text. Teammates who get it at the same time get the same version. It's the commonest among those on their team who already have that wording, and the newest on a tie. It's the latest if there are none, or if the team is outside the trial and most of it was waiting for the verdict. So people who are listed under one team can have different versions, if its members have changed.
+- Teammates who get a notice at the same time get the same wording, in the same text.
+- Someone who gets it later than their teammates gets the wording that's commonest among them, whatever the team is now called. The exception is at the verdict, when a team where more need the notice than have it gets the wording for its name.
+- They get the text of that wording that's commonest among their teammates, and the newest on a tie. They get the latest text if no teammate has that wording, or if the exception above applies and their team's name isn't in the trial.
+- So it isn't proved that teammates always match. They can differ if people change teams, or if a trial team is renamed and takes on newcomers (see "Keeping the roster"). People listed under one team in a notice's deliveries always have the same wording, but its text can differ if the team's members have changed.
 - A delivered message's subject and body never change. A correction is saved no later than `send_by`, and the change that saves it changes nothing else.
 - A saved notice, correction, delivery or verdict is never changed, and no verdict is saved before the wait ends. A correction, a delivery, a trial's team or a verdict only goes once its notice has.
-- A notice only goes after `send_by`, with no sending or reminder left to make. Its verdict goes with it, and its other rows stay due to be cleared until none is left. That the clearing runs is only tested.
+- A notice only goes after `send_by`, with no sending or reminder left to make. Its verdict goes with it, and the rest of its data stays scheduled for clearing until it's all gone. That the clearing runs is only tested.
 - A saved verdict is made from its own notice's records. Each person counts for the team that they got it in, and is a success exactly if their saved completion is after their own delivery and within the wait.
 - A person's time of completion is never moved later, though it may be withdrawn and then recorded afresh.
-- In a new trial, no group has over a quarter more people than another, rounded up, or two more of a site's teams. Everyone in its teams who needs the notice gets it at once. That the saved sizes and sites are the roster's, and that a trial is found when there is one, are only tested.
+- In a new trial, no group has over a quarter more people than another, rounded up, or two more of a site's teams. Everyone in the trial's teams who needs the notice gets it at once. That the saved sizes and sites are the roster's, that the lot is fair, and that a trial is found when there is one, are only tested. Nor is it proved that a set's teams are the closest in size, and REVIEWS.md has a case where they aren't.
 - A sending is scheduled for no later than `send_by`, when a notice is posted and whenever someone joins by then, or needs it again because their record is withdrawn by then. It's only marked as done once everyone on the roster has the notice or has done the task. That it runs on time is only tested.
-- A reminder is set for no earlier than the wait's end. It's never sent before its time, the verdict, a sending of its notice that's due, or an unsent reminder with an earlier `at`, or the same `at` and an earlier id. Once sent, it stays as it is until its notice goes.
+- A reminder is set for no earlier than the wait's end. It's never sent before its time, the verdict, a sending of its notice that's due, or an unsent reminder that's ahead of it (by `at`, and then by id). Once sent, it stays as it is until its notice goes.
 - The change that marks a reminder as sent gives one more reminder to exactly those who are due it, and saves how many they were. It changes no notice, correction, delivery, record or verdict. Nobody is reminded in any other way, or while they're recorded as done. That a reminder is sent on time is only tested.
 
 Proved of single functions, where it's only tested that the routes pass them the request and send their answer:
-- A wording beats the default exactly if its p-value is within the limit and it's ahead both by teams and by people. If any does, the one with the best rate wins, and the first listed on a tie. The default wins exactly if it beats them all, and otherwise there's no winner. That the p-value is right is only tested.
+- A wording beats the default exactly if its p-value is within the limit and it's ahead both in its teams' average rate and in the rate of all its people. If any does, the one with the best rate wins, and the first listed on a tie. The default wins exactly if it beats them all, and otherwise there's no winner. That the p-value is right is only tested.
 - A correction is accepted exactly when its notice has that label and `send_by` hasn't passed. The wording's latest text then has the subject or body that was given, and the rest as it was, and no other wording's changes. One that's refused changes nothing. The limits on its text, and that the report shows it, are only tested.
 - An upload saves each good record unless an earlier time is known, and marks nobody else as done.
 - A withdrawal removes just the named people's records for that notice. It moves no sending, and starts none after `send_by`. The counts in its reply are only tested.
 - A removal is allowed exactly when its notice is past `send_by` and has no sending or unsent reminder left. Neither it nor the clearing changes another notice's rows, the roster or any sending.
-- An inbox lists just its owner's deliveries of notices that haven't been removed, by latest arrival and then by id, newest first, each with the version of the wording and the reminders that were saved for them. A page has the first of those from its cursor on, and its `next` reads back as the place of the one that follows, given that ids have 32 hex digits. Paging while an inbox changes, and telling a cursor from nonsense, are only tested.
+- An inbox lists just its owner's deliveries of notices that haven't been removed, by latest arrival and then by id, newest first, each with the version of the wording and the reminders that were saved for them. A page skips none of those, and its `next` leads to the one that follows, given that ids have 32 hex digits. Paging while an inbox changes, and telling a cursor from nonsense, are only tested.
 - An inbox's reply or refusal depends only on whether its owner is on the roster, and on what their own messages show, including when they arrived. Which wording they got does, of course, depend on the draw and the verdict, and its version on their teammates'. The proof says nothing of how long a reply takes.
 - Only an inbox's owner or a portal is admitted to it. That a token signs in the right person is only tested.
 
