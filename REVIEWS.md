@@ -36,3 +36,48 @@ All of it was against the built server, and found nothing else.
 - Full memory, with revocations, withdrawals, a restart and removals. Withdrawing one record works then, but withdrawing 20,000 gets 503.
 
 I didn't try a full disk, or setting the clock back.
+
+## 2027-01-09, of 3c03a94
+A second look at the same code, where the review above didn't go. Its two bugs are still open. Here are three more, of which only the first can change what's sent. None loses saved data.
+
+### Bugs
+**1. The p-value goes by each team's rate rounded to a whole percent, and that can lose a winner or make one.** README.md describes a paired randomization test on the teams, and neither it nor NOTES.md mentions rounding. For each row, make a roster of equal teams at one site, and post two wordings with `trial_percent` 100. Then read the sets from `GET /notices/:id/teams`, and upload that many successes for each team. "Right" is that test on the teams' real rates, counted exactly.
+
+| Roster | Successes in each set, default against second | Right | What it did |
+|-|-|-|-|
+| 12 teams of 120 | 10 against 30 in five sets, and 3 against 4 in one | 0.03125, and the second wins | 0.0625, and no winner |
+| 60 teams of 300 | 2 against 4 in all 30 sets | Under 0.000001, and the second wins | 1, and no winner |
+| 16 teams of 3 | 1 against 2 in seven sets, and 1 against 0 in one | 0.0703, and no winner | 0.015625, and the second wins |
+
+- In the first two, the second wording won every set, and README.md says that six sets are enough to convince. With 4 against 5 in its last set, the first row gives 0.03125.
+- In the third, seven sets are won by one person and one is lost by one. With 0 against 1 in those seven, which is the same lead, the program gives 0.070313.
+- It isn't rare. I drew 300 trials of 12 sets for each team size, with rates of 25% and 45%. It called 18 convincing that the exact test doesn't with teams of 3, 10 with teams of 6, 8 with teams of 7, and none with teams of 4. That doesn't show that false alarms pass one in twenty.
+
+**2. Minor: once half of memory is used, a repeated post doesn't get its first reply.**
+- Input: with `STET_MEMORY=200M` and 20,000 people with the longest ids, post notices with two bodies of 1,200 bytes. Send each twice, with the same `idempotency-key`.
+- Right answer: the same 201 and report, since NOTES.md says that for a day a repeat gets its first reply, and makes no exception for this.
+- What it did: from the 17th notice on, while posts still worked, each repeat got 409 `already_done`. So an author whose reply was lost isn't told the notice's id.
+
+**3. Minor: a record that's stamped just before it's uploaded can be rejected as `in_the_future`.**
+- Input: on the server's own machine, upload a record whose `completed_at` is Python's `datetime.now(timezone.utc).isoformat()`, which has microseconds.
+- Right answer: it's saved, since that time had passed before the request was sent.
+- What it did: rejected 139 of 200. With a time one millisecond earlier, it rejected none.
+
+### For the owner to decide
+I saw each of these happen, and none is in the list above.
+1. **A notice that's posted by mistake can't be called off.** After the same post was sent twice with no key, all 160 people got both, and 48 got two different wordings. With the `send_by` of README.md's example, neither can be removed until 2099. Nor can an author take back a trial that turns out too small to convince, such as 1 set of the 9 needed.
+2. **As memory fills, the roster can't be replaced, and that happens before posts fail.** In bug 2's setup, `PUT /roster` got 500 from the 18th notice on, even to remove one person, though three more posts worked. The leaver's token went on working, and `is_overdue` stayed false. README.md's ways to notice full memory don't cover this.
+3. **The verdict doesn't wait for records that the server itself refused.** With the disk full as the wait ended, an upload got 507. The verdict was made as soon as there was room, without that record, and the report doesn't say so.
+4. **Leavers count as failures.** One trial team was taken off the roster during the wait. Everyone else with its wording did the task, and nobody with the default did, but there was no winner.
+5. **One record with no date refuses a whole upload.** An export that writes "never" as null or as "" gets 400, and nothing is saved, though one that writes it as 1970 has just that record rejected. One that writes it as 1980 marks that person as done.
+6. **A clock that's wrong for a minute ends a trial for good.** I put it two days ahead, one minute into an hour's wait, and then put it right. The verdict had been made on no records, and the default and a reminder had gone out.
+
+### What I tried
+These found nothing else. The clock and the power failure were in scenario tests, and the rest was against the built server.
+- A disk that refuses writes during an upload, a correction, the verdict and a reminder, and then recovers. Also a removal on a full disk, followed by a power failure.
+- Setting the clock back during the wait, after the verdict and while a sending was stuck.
+- Opening the data of three earlier builds in the middle of a trial, after a kill and after SIGTERM. Nothing was lost, and the old builds then refuse that data. Also a data folder reached through a link.
+- P-values for 101 to 1,000 sets and up to eight wordings, against an exact count, and the lot's fairness over 1,200 posts.
+- Each list's cursor in every other list, one key across notices, callers and roles, keys when memory is full, and odd forms of times, JSON and queries.
+- 20,000 teams of one, all in the trial, and an inbox of 1,200 of the longest messages.
+- 20,000 inbox reads during 150 uploads of the roster in a row. All were answered. Reminders that fell due waited about 25 seconds, until the uploads stopped.
