@@ -83,3 +83,36 @@ test "equal wordings are called convincing in at most one trial in twenty" {
 test "a wording that adds 25 points is found in four trials out of five" {
   expect winners([0.0, 0.0, 0.25], sets: 30, trials: 100).count(winner => winner == 2) >= 80
 }
+
+// Each run is a number of sets, and the default's and the challenger's successes in each of those.
+fn trial_of(team_size: Size, runs: [(Size, Size, Size)]) -> Verdict {
+  judge([
+    runs.flat_map(((sets, default, _)) => List.filled(sets, team(default, team_size))),
+    runs.flat_map(((sets, _, challenger)) => List.filled(sets, team(challenger, team_size))),
+  ])
+}
+
+fn Verdict.p_value(self) -> Millionths {
+  @groups[1].versus_default?.p_value else panic("a challenger has a p-value")
+}
+
+test "a lead of under a percentage point counts" {
+  won = trial_of(120, [(5, 10, 30), (1, 3, 4)])
+  expect won.p_value() == 31_250 and won.winner == 1
+
+  tied = trial_of(120, [(5, 10, 30), (1, 3, 3)])
+  expect tied.p_value() == 62_500 and tied.winner is none
+
+  rare = trial_of(300, [(30, 2, 4)])
+  expect rare.p_value() == 1 and rare.winner == 1
+  expect rare.groups.all(group => group.score.percent() == 1)
+}
+
+test "a lead of one person in three counts the same, whatever the two rates are" {
+  verdict =
+    trial_of(3, each([(7, 1, 2), (1, 1, 0)], [(7, 0, 1), (1, 1, 0)], [(7, 2, 1), (1, 0, 1)]))
+  expect verdict.p_value() == 70_313 and verdict.winner is none
+
+  large = trial_of(3, [(104, 1, 2), (77, 1, 0)])
+  expect 52_989 <= large.p_value() <= 54_000 and large.winner is none
+}
