@@ -1,3 +1,4 @@
+import big
 import random { Rng }
 
 fn team(successes: Size, eligible: Size) -> Score { Score { eligible, successes, already_done: 0 } }
@@ -115,4 +116,72 @@ test "a lead of one person in three counts the same, whatever the two rates are"
 
   large = trial_of(3, [(104, 1, 2), (77, 1, 0)])
   expect 52_989 <= large.p_value() <= 54_000 and large.winner is none
+}
+
+type TeamSize = Int where 0 <= it <= 500
+
+// A team's eligible people, and a number that picks how many of them succeeded.
+type DrawnTeam = (TeamSize, TeamSize)
+type FewSets = List<(DrawnTeam, DrawnTeam)> where it.size <= 10
+
+fn drawn_team(drawn: DrawnTeam) -> Score { team(drawn.1 % (drawn.0 + 1), drawn.0) }
+
+test "the p-value is the share of all lots that put the real rates as far apart" (sets: FewSets) {
+  (default, challenger) = (sets.map(set => drawn_team(set.0)), sets.map(set => drawn_team(set.1)))
+
+  // Each lot's difference in rates, as a numerator over `whole`. The first lot is the real one.
+  var whole = big.Integer.from_int(1), by_lot: List<big.Integer> = [big.Integer.from_int(0)]
+  for set, ours in challenger {
+    theirs = default[set]
+    both = ours.eligible * theirs.eligible
+    if both == 0 { continue }
+    lead = whole.mul_int(ours.successes * theirs.eligible - theirs.successes * ours.eligible)
+    by_lot = by_lot.flat_map(sum => [sum.mul_int(both).add(lead), sum.mul_int(both).sub(lead)])
+    whole = whole.mul_int(both)
+  }
+
+  as_far_apart = by_lot.count(sum => sum.abs().compare(by_lot[0].abs()) >= 0)
+  expect judge([default, challenger]).p_value() == (as_far_apart * 1_000_000).ceil_div(by_lot.size)
+}
+
+// Every rate of these teams is a whole number of 840ths, so that the lots are easy to count.
+const handy_sizes = [1, 2, 3, 7, 12, 35, 60, 120, 280, 840]
+
+type ManySets = Int where 21 <= it <= 150
+type SizeCount = Int where 1 <= it <= 10
+
+test "with many sets, the p-value is never too low, and is close" (
+  sets: ManySets,
+  size_count: SizeCount,
+  seed: Int,
+) {
+  var rng = random.new(seed)
+  teams = [0, 1].map(boost => List.filled_by(sets, _ => {
+    size = handy_sizes[rng.below(size_count)]
+    team(min(rng.below(size + 1) + boost * rng.below(2), size), size)
+  }))
+
+  // chances[n] is the chance that the challenger's teams have n 840ths more than the least they
+  // can.
+  var chances: List<F64> = [1.0], real = 0
+  for set in 0..sets {
+    rates = teams.map(group => group[set].successes * 840 / group[set].eligible)
+    margin = (rates[1] - rates[0]).abs()
+    real += max(rates[1] - rates[0], 0)
+    var next = List.filled(chances.size + margin, 0.0)
+    for sum, chance in chances {
+      next[sum] += chance / 2.0
+      next[sum + margin] += chance / 2.0
+    }
+
+    chances = next
+  }
+
+  most = chances.size - 1
+  var exact = 0.0
+  for sum, chance in chances {
+    if (2 * sum - most).abs() >= (2 * real - most).abs() { exact += chance }
+  }
+
+  expect exact - 1e-12 <= F64(judge(teams).p_value()) / 1e6 <= exact + 0.001
 }
