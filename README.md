@@ -43,11 +43,13 @@ call $ANN /inboxes/ann
 ## How a trial works
 1. **Posting.** A notice is for everyone on the roster, and its first wording is the default. Teams are matched into *sets*, with as many teams as there are wordings, from one site and as close in size as can be found. A set is left out if it could give one group over a quarter more people than another, rounded up. Teams with no usable match at their own site may go in sets that mix sites, but only one from each site. A notice is refused as `too_few_teams` only if no set at all could be made. Each wording gets one team of each set, by lot, and those teams get the notice at once.
 2. **Waiting.** Technicians upload records, and each person's earliest is the one that counts. A success is a task completed after delivery and within the waiting period. People who had already done it are left out of the rates. A mistaken record can be withdrawn, and it's then as if none had been uploaded.
-3. **The verdict.** When the wait ends, each wording is compared with the default, from the records uploaded by then. Later ones don't change it. Teammates act alike, so the test compares teams, set by set (a two-sided paired randomization test). A difference is convincing if `p_value` is at most 0.05 divided by the number of wordings besides the default, and the rate by people points the same way. The winner has the best rate of those that convincingly beat the default. The default wins if it convincingly beats them all.
+3. **The verdict.** When the wait ends, each wording is compared with the default, from the records uploaded by then. Later ones don't change it. Teammates act alike, so the test compares teams' real rates, set by set (a two-sided paired randomization test). Only the report's `percent` is rounded. A difference is convincing if `p_value` is at most 0.05 divided by the number of wordings besides the default, and the rate by people points the same way. The winner has the best rate of those that convincingly beat the default. The default wins if it convincingly beats them all.
 4. **Sending.** The winner, or else the default, goes to everyone who has neither got the notice nor done the task. People who join the roster by `send_by` get their team's wording too, even if it has been renamed. So do those whose record is withdrawn by then. If the server is down or can't save when a sending is due, it sends as soon as it can, and a verdict after `send_by` has `is_late`.
 5. **Reminding.** An author may schedule up to ten reminders, for any time from the wait's end, even after `send_by`. Each reaches everyone who's `not_done` as it's sent, except those who got the notice, or a reminder of it, less than 99% of `quiet_seconds` before. It delivers the notice to nobody. It waits for the verdict and any sending that's due, and after an outage, reminders go in the report's order. The quiet period is measured from the moment of sending, which can be a little late. The 1% of slack lets reminders that are set `quiet_seconds` apart each reach people, unless one is later than that.
 
 It takes 6 sets to convince with two wordings, and 9 with eight. A report shows `sets` beside `sets_needed`, so on a small roster, raise `trial_percent` or try fewer wordings.
+
+With up to 20 sets, `p_value` is exact, rounded up to a millionth. With more, it may be an estimate, which is never too low. It errs by also counting lots that fall short of the real difference by under 1/500 of the difference's standard deviation over all lots. In tests on random trials, that added under 0.001, and about 0.0001 near 0.05. It can add more if most teams are tiny and many others are all but tied.
 
 ## Correcting a typo
 Until `send_by`, an author may correct a wording's subject or body, as often as they like. The report shows the latest text, and the notice goes out with it, but:
@@ -117,7 +119,7 @@ Proved for every route and job:
 - The change that marks a reminder as sent gives one more reminder to exactly those who are due it, and saves how many they were. It changes no notice, correction, delivery, record or verdict. Nobody is reminded in any other way, or while they're recorded as done. That a reminder is sent on time is only tested.
 
 Proved of single functions, where it's only tested that the routes pass them the request and send their answer:
-- A wording beats the default exactly if its p-value is within the limit and it's ahead both in its teams' average rate and in the rate of all its people. If any does, the one with the best rate wins, and the first listed on a tie. The default wins exactly if it beats them all, and otherwise there's no winner. That the p-value is right is only tested.
+- A wording beats the default exactly if its p-value is within the limit and it's ahead both in the average of its teams' real rates and in the rate of all its people. If any does, the one with the best rate wins, and the first listed on a tie. The default wins exactly if it beats them all, and otherwise there's no winner. The p-value is worked out from those real rates. That it's worked out rightly is only tested.
 - A correction is accepted exactly when its notice has that label and `send_by` hasn't passed. The wording's latest text then has the subject or body that was given, and the rest as it was, and no other wording's changes. One that's refused changes nothing. The limits on its text, and that the report shows it, are only tested.
 - An upload saves each good record unless an earlier time is known, and marks nobody else as done.
 - A withdrawal removes just the named people's records for that notice. It moves no sending, and starts none after `send_by`. The counts in its reply are only tested.

@@ -15,7 +15,8 @@
 //   `State.rules` and the claims in completions.stet, and withdrawing it makes a sending due again.
 //   A sending that's stuck shows as overdue (reports.stet).
 // - A wording replaces the default by luck, or before the wait is over, or the best one is passed
-//   over. See the claims in verdicts.stet, and `State.rules`.
+//   over. See the claims in verdicts.stet, and `State.rules`. No rate is rounded on the way to a
+//   p-value, and verdicts.tests compares that with a plain count of every lot.
 // - Trial groups differ by site or size. matching.stet builds them from matched sets, and
 //   balance.stet has the bounds that they're proved to keep.
 // - Removing a notice costs someone a sending, or touches another notice. `State.rules` only lets a

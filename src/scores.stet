@@ -1,4 +1,5 @@
 // What counts as a success.
+import big { Integer }
 
 // `already_done` had completed the task when the notice arrived. No wording could have moved them,
 // so they're neither successes nor failures. Everyone else is `eligible`.
@@ -52,7 +53,33 @@ pub fn Score.has_higher_rate(self, other: Score) -> Bool {
   @successes * other.eligible > other.successes * @eligible
 }
 
-// The rate of success, to the nearest percent. There's none if nobody was eligible.
+// The least number of parts in which each of these rates is a whole number.
+pub fn common_denominator(scores: [Score]) -> Integer {
+  claim result.value() > 0
+
+  var parts = Integer.from_int(1)
+  for eligible in Set.of(scores.map(one => one.eligible)) {
+    invariant parts.value() > 0
+
+    division = parts.div_rem_floor(Integer.from_int(eligible)) else continue
+    remainder = division.remainder.to_int() else panic("it's less than the divisor")
+    parts = parts.mul_int(eligible / eligible.gcd(remainder))
+  }
+
+  parts
+}
+
+// The exact rate of success, out of `parts`. There's none if nobody was eligible.
+pub fn Score.rate(self, parts: Integer) -> Integer? {
+  claim (result is none) == (@eligible == 0)
+  claim if result is some(rate) { rate.value() * @eligible == @successes * parts.value() }
+
+  division = try parts.mul_int(@successes).div_rem_floor(Integer.from_int(@eligible))
+  if not division.remainder.is_zero() { panic("`parts` is a common denominator") }
+  division.quotient
+}
+
+// The rate of success as a report shows it, to the nearest percent.
 pub fn Score.percent(self) -> Int? {
   claim (result is none) == (@eligible == 0)
   claim if result is some(percent) {

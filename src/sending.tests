@@ -54,6 +54,28 @@ test "the winner fills the remaining inboxes after the whole wait, and the trial
   })
 }
 
+test "a verdict goes by real rates, though the report rounds them to the same percent" {
+  with_server(() => {
+    desk = open_desk(even_teams(12, 120))
+    id = desk.post(Draft { trial_percent: 100 }).text_at("id")
+    wait(1s)
+    teams = desk.author.get("/notices/{id}/teams")
+    var records = List<Done>()
+    for at in 0..12 {
+      team = teams.text_at("items.{at}.team")
+      successes = if teams.text_at("items.{at}.wording") == "urgent" { 4 } else { 3 }
+      for member in 0..successes { records.push(Done("{team}-{member}", server_time())) }
+    }
+
+    _ = desk.upload(id, records)
+    wait(61m)
+    report = desk.author.get("/notices/{id}")
+    expect report.text_at("verdict.winner") == "urgent"
+    expect report.json_at("verdict.groups.1.p_value") == "0.03125"
+    expect [0, 1].all(group => report.int_at("verdict.groups.{group}.percent") == 3)
+  })
+}
+
 test "after an inconclusive trial, the default goes to all who still need it by the final date" {
   with_server(() => {
     teams = even_teams(8, 1)

@@ -1,4 +1,5 @@
 // Compares each wording with the default, and says whether any difference is convincing.
+import big { Integer }
 import ./chance { Lead, Millionths }
 import ./scores { Score }
 
@@ -105,12 +106,12 @@ fn compare(challenger: [Score], default: [Score], challengers: Size) -> Comparis
 
   claim (result.finding is :better)
     == (result.p_value * challengers <= 50_000
-      and leads(challenger, default).sum(lead => Int(lead)) > 0
+      and leads(challenger, default).sum(lead => lead.value()) > 0
       and scores.total(challenger).has_higher_rate(scores.total(default)))
 
   claim (result.finding is :worse)
     == (result.p_value * challengers <= 50_000
-      and leads(challenger, default).sum(lead => Int(lead)) < 0
+      and leads(challenger, default).sum(lead => lead.value()) < 0
       and scores.total(default).has_higher_rate(scores.total(challenger)))
 
   by_set = leads(challenger, default)
@@ -119,7 +120,7 @@ fn compare(challenger: [Score], default: [Score], challengers: Size) -> Comparis
 
   // A wording may win in many small teams and lose in a few large ones. That's no clear result, so
   // the count by teams and the count by people have to agree.
-  by_teams = by_set.sum(lead => Int(lead))
+  by_teams = chance.total(by_set).sign()
   (ours, theirs) = (scores.total(challenger), scores.total(default))
   finding: Finding = if by_teams > 0 and ours.has_higher_rate(theirs) {
     :better
@@ -138,17 +139,19 @@ fn leads(challenger: [Score], default: [Score]) -> List<Lead> {
   require challenger.size == default.size
   claim result.size == challenger.size
   claim every set, lead in result {
-    if challenger[set].percent() is some(ours) and default[set].percent() is some(theirs) {
-      lead == ours - theirs
+    parts = scores.common_denominator(challenger + default)
+    if challenger[set].rate(parts) is some(ours) and default[set].rate(parts) is some(theirs) {
+      lead.value() == ours.value() - theirs.value()
     } else {
-      lead == 0
+      lead.value() == 0
     }
   }
 
+  parts = scores.common_denominator(challenger + default)
   List.filled_by(challenger.size, set => {
-    ours = challenger[set].percent() else return 0
-    theirs = default[set].percent() else return 0
-    ours - theirs
+    ours = challenger[set].rate(parts) else return Integer.from_int(0)
+    theirs = default[set].rate(parts) else return Integer.from_int(0)
+    ours.sub(theirs)
   })
 }
 
@@ -159,6 +162,9 @@ fn is_convincing(p_value: Millionths, challengers: Size) -> Bool {
 // With fewer sets than this, even a wording that wins every one of them isn't convincing.
 pub fn sets_needed(wordings: Size) -> Size {
   var clean_sweep = List<Lead>()
-  while not is_convincing(chance.p_value(clean_sweep), wordings - 1) { clean_sweep.push(1) }
+  while not is_convincing(chance.p_value(clean_sweep), wordings - 1) {
+    clean_sweep.push(Integer.from_int(1))
+  }
+
   clean_sweep.size
 }
