@@ -84,6 +84,22 @@ test "teams are matched with those nearest in size" (seed: Int) {
   expect sizes_in(drawn(teams, 2, 100, seed)) == "[[3, 3], [10, 11], [48, 50]]"
 }
 
+test "a closer match is taken, and the room that it leaves goes to another set" (seed: Int) {
+  teams = at_one_site([1, 1, 2, 2, 3, 3, 5, 5, 10, 20, 80, 100, 100])
+  expect sizes_in(drawn(teams, 2, 100, seed))
+    == "[[1, 1], [2, 2], [3, 3], [5, 5], [10, 20], [100, 100]]"
+}
+
+test "the team that's left over is the odd one, at any share" (seed: Int) {
+  percent = each(100, 30)
+  expect sizes_in(drawn(at_one_site([4, 5, 5]), 2, percent, seed)) == "[[5, 5]]"
+  expect sizes_in(drawn(at_one_site([8, 10, 10, 10]), 3, percent, seed)) == "[[10, 10, 10]]"
+}
+
+test "a closer match doesn't cost the trial a set" (seed: Int) {
+  expect drawn(at_one_site([8, 10, 10, 12]), 2, 100, seed).size == 2
+}
+
 test "a poor match is used only if the trial's share needs it" (seed: Int) {
   teams = at_one_site([1, 5, 50, 50])
   expect sizes_in(drawn(teams, 2, 50, seed)) == "[[50, 50]]"

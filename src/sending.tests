@@ -76,6 +76,23 @@ test "a verdict goes by real rates, though the report rounds them to the same pe
   })
 }
 
+test "close matches give a roster of uneven teams the six sets that it takes to win" {
+  with_server(() => {
+    var teams = even_teams(13, 100)
+    for at, size in [1, 1, 2, 2, 3, 3, 5, 5, 10, 20, 80] { teams[at].members.truncate(size) }
+    desk = open_desk(teams)
+    id = desk.post(Draft { trial_percent: 100 }).text_at("id")
+    wait(1s)
+    complete_group(desk, id, "urgent", server_time())
+    wait(61m)
+
+    report = desk.author.get("/notices/{id}")
+    expect report.int_at("sets") == 6 and report.text_at("verdict.winner") == "urgent"
+    expect report.json_at("verdict.groups.1.p_value") == "0.03125"
+    expect deliveries(desk, id).count(row => row.team == "t10" and row.wording == "urgent") == 80
+  })
+}
+
 test "after an inconclusive trial, the default goes to all who still need it by the final date" {
   with_server(() => {
     teams = even_teams(8, 1)
