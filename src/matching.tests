@@ -100,6 +100,92 @@ test "a closer match doesn't cost the trial a set" (seed: Int) {
   expect drawn(at_one_site([8, 10, 10, 12]), 2, 100, seed).size == 2
 }
 
+fn sorted_sizes(teams: [Team]) -> List<Int> { teams.map(team => Int(team.size)).sorted() }
+
+fn spread(set: [Team]) -> Int { sorted_sizes(set)[set.size - 1] - sorted_sizes(set)[0] }
+
+fn is_balanced_by_any_lot(sets: [List<Team>]) -> Bool {
+  fewest = sets.sum(set => sorted_sizes(set)[0])
+  fewest + sets.sum(set => spread(set)) <= (fewest * 5).ceil_div(4)
+}
+
+type FewTeams = Int where 0 <= it <= 30
+
+fn random_roster(
+  count: FewTeams,
+  last_site: Site,
+  largest: SmallHeadcount,
+  seed: Int,
+) -> List<Team> {
+  var rng = random.new(seed)
+  List.filled_by(count, at => Team {
+    name: "t{at}",
+    site: "s{rng.below(last_site + 1)}",
+    size: rng.between(1, largest),
+  })
+}
+
+fn staying_out(teams: [Team], sets: [List<Team>]) -> List<Team> {
+  teams.filter(team => not sets.any(set => set.has(team)))
+}
+
+test "no team stays out that could replace one from its site, and make a closer set" (
+  last_site: Site,
+  largest: SmallHeadcount,
+  groups: FewGroups,
+  percent: TrialPercent,
+  seed: Int,
+) {
+  for count in 0..=30 by 3 {
+    teams = random_roster(count, last_site, largest, seed)
+    for share in [100, percent] {
+      sets = drawn(teams, groups, share, seed)
+      expect is_balanced_by_any_lot(sets)
+      for spare in staying_out(teams, sets) {
+        for at, set in sets {
+          for place, member in set {
+            if member.site != spare.site { continue }
+            var swapped = copy sets
+            swapped[at][place] = spare
+            expect spread(swapped[at]) >= spread(set) or not is_balanced_by_any_lot(swapped)
+          }
+        }
+      }
+    }
+  }
+}
+
+test "no site's teams stay out of a full trial that has room for a set of them" (
+  last_site: Site,
+  largest: SmallHeadcount,
+  groups: FewGroups,
+  seed: Int,
+) {
+  for count in 0..=30 {
+    teams = random_roster(count, last_site, largest, seed)
+    sets = drawn(teams, groups, 100, seed)
+    for _, at_site in staying_out(teams, sets).group_by(team => team.site) {
+      by_size = at_site.sorted_by(team => team.size)
+      for end in groups..=by_size.size {
+        expect not is_balanced_by_any_lot(sets + [copy by_size[end - groups..end]])
+      }
+    }
+  }
+}
+
+test "a lower percent gets its whole share of a full trial's sets" (
+  count: FewTeams,
+  last_site: Site,
+  largest: SmallHeadcount,
+  groups: FewGroups,
+  percent: TrialPercent,
+  seed: Int,
+) {
+  teams = random_roster(count, last_site, largest, seed)
+  expect drawn(teams, groups, percent, seed).size
+    == min(drawn(teams, groups, 100, seed).size, max(count * percent / (100 * groups), 1))
+}
+
 test "a poor match is used only if the trial's share needs it" (seed: Int) {
   teams = at_one_site([1, 5, 50, 50])
   expect sizes_in(drawn(teams, 2, 50, seed)) == "[[50, 50]]"
