@@ -9,7 +9,7 @@
 3. A task completed before delivery never counts as a success.
 4. Everyone who still needs the notice gets it by the final sending date, even when the trial is inconclusive.
 5. The default is only passed over for a wording that did convincingly better, judged once, after the whole waiting period. If any did, the best of them wins.
-6. Trial groups are made of whole teams, and are balanced by site and size. At each site, no group has two more teams than another. No group has over a quarter more people than another, rounded up.
+6. Trial groups are made of whole teams, and are balanced by site and size. At each site, no group has two more teams than another. No group has over a quarter more people than another, rounded up. Within a set, the lot is fair.
 7. An employee can't read anyone else's inbox, learn anything of anyone else from a reply, or say who has done the task.
 8. Everyone on the roster whose record is withdrawn by `send_by` gets the notice, once only, unless a new record says that they're done.
 9. A record only goes, or moves later, by a technician's withdrawal or with its whole notice. Uploads keep the earliest.
@@ -33,7 +33,8 @@
 - Teams have no ids, so a renamed team is recognized by its people. Those who need the notice get the wording that most of their teammates have, and a tie goes to the wording for the team's name. But when the trial ends, a team where more need the notice than have it goes by its name, so that one person who moves can't bring a losing wording to a large team. README.md gives the two limits of this.
 - A winner need only beat the default, and not every other wording.
 - A notice whose wait would run past the final sending date is refused. The wait is never cut short.
-- Groups stay within a quarter of each other in size, however the lot falls. Teams that would break that stay out of the trial, so it can be smaller than `trial_percent` asks. If no set is left, the notice is refused.
+- Groups stay within a quarter of each other in size, however the lot falls. Teams that would break that stay out of the trial, so it can be smaller than `trial_percent` asks. If no set is left, the notice is refused. A closer match stays out for the same reason, even if the lot that was drawn would have allowed it.
+- A set is made closer by swapping one team at a time, for another of its site. So with three wordings, teams of 8, 8, 10, 10 and 10 give 8, 8 and 10, and teams of 4, 5 and 5 at three sites may give 4 with 5.
 - A leaver's inbox and token work again if their id returns to the roster.
 - A task completed at the very moment of delivery counts as already done. One completed at the very end of the waiting period is a success.
 - If two wordings beat the default with the same rate, the one listed first wins.

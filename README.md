@@ -41,7 +41,7 @@ call $ANN /inboxes/ann
 ```
 
 ## How a trial works
-1. **Posting.** A notice is for everyone on the roster, and its first wording is the default. Teams are matched into *sets*, with as many teams as there are wordings, from one site and as close in size as can be found. A set is left out if it could give one group over a quarter more people than another, rounded up. Teams with no usable match at their own site may go in sets that mix sites, but only one from each site. A notice is refused as `too_few_teams` only if no set at all could be made. Each wording gets one team of each set, by lot, and those teams get the notice at once.
+1. **Posting.** A notice is for everyone on the roster, and its first wording is the default. Teams are matched into *sets*, with as many teams as there are wordings, from one site and close in size. A set is left out if it could give one group over a quarter more people than another, rounded up. Within that limit, no team stays out that could take the place of one from its site, and shrink the gap between that set's largest and smallest. A `trial_percent` under 100 takes its share of the sets, the best matched first. Teams with no usable match at their own site may go in sets that mix sites, but only one from each site. A notice is refused as `too_few_teams` only if no set at all could be made. Each wording gets one team of each set, by lot, and those teams get the notice at once.
 2. **Waiting.** Technicians upload records, and each person's earliest is the one that counts. A success is a task completed after delivery and within the waiting period. People who had already done it are left out of the rates. A mistaken record can be withdrawn, and it's then as if none had been uploaded.
 3. **The verdict.** When the wait ends, each wording is compared with the default, from the records uploaded by then. Later ones don't change it. Teammates act alike, so the test compares teams' real rates, set by set (a two-sided paired randomization test). Only the report's `percent` is rounded. A difference is convincing if `p_value` is at most 0.05 divided by the number of wordings besides the default, and the rate by people points the same way. The winner has the best rate of those that convincingly beat the default. The default wins if it convincingly beats them all.
 4. **Sending.** The winner, or else the default, goes to everyone who has neither got the notice nor done the task. People who join the roster by `send_by` get their team's wording too, even if it has been renamed. So do those whose record is withdrawn by then. If the server is down or can't save when a sending is due, it sends as soon as it can, and a verdict after `send_by` has `is_late`.
@@ -113,7 +113,7 @@ Proved for every route and job:
 - A notice only goes after `send_by`, with no sending or reminder left to make. Its verdict goes with it, and the rest of its data stays scheduled for clearing until it's all gone. That the clearing runs is only tested.
 - A saved verdict is made from its own notice's records. Each person counts for the team that they got it in, and is a success exactly if their saved completion is after their own delivery and within the wait.
 - A person's time of completion is never moved later, though it may be withdrawn and then recorded afresh.
-- In a new trial, no group has over a quarter more people than another, rounded up, or two more of a site's teams. Everyone in the trial's teams who needs the notice gets it at once. That the saved sizes and sites are the roster's, that the lot is fair, and that a trial is found when there is one, are only tested. Nor is it proved that a set's teams are the closest in size, and REVIEWS.md has a case where they aren't.
+- In a new trial, no group has over a quarter more people than another, rounded up, or two more of a site's teams. Everyone in the trial's teams who needs the notice gets it at once. That the saved sizes and sites are the roster's, that the lot is fair, that a trial is found when there is one, and that no closer match stays out, are only tested.
 - A sending is scheduled for no later than `send_by`, when a notice is posted and whenever someone joins by then, or needs it again because their record is withdrawn by then. It's only marked as done once everyone on the roster has the notice or has done the task. That it runs on time is only tested.
 - A reminder is set for no earlier than the wait's end. It's never sent before its time, the verdict, a sending of its notice that's due, or an unsent reminder that's ahead of it (by `at`, and then by id). Once sent, it stays as it is until its notice goes.
 - The change that marks a reminder as sent gives one more reminder to exactly those who are due it, and saves how many they were. It changes no notice, correction, delivery, record or verdict. Nobody is reminded in any other way, or while they're recorded as done. That a reminder is sent on time is only tested.

@@ -23,8 +23,7 @@ pub spec fn teams_from(sets: [List<Team>], site: Text, group: Int) -> Int {
 // Nothing that this requires depends on which team of a set is in which group.
 proof fn balanced_by_any_lot(sets: [List<Team>], groups: Int) {
   require every set in sets { set.size == groups }
-  require sets.sum(set => largest_size(set)) * 4 <= sets.sum(set => smallest_size(set)) * 5 + 3
-  require every site: Text { sets.sum(set => strays(set, site)) <= 1 }
+  require total_excess(sets) <= 3 and has_lone_strays(sets)
   claim is_balanced(sets, groups)
 
   prove every site: Text {
@@ -36,12 +35,22 @@ proof fn balanced_by_any_lot(sets: [List<Team>], groups: Int) {
   } by {
     only_strays_differ(sets, site, one, other)
   }
+
+  prove every one in 0..groups {
+    every other in 0..groups { headcount(sets, one) * 4 <= headcount(sets, other) * 5 + 3 }
+  } by {
+    only_excess_differs(sets, one, other)
+  }
+}
+
+proof fn only_excess_differs(sets: [List<Team>], one: Int, other: Int) {
+  require every set in sets { 0 <= one < set.size and 0 <= other < set.size }
+  claim headcount(sets, one) * 4 <= headcount(sets, other) * 5 + total_excess(sets)
 }
 
 proof fn only_strays_differ(sets: [List<Team>], site: Text, one: Int, other: Int) {
   require every set in sets { 0 <= one < set.size and 0 <= other < set.size }
-  claim teams_from(sets, site, one)
-    <= teams_from(sets, site, other) + sets.sum(set => strays(set, site))
+  claim teams_from(sets, site, one) <= teams_from(sets, site, other) + total_strays(sets, site)
 }
 
 spec fn count_at(teams: [Team], site: Text) -> Int { teams.count(team => team.site == site) }
@@ -58,6 +67,16 @@ spec fn strays(teams: [Team], site: Text) -> Int {
 
   if is_one_site(teams) { 0 } else { count_at(teams, site) }
 }
+
+spec fn total_strays(sets: [List<Team>], site: Text) -> Int { sets.sum(set => strays(set, site)) }
+
+spec fn has_lone_strays(sets: [List<Team>]) -> Bool {
+  every site: Text { total_strays(sets, site) <= 1 }
+}
+
+spec fn excess_of(set: [Team]) -> Int { largest_size(set) * 4 - smallest_size(set) * 5 }
+
+spec fn total_excess(sets: [List<Team>]) -> Int { sets.sum(set => excess_of(set)) }
 
 spec fn smallest_size(teams: [Team]) -> Int {
   claim every team in teams { result <= team.size }
@@ -89,8 +108,22 @@ spec fn is_alike(one: [Team], other: [Team]) -> Bool {
     and every site: Text { strays(one, site) == strays(other, site) }
 }
 
-spec fn are_used_once(sets: [MatchedSet], used_sites: Set<Text>) -> Bool {
+// Swapping a team for another of its site changes none of this.
+spec fn are_sited_alike(sets: [List<Team>], others: [List<Team>]) -> Bool {
+  sets.size == others.size and every at, set in sets {
+    set.size == others[at].size
+      and every site: Text { strays(set, site) == strays(others[at], site) }
+  }
+}
+
+spec fn are_by_site(spares: Map<Text, List<Team>>) -> Bool {
+  every site, at_site in spares {
+    every team in at_site { team.site == site }
+  }
+}
+
+spec fn are_used_once(trial: [List<Team>], sets: [List<Team>], used_sites: Set<Text>) -> Bool {
   every site: Text {
-    sets.sum(set => strays(set.teams, site)) <= if used_sites.has(site) { 1 } else { 0 }
+    total_strays(trial, site) + total_strays(sets, site) <= if used_sites.has(site) { 1 } else { 0 }
   }
 }

@@ -18,7 +18,8 @@
 //   over. See the claims in verdicts.stet, and `State.rules`. No rate is rounded on the way to a
 //   p-value, and verdicts.tests compares that with a plain count of every lot.
 // - Trial groups differ by site or size. matching.stet builds them from matched sets, and
-//   balance.stet has the bounds that they're proved to keep.
+//   balance.stet has the bounds that they're proved to keep. matching.tests tries every swap with
+//   a team that stayed out.
 // - Removing a notice costs someone a sending, or touches another notice. `State.rules` only lets a
 //   finished notice go, and other rows only once their notice has. See also removals.stet.
 // - A reminder goes twice, or before the verdict, or to someone who's done. `State.rules` refuses

@@ -24,7 +24,45 @@ fn Fit.allows(self, smallest: Headcount, largest: Headcount) -> Bool {
   }
 }
 
-data MatchedSet { teams: List<Team>, fit: Fit }
+fn fit_of(set: [Team]) -> Fit {
+  (smallest, largest) = size_range(set)
+  Fit.all.first_where(fit => fit.allows(smallest, largest)) else panic("any sizes are a poor fit")
+}
+
+fn size_range(set: [Team]) -> (Headcount, Headcount) {
+  claim result.0 == smallest_size(set) and result.1 == largest_size(set)
+
+  sizes = set.map(team => team.size)
+  smallest = sizes.min() else panic("a set has a team for each wording")
+  largest = sizes.max() else panic("a set has a team for each wording")
+  (smallest, largest)
+}
+
+fn gap(set: [Team]) -> Int {
+  (smallest, largest) = size_range(set)
+  largest - smallest
+}
+
+// No group may have over a quarter more people than another, rounded up, even if it gets the
+// largest team of every set, and the other gets the smallest. The lot can then be free, as the
+// p-value assumes. Drawing it again until the groups looked even could make false alarms likelier
+// than the report says.
+//
+// This is how far a set goes past that quarter, in quarters of a person. It's negative for a close
+// match, which makes room for a worse one.
+fn excess(set: [Team]) -> Int {
+  claim result == excess_of(set)
+
+  (smallest, largest) = size_range(set)
+  largest * 4 - smallest * 5
+}
+
+// How much more excess a trial can take. Rounding up gives an empty one three quarters.
+fn room_in(sets: [List<Team>]) -> Int {
+  claim result == 3 - total_excess(sets)
+
+  3 - sets.sum(set => excess(set))
+}
 
 // Returns sets that hold about `percent` of the teams, or as many as can be matched and keep the
 // groups balanced. The first team of each set gets the first wording, and so on.
@@ -37,56 +75,140 @@ pub fn draw_sets(
   claim every set in result { set.size == groups }
   claim is_balanced(result, groups)
 
-  var sets = List<MatchedSet>()
-  by_site = teams.group_by(team => team.site)
-  for _, at_site in by_site {
-    invariant every set in sets { set.teams.size == groups and is_one_site(set.teams) }
+  // Closer matches can make room for more sets, and those may have closer matches too.
+  var full_trial = List<List<Team>>()
+  loop {
+    invariant every set in full_trial { set.size == groups }
+    invariant has_lone_strays(full_trial)
 
-    add_sets(edit sets, at_site, groups, edit rng)
+    added = more_sets(full_trial, left_out(teams, full_trial), groups, edit rng)
+    if added.is_empty() { break }
+    full_trial.append(added)
+    swap_in_closer(edit full_trial, teams, edit rng)
   }
 
-  // A team that has no usable match at its own site may have one at another.
-  usable = names_in(balanced_sets(best_first(sets, edit rng), sets.size))
-  mixed = mixed_sets(teams.filter(team => not usable.has(team.name)), groups, edit rng)
-  taken = names_in(mixed.map(set => set.teams))
-  sets.retain(set => not set.teams.any(team => taken.has(team.name)))
-  prove every site: Text { sets.sum(set => strays(set.teams, site)) == 0 }
-
-  candidates = best_first(sets + mixed, edit rng)
-  prove every set in candidates { set.size == groups }
-  chosen = balanced_sets(candidates, max(teams.size * percent / 100 / groups, 1))
+  wanted = max(teams.size * percent / 100 / groups, 1)
+  var chosen = sets_that_fit(best_first(full_trial, edit rng), room_in([]), wanted)
+  swap_in_closer(edit chosen, teams, edit rng)
   drawn = draw_lots(chosen, edit rng)
   proof balanced_by_any_lot(drawn, groups)
   drawn
+}
+
+// Returns the sets of `spares` that can join a trial and keep it balanced.
+fn more_sets(
+  trial: [List<Team>],
+  spares: [Team],
+  groups: GroupCount,
+  edit rng: Rng,
+) -> List<List<Team>> {
+  proved require has_lone_strays(trial)
+  claim every set in result { set.size == groups }
+  claim every site: Text { total_strays(trial, site) + total_strays(result, site) <= 1 }
+
+  // A set that won't fit mustn't take teams from one that would. But at first the room isn't known,
+  // since it's the close matches that make it.
+  room = room_in(trial)
+  most_excess = if trial.is_empty() { Int.max_value() } else { room }
+  var sets = List<List<Team>>()
+  by_site = spares.group_by(team => team.site)
+  for _, at_site in by_site {
+    invariant every set in sets { set.size == groups and is_one_site(set) }
+
+    add_sets(edit sets, at_site, groups, most_excess, edit rng)
+  }
+
+  // A team that has no usable match at its own site may have one at another.
+  usable = sets_that_fit(best_first(sets, edit rng), room, sets.size)
+  mixed = mixed_sets(trial, left_out(spares, usable), groups, edit rng)
+  taken = names_in(mixed)
+  sets.retain(set => not set.any(team => taken.has(team.name)))
+  prove every site: Text { total_strays(sets, site) == 0 }
+
+  candidates = best_first(sets + mixed, edit rng)
+  prove every set in candidates { set.size == groups }
+  sets_that_fit(candidates, room, candidates.size)
+}
+
+// Swaps teams of the sets for others of their site, until no swap could shrink a set's gap and keep
+// the groups balanced.
+fn swap_in_closer(edit sets: List<List<Team>>, teams: [Team], edit rng: Rng) {
+  claim are_sited_alike(sets, old sets)
+  claim if total_excess(old sets) <= 3 { total_excess(sets) <= 3 }
+
+  var spares = smallest_first(left_out(teams, sets), edit rng).group_by(team => team.site)
+  var room = room_in(sets), has_swapped = true
+  while has_swapped {
+    invariant are_by_site(spares) and are_sited_alike(sets, old sets)
+    invariant room == 3 - total_excess(sets) and if total_excess(old sets) <= 3 { room >= 0 }
+
+    has_swapped = false
+    for at in 0..sets.size {
+      invariant are_by_site(spares) and are_sited_alike(sets, old sets)
+      invariant room == 3 - total_excess(sets) and if total_excess(old sets) <= 3 { room >= 0 }
+
+      (place, spare) = closest_swap(sets[at], spares, room) else continue
+      edit at_site = spares.get(sets[at][place].site) else panic("the spare came from this map")
+      room += excess(sets[at])
+      swap(edit sets[at][place], edit at_site[spare])
+      room -= excess(sets[at])
+      has_swapped = true
+    }
+  }
+}
+
+// Finds the swap that would shrink a set's gap the most, as a place in the set and one among its
+// site's spares.
+fn closest_swap(set: [Team], spares: Map<Text, List<Team>>, room: Int) -> (Size, Size)? {
+  claim if result is some((place, at)) {
+    place < set.size
+      and spares.get(set[place].site) is some(at_site)
+      and at < at_site.size
+      and excess_of(set[..place] + [at_site[at]] + set[place + 1..]) <= excess_of(set) + room
+  }
+
+  var best: (Size, Size)? = none, best_gap = gap(set)
+  for place, member in set {
+    at_site = spares.get(member.site) else continue
+    for at, spare in at_site {
+      if best_gap == 0 { return best }
+
+      // Most spares are the same size as the one before, which has just been tried.
+      if at > 0 and at_site[at - 1].size == spare.size { continue }
+      swapped = set[..place] + [spare] + set[place + 1..]
+      if gap(swapped) >= best_gap or excess(swapped) > excess(set) + room { continue }
+      best = (place, at)
+      best_gap = gap(swapped)
+    }
+  }
+
+  best
 }
 
 fn names_in(sets: [List<Team>]) -> Set<Text> {
   Set.of(sets.flat_map(set => set.map(team => team.name)))
 }
 
-// Shuffling first spreads the trial over the sites.
-fn best_first(take sets: List<MatchedSet>, edit rng: Rng) -> List<List<Team>> {
-  claim every teams in result {
-    any set in old sets { set.teams == teams }
-  }
+fn left_out(teams: [Team], sets: [List<Team>]) -> List<Team> {
+  names = names_in(sets)
+  teams.filter(team => not names.has(team.name))
+}
 
-  claim every site: Text {
-    result.sum(set => strays(set, site)) == (old sets).sum(set => strays(set.teams, site))
-  }
+// Shuffling first spreads the trial over the sites.
+fn best_first(take sets: List<List<Team>>, edit rng: Rng) -> List<List<Team>> {
+  claim every set in result { (old sets).has(set) }
+  claim every site: Text { total_strays(result, site) == total_strays(old sets, site) }
 
   rng.shuffle(edit sets)
-  sets.sort_by(set => Int(set.fit))
-  sets.map(set => set.teams)
+  sets.sort_by_int(set => Int(fit_of(set)))
+  sets
 }
 
 fn draw_lots(take sets: List<List<Team>>, edit rng: Rng) -> List<List<Team>> {
   claim result.size == (old sets).size
   claim every at, set in result { set.size == (old sets)[at].size }
-  claim result.sum(set => smallest_size(set)) == (old sets).sum(set => smallest_size(set))
-  claim result.sum(set => largest_size(set)) == (old sets).sum(set => largest_size(set))
-  claim every site: Text {
-    result.sum(set => strays(set, site)) == (old sets).sum(set => strays(set, site))
-  }
+  claim total_excess(result) == total_excess(old sets)
+  claim every site: Text { total_strays(result, site) == total_strays(old sets, site) }
 
   for edit set in sets {
     invariant sets.size == (old sets).size
@@ -98,33 +220,22 @@ fn draw_lots(take sets: List<List<Team>>, edit rng: Rng) -> List<List<Team>> {
   sets
 }
 
-// No group may have over a quarter more people than another, rounded up. This takes the first sets
-// that keep to that even if one group gets the largest team of every set, and another the smallest.
-// The lot can then be free, as the p-value assumes. Drawing it again until the groups looked even
-// could make false alarms likelier than the report says.
-fn balanced_sets(sets: [List<Team>], wanted: Size) -> List<List<Team>> {
+// Takes the first sets whose excess there's room for.
+fn sets_that_fit(sets: [List<Team>], room: Int, wanted: Size) -> List<List<Team>> {
   claim every set in result { sets.has(set) }
-  claim result.sum(set => largest_size(set)) * 4 <= result.sum(set => smallest_size(set)) * 5 + 3
-  claim every site: Text {
-    result.sum(set => strays(set, site)) <= sets.sum(set => strays(set, site))
-  }
+  claim total_excess(result) <= max(room, 0)
+  claim every site: Text { total_strays(result, site) <= total_strays(sets, site) }
 
-  var chosen = List<List<Team>>(), fewest = 0, most = 0
+  var chosen = List<List<Team>>(), used = 0
   for done, set in sets {
-    invariant fewest == chosen.sum(one => smallest_size(one))
-      and most == chosen.sum(one => largest_size(one))
-    invariant most * 4 <= fewest * 5 + 3
+    invariant used == total_excess(chosen) and used <= max(room, 0)
     invariant every one in chosen { sets.has(one) }
     invariant every site: Text {
-      chosen.sum(one => strays(one, site)) <= sets[..done].sum(one => strays(one, site))
+      total_strays(chosen, site) <= total_strays(sets[..done], site)
     }
 
-    sizes = set.map(team => team.size)
-    low = sizes.min() else panic("a set has a team for each wording")
-    high = sizes.max() else panic("a set has a team for each wording")
-    if chosen.size == wanted or most + high > ((fewest + low) * 5).ceil_div(4) { continue }
-    fewest += low
-    most += high
+    if chosen.size == wanted or used + excess(set) > room { continue }
+    used += excess(set)
     chosen.push(set)
   }
 
@@ -141,22 +252,30 @@ fn smallest_first(take teams: List<Team>, edit rng: Rng) -> List<Team> {
 }
 
 // Makes as many sets as it can of one site's teams, the best fits first.
-fn add_sets(edit sets: List<MatchedSet>, at_site: [Team], groups: GroupCount, edit rng: Rng) {
+fn add_sets(
+  edit sets: List<List<Team>>,
+  at_site: [Team],
+  groups: GroupCount,
+  most_excess: Int,
+  edit rng: Rng,
+) {
   proved require is_one_site(at_site)
-  proved require every set in sets { set.teams.size == groups and is_one_site(set.teams) }
-  claim every set in sets { set.teams.size == groups and is_one_site(set.teams) }
+  proved require every set in sets { set.size == groups and is_one_site(set) }
+  claim every set in sets { set.size == groups and is_one_site(set) }
 
   var teams = smallest_first(copy at_site, edit rng)
   for fit in Fit.all {
-    invariant every set in sets { set.teams.size == groups and is_one_site(set.teams) }
+    invariant every set in sets { set.size == groups and is_one_site(set) }
     invariant every team in teams { at_site.has(team) }
 
     var unmatched = List<Team>()
     for team in teams {
       unmatched.push(team)
       start = unmatched.size - groups
-      if start >= 0 and fit.allows(unmatched[start].size, team.size) {
-        sets.push(MatchedSet { teams: unmatched.split_off(start), fit })
+      if start >= 0
+          and fit.allows(unmatched[start].size, team.size)
+          and excess(unmatched[start..]) <= most_excess {
+        sets.push(unmatched.split_off(start))
       }
     }
 
@@ -164,11 +283,18 @@ fn add_sets(edit sets: List<MatchedSet>, at_site: [Team], groups: GroupCount, ed
   }
 }
 
-// Makes sets that mix sites, the best fits first. Each site gives at most one team to those, so
-// that no group has two more of a site's teams than another has.
-fn mixed_sets(spares: [Team], groups: GroupCount, edit rng: Rng) -> List<MatchedSet> {
-  claim every set in result { set.teams.size == groups }
-  claim every site: Text { result.sum(set => strays(set.teams, site)) <= 1 }
+// Makes sets that mix sites, the best fits first. Each site gives at most one team to those,
+// counting the ones that the trial has, so that no group has two more of a site's teams than
+// another has.
+fn mixed_sets(
+  trial: [List<Team>],
+  spares: [Team],
+  groups: GroupCount,
+  edit rng: Rng,
+) -> List<List<Team>> {
+  proved require has_lone_strays(trial)
+  claim every set in result { set.size == groups }
+  claim every site: Text { total_strays(trial, site) + total_strays(result, site) <= 1 }
 
   // One team of each site, by lot, is tried first. Otherwise every site would give its smallest.
   var by_lot = List<Team>()
@@ -177,17 +303,17 @@ fn mixed_sets(spares: [Team], groups: GroupCount, edit rng: Rng) -> List<Matched
   }
 
   pools = [smallest_first(by_lot, edit rng), smallest_first(copy spares, edit rng)]
-  var sets = List<MatchedSet>(), used_sites = Set<Text>()
+  var sets = List<List<Team>>(), used_sites = sites_in_mixed(trial)
   for fit in Fit.all {
-    invariant are_used_once(sets, used_sites)
+    invariant are_used_once(trial, sets, used_sites)
 
     for pool in pools {
-      invariant are_used_once(sets, used_sites)
+      invariant are_used_once(trial, sets, used_sites)
 
       var teams = List<Team>()
       for team in pool {
         invariant teams.size < groups
-        invariant are_used_once(sets, used_sites)
+        invariant are_used_once(trial, sets, used_sites)
         invariant every site: Text {
           count_at(teams, site) <= if used_sites.has(site) { 0 } else { 1 }
         }
@@ -202,10 +328,23 @@ fn mixed_sets(spares: [Team], groups: GroupCount, edit rng: Rng) -> List<Matched
           used_sites.has(site) == (used_before.has(site) or count_at(teams, site) > 0)
         }
 
-        sets.push(MatchedSet { teams: replace(edit teams, []), fit })
+        sets.push(replace(edit teams, []))
       }
     }
   }
 
   sets
+}
+
+fn sites_in_mixed(sets: [List<Team>]) -> Set<Text> {
+  claim every site: Text { result.has(site) or total_strays(sets, site) == 0 }
+
+  var sites = Set<Text>()
+  for done, set in sets {
+    invariant every site: Text { sites.has(site) or total_strays(sets[..done], site) == 0 }
+
+    if set.any(team => team.site != set[0].site) { sites.extend(set.map(team => team.site)) }
+  }
+
+  sites
 }
