@@ -1,5 +1,5 @@
 import tasks
-import server/scenarios { kill, start, wait }
+import server/scenarios { Reply, kill, start, wait }
 import ./scenes {
   Done, Draft, ServiceDesk, deliveries, even_teams, open_desk, put_roster, server_time, signed_in,
   with_server,
@@ -59,6 +59,63 @@ test "an export's date for never isn't a completion" {
       receipt = desk.upload(id, [Done("t0-0", Moment.from_seconds(seconds))])
       expect receipt.text_at("rejected.0.reason") == "placeholder_date"
     }
+  })
+}
+
+// `date` is the JSON of its `completed_at`, if it has one.
+fn record_json(employee: Str, date: Text?) -> Text {
+  field = date.map(value => `,"completed_at":` + value) else ""
+  `{"employee":"` + employee + `"` + field + "}"
+}
+
+fn upload_json(desk: ServiceDesk, id: Str, records: [Text]) -> Reply {
+  desk.technician.post("/notices/{id}/completions", `{"records":[` + records.join(",") + "]}")
+}
+
+const five_people: List<Text> = ["ann", "bo", "cy", "di", "ed"]
+
+fn desk_for_five() -> ServiceDesk {
+  open_desk(five_people.map(person => scenes.Team { name: person, members: [person] }))
+}
+
+fn times_on_record(desk: ServiceDesk, id: Str) -> List<Moment?> {
+  scenes.people(desk, id).map(person => person.completed_at)
+}
+
+test "a record with no date is rejected alone" {
+  with_server(() => {
+    desk = desk_for_five()
+    (id, now) = (desk.post(Draft {}).text_at("id"), server_time())
+    _ = desk.upload(id, [Done("bo", now - 1h)])
+    receipt = upload_json(desk, id, [
+      record_json("ann", json.encode(now)),
+      record_json("bo", "null"),
+      record_json("cy", `""`),
+      record_json("di", none),
+      record_json("stranger", "null"),
+      record_json("ed", json.encode(now)),
+    ])
+
+    expect receipt.status() == 200
+    expect receipt.int_at("recorded") == 2 and receipt.int_at("already_known") == 0
+    expect receipt.json_at("rejected")
+      == `[{"index":1,"reason":"placeholder_date"},{"index":2,"reason":"placeholder_date"},`
+        + `{"index":3,"reason":"placeholder_date"},{"index":4,"reason":"unknown_employee"}]`
+    expect times_on_record(desk, id) == [some(now), some(now - 1h), none, none, some(now)]
+  })
+}
+
+test "any other value that isn't a time refuses the upload" {
+  with_server(() => {
+    desk = desk_for_five()
+    id = desk.post(Draft {}).text_at("id")
+    good = record_json("ann", json.encode(server_time()))
+    for value in [`"2027-01-05"`, `" "`, `"null"`, "0", "false", "[]", `{}`] {
+      reply = upload_json(desk, id, [good, record_json("cy", value)])
+      expect reply.status() == 400 and reply.text_at("field") == "records[1].completed_at"
+    }
+
+    expect times_on_record(desk, id).all(time => time is none)
   })
 }
 
