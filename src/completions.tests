@@ -119,6 +119,49 @@ test "any other value that isn't a time refuses the upload" {
   })
 }
 
+type Person = Int where 0 <= it <= 5  // The last is a stranger.
+type HoursAgo = Int where 1 <= it <= 3
+type Dating = done(HoursAgo) | null | blank | left_out | in_1970 | tomorrow
+
+fn Dating.json(self, now: Moment) -> Text? {
+  match self {
+    :done(hours) => json.encode(now - 1h * hours)
+    :null => "null"
+    :blank => `""`
+    :left_out => none
+    :in_1970 => json.encode(Moment.epoch())
+    :tomorrow => json.encode(now + 24h)
+  }
+}
+
+test "each good record of an upload is saved, and the others change nothing" (
+  records: List<(Person, Dating)>,
+) {
+  set_time_limit(5m)
+  with_server(() => {
+    desk = desk_for_five()
+    (id, now) = (desk.post(Draft {}).text_at("id"), server_time())
+    receipt = upload_json(desk, id, records.map(((person, dating)) => {
+      record_json(five_people.get(person) else "stranger", dating.json(now))
+    }))
+
+    var earliest: List<Moment?> = [none, none, none, none, none], rejected = List<Int>()
+    for index, (person, dating) in records {
+      if person < 5 and dating is :done(hours) {
+        earliest[person] = min(now - 1h * hours, earliest[person] else now)
+      } else {
+        rejected.push(index)
+      }
+    }
+
+    expect times_on_record(desk, id) == earliest
+    expect List.filled_by(
+      receipt.int_at("rejected.size"),
+      at => receipt.int_at("rejected.{at}.index"),
+    ) == rejected
+  })
+}
+
 const in_1980 = Moment.from_seconds(315_532_800)
 
 // Six of 20 teams of four are in the trial. Ann is in one of the others, and is wrongly recorded as
