@@ -22,6 +22,7 @@
 16. A correction sends nothing. It changes no label, title, other wording, trial group, record or verdict, nor when anything is sent.
 17. A correction that got its 200 survives a crash, and one that's refused changes nothing.
 18. A wording is never called convincing unless the exact test on the teams' real rates says so.
+19. A record with no date marks nobody as done, and costs no other record.
 
 ## Other rules
 - A post isn't refused for lack of room to send it later. So a burst of posts can fill memory with notices that are all stuck, and then only a higher `STET_MEMORY` gets them out.

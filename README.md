@@ -81,7 +81,7 @@ Send `authorization: Bearer TOKEN`, and JSON with RFC 3339 times. An error is `{
 | `GET /notices/:id/deliveries` | desk | Lists who got which wording and when, and when they did the task |
 | `GET /notices/:id/people` | desk | Lists everyone on today's roster by id, with `team`, `site`, `status`, `completed_at` and how many `reminders` they've had. `status` is `done` (has the notice and a record), `left_out` (only a record), `not_done` (only the notice) or `unsent` (neither). `?status=`, `?team=` and `?site=` filter it, and combine |
 | `GET /notices/:id/progress` | desk | With `?by=team` or `?by=site`, lists today's teams or sites by `name`, with a count of each status |
-| `POST /notices/:id/completions` | technician | Saves up to 20,000 `{records: [{employee, completed_at}]}`. It lists as `rejected` those for unknown people, or dated in the future or no later than 1 January 1970, and saves the rest |
+| `POST /notices/:id/completions` | technician | Saves up to 20,000 `{records: [{employee, completed_at}]}`. It lists as `rejected` those for unknown people (`unknown_employee`), those whose date is null, "", left out or no later than 1 January 1970 (`placeholder_date`), and those dated later than now (`in_the_future`), and saves the rest. Any other `completed_at` that isn't a time is 400 |
 | `POST /notices/:id/withdrawals` | technician | Removes the records of up to 20,000 `{employees: [ids]}`, and returns `{withdrawn, not_recorded}`. An id with no record, an unknown id and a repeat are `not_recorded`. A verdict that's been made stays as it is, and so does a message that's been delivered |
 | `POST /notices/:id/reminders` | author | Schedules a reminder from `{at, quiet_seconds}`, and returns `{id, at, quiet_seconds, sent_at, reminded}`, of which the last two are null until it's sent. An `at` that's missing or past means now, and `quiet_seconds` is 43,200 if left out. It's 409 `trial_running` for an `at` before the wait's end, and 409 `too_many_reminders` if the notice has ten |
 | `DELETE /notices/:id/reminders/:reminder` | author or admin | Cancels a reminder, even when memory is full, and returns 204. It's 409 `already_sent` once it's been sent |

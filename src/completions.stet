@@ -1,6 +1,7 @@
 // Technicians upload records of who has completed a notice's task, and withdraw mistaken ones.
 import error
 import json { Json }
+import time
 import server/http { Request, Response }
 import server/verbs { Verbs }
 import ./access { Technician }
@@ -14,7 +15,24 @@ pub fn add_routes(edit router: http.Router<Text>) {
   })
 }
 
-data Record { employee: Text, completed_at: Moment }
+// A time as an export writes it, which is "" for someone who hasn't done the task.
+type ExportedTime { at: Moment? }
+
+ExportedTime is Shown {
+  fn text(self) -> Text { @at.map(at => "{at}") else "" }
+}
+
+ExportedTime is FromText {
+  misfit = "must be a date and time, such as 2026-01-02T03:04:05Z"
+  fn read(text: Str) -> ExportedTime? {
+    ExportedTime { at: if text.is_empty() { none } else { try time.parse_moment(text) } }
+  }
+}
+
+data Record { employee: Text, completed_at: ExportedTime? }
+
+fn Record.date(self) -> Moment? { @completed_at?.at }
+
 type Records = List<Record> where it.size <= max_staff
 data Upload is Json { records: Records }
 
@@ -36,7 +54,9 @@ fn save(edit state: State, id: Text, records: [Record], now: Moment) -> Receipt 
   // A good record is never lost. If one were, a later one could pass for a success.
   claim every record in records {
     if is_good(record, old state, id, now) {
-      state.completions.row((id, record.employee)) is some(saved) and saved <= record.completed_at
+      state.completions.row((id, record.employee)) is some(saved)
+        and record.date() is some(date)
+        and saved <= date
     }
   }
 
@@ -46,7 +66,7 @@ fn save(edit state: State, id: Text, records: [Record], now: Moment) -> Receipt 
       or (key.0 == id and any record in records {
         is_good(record, old state, id, now)
           and record.employee == key.1
-          and state.completions.row(key) == record.completed_at
+          and state.completions.row(key) == record.date()
       })
   }
 
@@ -55,10 +75,14 @@ fn save(edit state: State, id: Text, records: [Record], now: Moment) -> Receipt 
     key = (id, record.employee)
     if fault_in(record, state, id, now) is some(reason) {
       receipt.rejected.push(Rejection { index, reason })
-    } else if state.completions.get(key) is some(known) and known <= record.completed_at {
+      continue
+    }
+
+    date = record.date() else panic("having no date is a fault")
+    if state.completions.get(key) is some(known) and known <= date {
       receipt.already_known += 1
     } else {
-      state.completions.put(key, record.completed_at)
+      state.completions.put(key, date)
       receipt.recorded += 1
     }
   }
@@ -68,7 +92,8 @@ fn save(edit state: State, id: Text, records: [Record], now: Moment) -> Receipt 
 
 spec fn is_good(record: Record, state: State, notice: Text, now: Moment) -> Bool {
   (state.staff.has(record.employee) or state.deliveries.has((notice, record.employee)))
-    and Moment.epoch() + 24h <= record.completed_at <= now
+    and record.completed_at is some(ExportedTime { at: some(date) })
+    and Moment.epoch() + 24h <= date <= now
 }
 
 fn fault_in(record: Record, state: State, notice: Str, now: Moment) -> Fault? {
@@ -76,10 +101,12 @@ fn fault_in(record: Record, state: State, notice: Str, now: Moment) -> Fault? {
   is_known = state.staff.has(record.employee) or state.deliveries.has((notice, record.employee))
   if not is_known { return :unknown_employee }
 
+  date = record.date() else return :placeholder_date
+
   // Exports often write "never" as 1970 or the year 1. Taken as a date, that would keep the notice
   // from just the people who need it.
-  if record.completed_at < Moment.epoch() + 24h { return :placeholder_date }
-  if record.completed_at > now { :in_the_future } else { none }
+  if date < Moment.epoch() + 24h { return :placeholder_date }
+  if date > now { :in_the_future } else { none }
 }
 
 type Employees = List<Text> where it.size <= max_staff
