@@ -1,9 +1,11 @@
 import tasks
+import server/saved_state
 import server/scenarios { Reply, kill, start, wait }
 import ./scenes {
   Done, Draft, ServiceDesk, deliveries, even_teams, open_desk, put_roster, server_time, signed_in,
   with_server,
 }
+import ./state { Employee, Role }
 
 with scenarios
 
@@ -160,6 +162,28 @@ test "each good record of an upload is saved, and the others change nothing" (
       at => receipt.int_at("rejected.{at}.index"),
     ) == rejected
   })
+}
+
+type Micros = Int where 0 <= it <= 3_000
+
+// A change is only told the time in whole milliseconds.
+fn is_saved_as_sent(completed_at: Moment, clock: Moment) -> Bool {
+  var before = State {}
+  before.staff.insert("ann", Employee { team: "red", site: "north" })
+  var after = copy before, tx = saved_state.fake_tx("", clock.round_down(1ms), Role.technician.code)
+  record = Record { employee: "ann", completed_at: ExportedTime { at: completed_at } }
+  _ = save(edit after, "n", [record], tx.now)
+  saved_state.run_rules(before, after, edit tx)
+  tx.broken_rule is none and after.completions.get(("n", "ann")) == completed_at
+}
+
+test "a time that has passed is saved, wherever it falls in a millisecond" (
+  elapsed: Micros,
+  offset: Micros,
+) {
+  clock = in_1980 + 1us * elapsed
+  expect is_saved_as_sent(clock - 1us * offset, clock)
+  expect not is_saved_as_sent(clock + 1ms + 1us * offset, clock)
 }
 
 const in_1980 = Moment.from_seconds(315_532_800)
