@@ -38,6 +38,7 @@
 - A set is made closer by swapping one team at a time, for another of its site. So with three wordings, teams of 8, 8, 10, 10 and 10 give 8, 8 and 10, and teams of 4, 5 and 5 at three sites may give 4 with 5.
 - A leaver's inbox and token work again if their id returns to the roster.
 - A task completed at the very moment of delivery counts as already done. One completed at the very end of the waiting period is a success.
+- A record's time is kept to the microsecond, and the server's own times are rounded down to the millisecond. So a record is only `in_the_future` from the next millisecond on, and one that's later in the millisecond of its delivery counts as after it.
 - If two wordings beat the default with the same rate, the one listed first wins.
 - A team has one site. Names and ids are compared exactly, so `Ann` isn't `ann`.
 - Someone who joins a trial team after the notice was posted gets that team's wording when the trial ends, and isn't counted in it.

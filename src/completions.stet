@@ -6,7 +6,7 @@ import server/http { Request, Response }
 import server/verbs { Verbs }
 import ./access { Technician }
 import ./roster { bulk_upload, max_staff }
-import ./state { database, State, UnderNotice }
+import ./state { clock_tick, database, State, UnderNotice }
 
 pub fn add_routes(edit router: http.Router<Text>) {
   router.with(bulk_upload, group => {
@@ -93,7 +93,7 @@ fn save(edit state: State, id: Text, records: [Record], now: Moment) -> Receipt 
 spec fn is_good(record: Record, state: State, notice: Text, now: Moment) -> Bool {
   (state.staff.has(record.employee) or state.deliveries.has((notice, record.employee)))
     and record.completed_at is some(ExportedTime { at: some(date) })
-    and Moment.epoch() + 24h <= date <= now
+    and Moment.epoch() + 24h <= date < now + 1ms
 }
 
 fn fault_in(record: Record, state: State, notice: Str, now: Moment) -> Fault? {
@@ -106,7 +106,7 @@ fn fault_in(record: Record, state: State, notice: Str, now: Moment) -> Fault? {
   // Exports often write "never" as 1970 or the year 1. Taken as a date, that would keep the notice
   // from just the people who need it.
   if date < Moment.epoch() + 24h { return :placeholder_date }
-  if date > now { :in_the_future } else { none }
+  if date >= now + clock_tick { :in_the_future } else { none }
 }
 
 type Employees = List<Text> where it.size <= max_staff

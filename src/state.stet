@@ -64,6 +64,9 @@ fn has_distinct_labels(wordings: [Wording]) -> Bool {
   wordings.all(one => wordings.count(other => other.label == one.label) == 1)
 }
 
+// `tx.now` is rounded down to this, so a finer time may be a little later and still have passed.
+pub const clock_tick = 1ms
+
 // A trial ends at least this long before the final sending date, since sending isn't instant.
 pub const sending_time = 60s
 
@@ -318,7 +321,7 @@ pub State is saved_state.Stored {
     // mistaken one has to be withdrawn first.
     keeps_earliest = completions.all_changes(before.completions, (_, old_time, new_time) => {
       time = new_time else return true
-      time <= tx.now and time <= (old_time else time)
+      time < tx.now + clock_tick and time <= (old_time else time)
     })
 
     kept_earliest =

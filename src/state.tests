@@ -102,6 +102,7 @@ test "a completion is in the past, and never moves later" {
   expect is_allowed(1m, state => state.completions.put(("n", "ann"), posted - 2h))
   expect not is_allowed(1m, state => state.completions.put(("n", "ann"), posted + 1s))
   expect not is_allowed(1m, state => state.completions.put(("n", "bo"), posted + 2m))
+  expect not is_allowed(1m, state => state.completions.put(("n", "bo"), posted + 1m + 1ms))
 }
 
 test "only a technician says who has done a task" {
