@@ -6,8 +6,8 @@ import ./main
 
 const admin_token = "a-token-that-only-tests-use"
 
-pub fn with_server(scene: fn()) {
-  scenarios.run(main.main, settings: ["ADMIN_TOKENS=root:{admin_token}"], scene)
+pub fn with_server(files: [(Str, [u8])] = [], scene: fn()) {
+  scenarios.run(main.main, settings: ["ADMIN_TOKENS=root:{admin_token}"], files: files, scene)
 }
 
 pub fn admin() -> TestClient {
