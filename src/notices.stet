@@ -7,7 +7,7 @@ import server/verbs { Verbs }
 import ./access { Author, Desk }
 import ./matching { TrialPercent }
 import ./paging { Page, Wanted }
-import ./reports { Report, report }
+import ./reports { Report, ShownTime, report }
 import ./roster
 import ./sending
 import ./state { database, sending_time, Notice, Title, Wordings }
@@ -66,8 +66,8 @@ fn post(author: Author, request: Request, new: NewNotice) -> Response {
 data Summary is Json {
   id: Text,
   title: Text,
-  trial_ends: Moment,
-  send_by: Moment,
+  trial_ends: ShownTime,
+  send_by: ShownTime,
   is_overdue: Bool,
 }
 

@@ -1,16 +1,22 @@
 // What the service desk is told about a notice and its trial.
 import error
 import json { Json }
+import time
 import ./state { sending_time, Decision, Notice, Reminder, State, Wording }
 import ./verdicts { Finding, Group }
+
+const year_10000 = Moment.from_ms(time.max_millis + 1)
+
+// RFC 3339 has no later years, though an offset can carry a time into one.
+pub type ShownTime = Moment where it < year_10000, "can't be after the year 9999 in UTC"
 
 pub data Report {
   id: Text,
   title: Text,
   wordings: List<Wording>,
   posted_at: Moment,
-  trial_ends: Moment,
-  send_by: Moment,
+  trial_ends: ShownTime,
+  send_by: ShownTime,
   sets: Int,
   sets_needed: Int,
   delivered: Int,
@@ -38,7 +44,13 @@ pub data GroupView {
   p_value: F64?,
 }
 
-pub data ReminderView { id: Text, at: Moment, quiet_seconds: Int, sent_at: Moment?, reminded: Int? }
+pub data ReminderView {
+  id: Text,
+  at: ShownTime,
+  quiet_seconds: Int,
+  sent_at: Moment?,
+  reminded: Int?,
+}
 
 pub Report is Json { writes_null = true }
 pub VerdictView is Json { writes_null = true }

@@ -32,6 +32,35 @@ test "a final date or a reminder after the year 9999 is refused" {
   })
 }
 
+type MicrosPastTheEnd = Int where -2_000 <= it <= 2_000
+
+test "a time near the end of 9999 is refused, or comes back as it was sent" (
+  micros: MicrosPastTheEnd,
+  minutes: time.Offset,
+) {
+  set_time_limit(5m)
+  with_server(() => {
+    desk = open_desk(even_teams(2, 1))
+    id = desk.post(Draft {}).text_at("id")
+    for past_the_end in [1us * micros, 1m * minutes - 1s] {
+      at = Moment.from_seconds(253_402_300_800) + past_the_end
+
+      // It's still 9999 in a time zone that's a day behind.
+      sent = "{at - 1_439m}".replace("Z", "-23:59")
+      for (reply, field) in [
+        (post_until(desk, sent), "send_by"),
+        (remind_at(desk, id, sent), "at"),
+      ] {
+        if past_the_end < 0s {
+          expect reply.status() == 201 and time.parse(reply.text_at(field)) == at
+        } else {
+          expect reply.status() == 400
+        }
+      }
+    }
+  })
+}
+
 // An earlier build saved two notices with a `send_by` of `in_year_10000`. The older one's wait ends
 // in that year too. The newer has two reminders then, and the first to be scheduled is the later.
 const far_off_data = embed "../test/far_off_data/"
