@@ -50,5 +50,6 @@
 - Reminders that have been sent count toward a notice's ten. One that's both too early and one too many is `trial_running`.
 - Someone whose last arrival was exactly 99% of `quiet_seconds` ago is reminded.
 - If the clock is set back, an arrival that now lies in the future counts as just now, and a reminder doesn't move a message's latest arrival back.
+- A time after the year 9999 that's already saved is shown as `9999-12-31T23:59:59.999Z`, but keeps its real value. So does the end of a wait that runs that long.
 - A blank `?status=`, `?team=` or `?site=` filters nothing.
 - An empty roster is refused.

@@ -64,7 +64,7 @@ Teams have no ids, so a renamed team is recognized by its people. That has two l
 **Never give an employee's id to another person, and revoke a leaver's token** with `DELETE /tokens/:id`. The token stops working when they leave the roster, but works again if their id returns, and so would open the inbox of whoever has that id.
 
 ## Routes
-Send `authorization: Bearer TOKEN`, and JSON with RFC 3339 times. An error is `{"error": CODE, "message": …}`. To retry a write safely, send an `idempotency-key` header. A list takes `?limit=` (100, up to 1,000) and `?from=`, and returns its `items` and the `next` page's `from`.
+Send `authorization: Bearer TOKEN`, and JSON with RFC 3339 times. A `send_by` or a reminder's `at` that's after the end of 9999 in UTC is 400. An error is `{"error": CODE, "message": …}`. To retry a write safely, send an `idempotency-key` header. A list takes `?limit=` (100, up to 1,000) and `?from=`, and returns its `items` and the `next` page's `from`.
 
 | Route | Who | What it does |
 |-|-|-|

@@ -7,7 +7,7 @@ import server/verbs { Verbs }
 import ./access { Author, Desk }
 import ./matching { TrialPercent }
 import ./paging { Page, Wanted }
-import ./reports { Report, ShownTime, report }
+import ./reports { Report, ShownTime, report, shown }
 import ./roster
 import ./sending
 import ./state { database, sending_time, Notice, Title, Wordings }
@@ -26,7 +26,7 @@ data NewNotice is Json {
   title: Title,
   wordings: Wordings,
   wait_seconds: WaitSeconds,
-  send_by: Moment,
+  send_by: ShownTime,
   trial_percent: TrialPercent = 30,
 }
 
@@ -78,8 +78,8 @@ fn list(_: Desk, request: Request, wanted: Wanted) -> Page<Summary> {
       Summary {
         id,
         title: notice.title,
-        trial_ends: notice.trial_ends,
-        send_by: notice.send_by,
+        trial_ends: shown(notice.trial_ends),
+        send_by: shown(notice.send_by),
         is_overdue: reports.is_overdue(state, id, now),
       }
     }))

@@ -6,7 +6,7 @@ import server/http { Request, Response }
 import server/saved_state { Tx }
 import server/verbs { Verbs }
 import ./access { Author, AuthorOrAdmin }
-import ./reports
+import ./reports { ShownTime }
 import ./state { database, max_reminders, QuietSeconds, Reminder, State }
 
 pub fn add_routes(edit router: http.Router<Text>) {
@@ -14,7 +14,7 @@ pub fn add_routes(edit router: http.Router<Text>) {
   router.write("DELETE /notices/:id/reminders/:reminder", cancel)
 }
 
-data NewReminder is Json { at: Moment?, quiet_seconds: QuietSeconds = 43_200 }
+data NewReminder is Json { at: ShownTime?, quiet_seconds: QuietSeconds = 43_200 }
 
 fn schedule(author: Author, request: Request, id: Str, new: NewReminder) -> Response {
   database.write(request, author.caller, (state, tx) => {

@@ -10,6 +10,11 @@ const year_10000 = Moment.from_ms(time.max_millis + 1)
 // RFC 3339 has no later years, though an offset can carry a time into one.
 pub type ShownTime = Moment where it < year_10000, "can't be after the year 9999 in UTC"
 
+// Later times are refused now, but saved data may have them.
+pub fn shown(saved: Moment) -> ShownTime {
+  if saved < year_10000 { saved } else { year_10000 - 1ms }
+}
+
 pub data Report {
   id: Text,
   title: Text,
@@ -64,8 +69,8 @@ pub fn report(state: State, id: Str, now: Moment) -> Report {
     title: notice.title,
     wordings: latest_wordings(state, id, notice),
     posted_at: notice.posted_at,
-    trial_ends: notice.trial_ends,
-    send_by: notice.send_by,
+    trial_ends: shown(notice.trial_ends),
+    send_by: shown(notice.send_by),
     sets: notice.sets,
     sets_needed: verdicts.sets_needed(notice.wordings.size),
     delivered: state.deliveries.count_under(id),
@@ -83,14 +88,14 @@ fn latest_wordings(state: State, id: Str, notice: Notice) -> List<Wording> {
 
 // Ids sort in the order that they were made.
 fn reminder_views(state: State, notice: Str) -> List<ReminderView> {
-  rows = state.reminders.all().under(notice).to_list()
-  rows.map((((_, id), reminder)) => reminder_view(id, reminder)).sorted_by(view => view.at)
+  rows = state.reminders.all().under(notice).to_list().sorted_by(row => row.1.at)
+  rows.map((((_, id), reminder)) => reminder_view(id, reminder))
 }
 
 pub fn reminder_view(id: Str, reminder: Reminder) -> ReminderView {
   ReminderView {
     id,
-    at: reminder.at,
+    at: shown(reminder.at),
     quiet_seconds: reminder.quiet_seconds,
     sent_at: reminder.sent?.at,
     reminded: reminder.sent?.people,
