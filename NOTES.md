@@ -1,7 +1,7 @@
 # Notes
 
 ## Open questions
-- **Should a correction reach those who already have the notice, and their new teammates?** The ticket says that the notice goes out with the corrected text, but doesn't lift rules 1 and 2. So a delivered message keeps its text, even when it's reminded, and someone whose teammates have an earlier text gets that one too, wrong link and all.
+None.
 
 ## Rules that must always hold
 1. Teammates get the same wording, in the same text, even if it's corrected between their deliveries.
