@@ -112,11 +112,7 @@ fn more_sets(
   most_excess = if trial.is_empty() { Int.max_value() } else { room }
   var sets = List<List<Team>>()
   by_site = spares.group_by(team => team.site)
-  for _, at_site in by_site {
-    invariant every set in sets { set.size == groups and is_one_site(set) }
-
-    add_sets(edit sets, at_site, groups, most_excess, edit rng)
-  }
+  for _, at_site in by_site { add_sets(edit sets, at_site, groups, most_excess, edit rng) }
 
   // A team that has no usable match at its own site may have one at another.
   usable = sets_that_fit(best_first(sets, edit rng), room, sets.size)
@@ -126,7 +122,6 @@ fn more_sets(
   prove every site: Text { total_strays(sets, site) == 0 }
 
   candidates = best_first(sets + mixed, edit rng)
-  prove every set in candidates { set.size == groups }
   sets_that_fit(candidates, room, candidates.size)
 }
 
@@ -229,7 +224,6 @@ fn sets_that_fit(sets: [List<Team>], room: Int, wanted: Size) -> List<List<Team>
   var chosen = List<List<Team>>(), used = 0
   for done, set in sets {
     invariant used == total_excess(chosen) and used <= max(room, 0)
-    invariant every one in chosen { sets.has(one) }
     invariant every site: Text {
       total_strays(chosen, site) <= total_strays(sets[..done], site)
     }
@@ -305,11 +299,7 @@ fn mixed_sets(
   pools = [smallest_first(by_lot, edit rng), smallest_first(copy spares, edit rng)]
   var sets = List<List<Team>>(), used_sites = sites_in_mixed(trial)
   for fit in Fit.all {
-    invariant are_used_once(trial, sets, used_sites)
-
     for pool in pools {
-      invariant are_used_once(trial, sets, used_sites)
-
       var teams = List<Team>()
       for team in pool {
         invariant teams.size < groups

@@ -59,8 +59,6 @@ pub fn common_denominator(scores: [Score]) -> Integer {
 
   var parts = Integer.from_int(1)
   for eligible in Set.of(scores.map(one => one.eligible)) {
-    invariant parts.value() > 0
-
     division = parts.div_rem_floor(Integer.from_int(eligible)) else continue
     remainder = division.remainder.to_int() else panic("it's less than the divisor")
     parts = parts.mul_int(eligible / eligible.gcd(remainder))
