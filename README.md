@@ -121,7 +121,7 @@ Proved for every route and job:
 Proved of single functions, where it's only tested that the routes pass them the request and send their answer:
 - A wording beats the default exactly if its p-value is within the limit and it's ahead both in the average of its teams' real rates and in the rate of all its people. If any does, the one with the best rate wins, and the first listed on a tie. The default wins exactly if it beats them all, and otherwise there's no winner. The p-value is worked out from those real rates. That it's worked out rightly is only tested.
 - A correction is accepted exactly when its notice has that label and `send_by` hasn't passed. The wording's latest text then has the subject or body that was given, and the rest as it was, and no other wording's changes. One that's refused changes nothing. The limits on its text, and that the report shows it, are only tested.
-- An upload saves each good record unless an earlier time is known, and marks nobody else as done.
+- An upload saves each good record unless an earlier time is known, and marks nobody else as done. A record with no date isn't good. That null, "" and a missing field are read as no date is only tested.
 - A withdrawal removes just the named people's records for that notice. It moves no sending, and starts none after `send_by`. The counts in its reply are only tested.
 - A removal is allowed exactly when its notice is past `send_by` and has no sending or unsent reminder left. Neither it nor the clearing changes another notice's rows, the roster or any sending.
 - An inbox lists just its owner's deliveries of notices that haven't been removed, by latest arrival and then by id, newest first, each with the version of the wording and the reminders that were saved for them. A page skips none of those, and its `next` leads to the one that follows, given that ids have 32 hex digits. Paging while an inbox changes, and telling a cursor from nonsense, are only tested.
@@ -131,7 +131,7 @@ Proved of single functions, where it's only tested that the routes pass them the
 Checked on every change: only a technician says who has done a task or withdraws a record, only an admin removes a notice, only an author corrects a wording or schedules a reminder, and only an author or an admin cancels one.
 
 Only tested:
-- The rate of false alarms, what reports and lists show (including `is_overdue`, statuses and progress), the limit of ten reminders, and who may call the other routes.
+- The rate of false alarms, what reports and lists show (including `is_overdue`, statuses and progress), the limits of ten reminders and of the year 9999, and who may call the other routes.
 - That no reply on any route lets an employee tell who else is on the roster, has got a notice or a reminder, or has done the task.
 - Recovery from crashes and disk faults, and a trial with corrections and ten reminders at the largest size.
 - That a reminder can be cancelled when memory is full, and that removals make room then. That test takes minutes, so run it by hand, after `stet build`: `DATA=$(mktemp -d) PROGRAM=$PWD/tmp/main PORT=8091 URL=http://127.0.0.1:8091 stet run slow/full_memory.stet`.

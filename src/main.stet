@@ -13,7 +13,8 @@
 // - Someone who needs a notice is left out. `State.rules` keeps a sending due until nobody is, and
 //   sending.stet makes it when its time comes. Only a technician's good record excuses anyone, by
 //   `State.rules` and the claims in completions.stet, and withdrawing it makes a sending due again.
-//   A sending that's stuck shows as overdue (reports.stet).
+//   A record with no date isn't a good one, and by those claims it costs no other record. A sending
+//   that's stuck shows as overdue (reports.stet).
 // - A wording replaces the default by luck, or before the wait is over, or the best one is passed
 //   over. See the claims in verdicts.stet, and `State.rules`. No rate is rounded on the way to a
 //   p-value, and verdicts.tests compares that with a plain count of every lot.
