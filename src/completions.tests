@@ -2,8 +2,8 @@ import tasks
 import server/saved_state
 import server/scenarios { Reply, kill, start, wait }
 import ./scenes {
-  Done, Draft, ServiceDesk, deliveries, even_teams, open_desk, put_roster, server_time, signed_in,
-  with_server,
+  Done, Draft, ServiceDesk, Trial, deliveries, even_teams, open_desk, put_roster, server_time,
+  signed_in, start_trial, with_server,
 }
 import ./state { Employee, Role }
 
@@ -188,16 +188,11 @@ test "a time that has passed is saved, wherever it falls in a millisecond" (
 
 const in_1980 = Moment.from_seconds(315_532_800)
 
-// Six of 20 teams of four are in the trial. Ann is in one of the others, and is wrongly recorded as
-// done. Returns the desk, the notice's id and Ann's.
-fn trial_with_mistake() -> (ServiceDesk, Text, Text) {
-  teams = even_teams(20, 4)
-  desk = open_desk(teams)
-  id = desk.post(Draft { trial_percent: 30 }).text_at("id")
-  in_trial = deliveries(desk, id).map(row => row.team)
-  ann = copy teams.filter(team => not in_trial.has(team.name))[0].members[0]
-  expect desk.upload(id, [Done(ann, in_1980)]).int_at("recorded") == 1
-  (desk, id, ann)
+// The first person outside the trial is wrongly recorded as done. The tests call her Ann.
+fn trial_with_mistake() -> Trial {
+  trial = start_trial()
+  expect trial.desk.upload(trial.id, [Done(trial.outside[0], in_1980)]).int_at("recorded") == 1
+  trial
 }
 
 fn inbox_size(employee: Str) -> Int {
@@ -212,7 +207,8 @@ fn has_teammates_wording(desk: ServiceDesk, id: Str, employee: Str) -> Bool {
 
 test "someone whose record is withdrawn during the wait gets the notice with the verdict" {
   with_server(() => {
-    (desk, id, ann) = trial_with_mistake()
+    Trial { desk, id, outside, .. } = trial_with_mistake()
+    ann = outside[0]
     expect desk.withdraw(id, [ann, ann, "nobody"]).body == `{"withdrawn":1,"not_recorded":2}`
     wait(59m)
     expect inbox_size(ann) == 0
@@ -225,7 +221,8 @@ test "someone whose record is withdrawn during the wait gets the notice with the
 
 test "someone whose record is withdrawn after the verdict gets the notice, despite a crash" {
   with_server(() => {
-    (desk, id, ann) = trial_with_mistake()
+    Trial { desk, id, outside, .. } = trial_with_mistake()
+    ann = outside[0]
     wait(61m)
     before = desk.author.get("/notices/{id}")
     expect before.int_at("delivered") == 79
@@ -242,7 +239,7 @@ test "someone whose record is withdrawn after the verdict gets the notice, despi
 
 test "the verdict doesn't count withdrawn records, and their owners keep their messages" {
   with_server(() => {
-    (desk, id, _) = trial_with_mistake()
+    Trial { desk, id, .. } = trial_with_mistake()
     group = deliveries(desk, id).filter(row => row.wording == "urgent")
     (bo, cy, portal) = (group[0].employee, group[1].employee, signed_in("portal"))
     first_inbox = portal.get("/inboxes/{cy}")
@@ -263,7 +260,8 @@ test "the verdict doesn't count withdrawn records, and their owners keep their m
 
 test "after the final date, a record is withdrawn but no sending starts" {
   with_server(() => {
-    (desk, id, ann) = trial_with_mistake()
+    Trial { desk, id, outside, .. } = trial_with_mistake()
+    ann = outside[0]
     wait(25h)
     expect desk.withdraw(id, [ann]).int_at("withdrawn") == 1
     wait(5m)
@@ -274,8 +272,9 @@ test "after the final date, a record is withdrawn but no sending starts" {
 
 test "a withdrawal is for one known notice, and up to 20,000 ids of any shape" {
   with_server(() => {
-    (desk, id, ann) = trial_with_mistake()
-    other = desk.post(Draft {}).text_at("id")
+    Trial { desk, id, outside, .. } = trial_with_mistake()
+    ann = outside[0]
+    other = desk.post(Draft { trial_percent: 50 }).text_at("id")
     expect desk.withdraw("missing", [ann]).status() == 404
     expect desk.withdraw(other, [ann]).int_at("not_recorded") == 1
     expect desk.withdraw(id, ["", "no one", "x".repeat(40_000)]).int_at("not_recorded") == 3
@@ -288,11 +287,11 @@ test "a withdrawal is for one known notice, and up to 20,000 ids of any shape" {
 test "withdrawals and the verdict may come at once, and a record is only withdrawn by one" {
   set_time_limit(5m)
   with_server(() => {
-    (desk, id, ann) = trial_with_mistake()
-    trial_ends = deliveries(desk, id)[0].delivered_at + 1h
-    wait(trial_ends - server_time() - 1s)
+    Trial { desk, id, ends, outside, .. } = trial_with_mistake()
+    ann = outside[0]
+    wait(ends - server_time() - 1s)
     simulate(only: [], () => {
-      wait(trial_ends - server_time())
+      wait(ends - server_time())
       replies = tasks.map_index(3, _ => desk.withdraw(id, [ann]))
       expect replies.sum(reply => reply.int_at("withdrawn")) == 1
       wait(5s)

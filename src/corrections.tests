@@ -10,7 +10,7 @@ with scenarios
 
 // It has 48 people in six sets, and 112 outside.
 fn lunch_trial() -> Trial {
-  start_trial(Draft { labels: ["plain", "lunch"] }, team_count: 40)
+  start_trial(two_sites(40), Draft { labels: ["plain", "lunch"] })
 }
 
 type Shown = (Text, Text)  // a subject and a body
@@ -107,7 +107,7 @@ test "a message keeps the text that it came with, even when it's reminded" {
 test "a correction changes just the text that it gives, in its own notice's report" {
   with_server(() => {
     Trial { desk, id, .. } = lunch_trial()
-    other = desk.post(Draft { labels: ["plain", "lunch"] }).text_at("id")
+    other = desk.post(Draft { labels: ["plain", "lunch"], trial_percent: 50 }).text_at("id")
     before = desk.author.get("/notices/{id}").body
     reply = desk.correct(id, "plain", body: "Mended")
     expect reply.status() == 200 and reply.body == before.replace("plain body", "Mended")

@@ -165,7 +165,7 @@ fn notices_in(portal: TestClient, employee: Str) -> List<Text> {
 test "an inbox is in order of each message's latest delivery or reminder" {
   with_server(() => {
     Trial { desk, id: a, outside, .. } =
-      start_trial(Draft { wait_seconds: 7 * 86_400, send_in: 200h })
+      start_trial(draft: Draft { wait_seconds: 7 * 86_400, send_by: :after(200h) })
     b = desk.post(Draft { trial_percent: 30 }).text_at("id")
     in_second = deliveries(desk, b).map(row => row.employee)
     (gus, portal) = (outside.filter(person => not in_second.has(person))[0], signed_in("portal"))
@@ -208,7 +208,10 @@ type Meanwhiles = List<Meanwhile> where it.size <= 10
 fn page_through(steps: [Meanwhile]) {
   with_server(() => {
     (desk, portal) = (open_desk(even_teams(2, 1)), signed_in("portal"))
-    ids = List.filled_by(4, _ => desk.post(Draft { wait_seconds: 1, send_in: 62s }).text_at("id"))
+    ids = List.filled_by(
+      4,
+      _ => desk.post(Draft { wait_seconds: 1, send_by: :after(62s) }).text_at("id"),
+    )
     wait(63s)
 
     // `ahead` has the messages that haven't been shown, and haven't moved or gone.

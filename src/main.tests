@@ -266,7 +266,7 @@ fn Model.catch_up(edit self, desk: ServiceDesk, id: Str) {
 }
 
 fn post_trial(desk: ServiceDesk, teams: [Team]) -> (Text, Model) {
-  posted = desk.post(Draft { send_in: 105m, trial_percent: 75 })
+  posted = desk.post(Draft { send_by: :after(105m), trial_percent: 75 })
   id = posted.text_at("id")
   listed = desk.author.get("/notices/{id}/teams").json_at("items")
   trial = json.try_decode<List<TrialTeam>>(listed) else panic("unreadable teams")

@@ -25,15 +25,15 @@ test "a waiting period has to end in time for the final sending date" {
   with_server(() => {
     desk = open_desk(even_teams(2, 1))
     for late in [
-      Draft { wait_seconds: 3_600, send_in: 1h },
-      Draft { send_in: day * -1 },
+      Draft { wait_seconds: 3_600, send_by: :after(1h) },
+      Draft { send_by: :after(day * -1) },
       Draft { wait_seconds: Int.max_value() },
     ] {
       expect desk.post(late).text_at("error") == "no_time_to_send"
     }
 
     expect desk.post(Draft { wait_seconds: 0 }).text_at("field") == "wait_seconds"
-    expect desk.post(Draft { wait_seconds: 3_600, send_in: 62m }).status() == 201
+    expect desk.post(Draft { wait_seconds: 3_600, send_by: :after(62m) }).status() == 201
   })
 }
 

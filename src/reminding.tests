@@ -46,7 +46,8 @@ test "a reminder reaches those on the roster who haven't done the task, and chan
 
 test "a reminder skips those who got the notice, or a reminder, within its quiet period" {
   with_server(() => {
-    Trial { desk, id, ends, .. } = start_trial(Draft { wait_seconds: 2 * 86_400, send_in: 72h })
+    Trial { desk, id, ends, .. } =
+      start_trial(draft: Draft { wait_seconds: 2 * 86_400, send_by: :after(72h) })
     for delay in [1h, 2h, 12.5h, 48h] { _ = desk.remind(id, ends + delay) }
 
     // A long wait moves the clock in jumps, so stop at each reminder's time.
@@ -68,7 +69,7 @@ fn time_sent(desk: ServiceDesk, id: Str, which: Size) -> Moment {
 
 test "reminders a whole quiet period apart each reach everyone, though the first is late" {
   with_server(() => {
-    Trial { desk, id, ends, .. } = start_trial(team_count: 40)
+    Trial { desk, id, ends, .. } = start_trial(two_sites(40))
     for delay in [24h, 36h, 48h] { _ = desk.remind(id, ends + delay) }
     wait(2h)
     kill()
@@ -87,7 +88,7 @@ test "reminders a whole quiet period apart each reach everyone, though the first
 
 test "a reminder skips just those whose last arrival was under 99% of its quiet period ago" {
   with_server(() => {
-    Trial { desk, id, ends, .. } = start_trial(team_count: 40)
+    Trial { desk, id, ends, .. } = start_trial(two_sites(40))
     _ = desk.remind(id, ends, 0)
     wait(61m)
     arrival = time_sent(desk, id, 0)
@@ -271,7 +272,7 @@ test "a notice isn't removed from under a reminder that's scheduled at the same 
   set_time_limit(5m)
   with_server(() => {
     desk = open_desk(even_teams(4, 2))
-    id = desk.post(Draft { wait_seconds: 1, send_in: 62s }).text_at("id")
+    id = desk.post(Draft { wait_seconds: 1, send_by: :after(62s) }).text_at("id")
     wait(63s)
     (removal, reminder) = simulate(
       only: [],

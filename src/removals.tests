@@ -1,8 +1,8 @@
 import tasks
 import server/scenarios { kill, set_disk_fault, start, stored_rows, wait }
 import ./scenes {
-  Done, Draft, ServiceDesk, admin, deliveries, even_teams, open_desk, put_roster, server_time,
-  signed_in, with_server,
+  Done, Draft, ServiceDesk, Trial, admin, deliveries, even_teams, open_desk, put_roster,
+  server_time, signed_in, start_trial, with_server,
 }
 
 with scenarios
@@ -30,7 +30,8 @@ test "a notice can be removed after its final date, and goes whole and alone" {
   with_server(() => {
     teams = even_teams(20, 4)
     (desk, portal) = (open_desk(teams), signed_in("portal"))
-    (id, other) = (desk.post(Draft {}).text_at("id"), desk.post(Draft {}).text_at("id"))
+    draft = Draft { trial_percent: 50 }
+    (id, other) = (desk.post(draft).text_at("id"), desk.post(draft).text_at("id"))
     expect is_still_open(id)
     for notice in [id, other] { _ = desk.correct(notice, "plain", "Mended") }
     wait(61m)
@@ -61,8 +62,8 @@ test "a notice can be removed after its final date, and goes whole and alone" {
 
 test "a notice whose sending is stuck can't be removed, even after its final date" {
   with_server(() => {
-    desk = open_desk(even_teams(20, 4))
-    id = desk.post(Draft { send_in: 62m }).text_at("id")
+    Trial { desk, id, .. } =
+      start_trial(even_teams(20, 4), Draft { send_by: :after(62m), trial_percent: 50 })
     set_disk_fault(:full)
     wait(61m + 5s)
     expect is_still_open(id)
@@ -116,7 +117,7 @@ test "whatever came before, a removal takes all of a finished notice and nothing
       send_in = 90s + 1m * at
       Posted {
         send_by: server_time() + send_in,
-        id: desk.post(Draft { wait_seconds: 20, send_in }).text_at("id"),
+        id: desk.post(Draft { wait_seconds: 20, send_by: :after(send_in) }).text_at("id"),
       }
     })
 
@@ -154,7 +155,7 @@ test "whatever came before, a removal takes all of a finished notice and nothing
 // It has enough rows that clearing them takes several changes.
 fn finished_notice() -> (ServiceDesk, Text) {
   desk = open_desk(even_teams(4, rows_at_once / 2 + 1))
-  id = desk.post(Draft { wait_seconds: 1, send_in: 62s }).text_at("id")
+  id = desk.post(Draft { wait_seconds: 1, send_by: :after(62s) }).text_at("id")
   _ = desk.upload(id, [Done("t0-0", server_time())])
   _ = desk.correct(id, "plain", "Mended")
   _ = desk.remind(id, server_time() + 1s, 0)

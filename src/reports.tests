@@ -8,9 +8,7 @@ const last_shown = "9999-12-31T23:59:59.999Z"
 const in_year_10000 = "9999-12-31T23:59:59-05:00"
 
 fn post_until(desk: ServiceDesk, send_by: Str) -> Reply {
-  (before, rest) = Draft {}.body().cut_text(`"send_by":`)
-  (_, after) = (rest else panic("a draft has a final date")).cut(',')
-  desk.author.post("/notices", before + `"send_by":` + json.quote(send_by) + "," + (after else ""))
+  desk.post(Draft { send_by: :written(send_by) })
 }
 
 fn remind_at(desk: ServiceDesk, id: Str, at: Str) -> Reply {

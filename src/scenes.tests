@@ -1,7 +1,7 @@
 // Steps that the scenario tests share. Those run the real server on a simulated network, disk and
 // clock.
 import json { Json }
-import server/scenarios { Reply, TestClient, as_user, checkpoint }
+import server/scenarios { Reply, TestClient, as_user, checkpoint, wait }
 import ./main
 
 const admin_token = "a-token-that-only-tests-use"
@@ -46,25 +46,39 @@ pub fn open_desk(teams: [Team]) -> ServiceDesk {
   ServiceDesk { author: signed_in("author"), technician: signed_in("technician") }
 }
 
+// A time from now, or a text that's sent just as it's written.
+pub type FinalDate = after(Duration) | written(Text)
+
 pub data Draft {
   labels: List<Text> = ["plain", "urgent"],
   wait_seconds: Int = 3_600,
-  send_in: Duration = 24h,
-  trial_percent: Int = 50,
+  send_by: FinalDate = :after(24h),
+  trial_percent: Int? = none,  // If it's left out, the server takes 30.
 }
 
-data SentWording is Json { label: Text, subject: Text, body: Text }
+data SentWording { label: Text, subject: Text, body: Text }
+
+data SentNotice is Json {
+  title: Text,
+  wordings: List<SentWording>,
+  wait_seconds: Int,
+  send_by: Text,
+  trial_percent: Int?,
+}
 
 pub fn Draft.body(self) -> Text {
-  wordings =
-    @labels.map(label => SentWording { label, subject: "{label} subject", body: "{label} body" })
-  json.object()
-    .put("title", "Update your laptop")
-    .put("wordings", wordings)
-    .put("wait_seconds", @wait_seconds)
-    .put("send_by", server_time() + @send_in)
-    .put("trial_percent", @trial_percent)
-    .finish()
+  json.encode(SentNotice {
+    title: "Update your laptop",
+    wordings: @labels.map(label => {
+      SentWording { label, subject: "{label} subject", body: "{label} body" }
+    }),
+    wait_seconds: @wait_seconds,
+    send_by: match @send_by {
+      :after(delay) => "{server_time() + delay}"
+      :written(text) => text
+    },
+    trial_percent: @trial_percent,
+  })
 }
 
 pub fn ServiceDesk.post(self, draft: Draft) -> Reply { @author.post("/notices", draft.body()) }
@@ -91,6 +105,7 @@ pub data Delivered is Json {
 
 pub fn deliveries(desk: ServiceDesk, id: Str) -> List<Delivered> {
   reply = desk.author.get("/notices/{id}/deliveries?limit=1000")
+  expect reply.json_at("next") == "null"
   json.try_decode<List<Delivered>>(reply.json_at("items")) else panic("unreadable deliveries")
 }
 
@@ -117,8 +132,7 @@ pub fn two_sites(count: Size = 20) -> List<Team> {
   teams
 }
 
-// `inside` has the people in the trial, and `outside` has the rest. With 20 teams, that's 24
-// and 56.
+// `inside` has the people in the trial, and `outside` has the rest.
 pub data Trial {
   desk: ServiceDesk,
   id: Text,
@@ -127,15 +141,23 @@ pub data Trial {
   outside: List<Text>,
 }
 
-pub fn start_trial(draft: Draft = Draft {}, team_count: Size = 20) -> Trial {
-  teams = two_sites(team_count)
+// By default, 24 people are in the trial and 56 aren't.
+pub fn start_trial(teams: List<Team> = two_sites(), draft: Draft = Draft {}) -> Trial {
   desk = open_desk(teams)
-  posted = desk.post(Draft { ..draft, trial_percent: 30 })
+  posted = desk.post(draft)
   id = posted.text_at("id")
   inside = deliveries(desk, id).map(row => row.employee)
   outside = teams.flat_map(team => team.members).filter(person => not inside.has(person))
   ends = json.try_decode<Moment>(posted.json_at("trial_ends")) else panic("unreadable time")
   Trial { desk, id, ends, inside, outside }
+}
+
+// Twelve of 24 teams of two are in the trial, which makes the six sets that it takes to convince.
+// It began a second ago, so a task that's done now is a success.
+pub fn six_set_trial() -> Trial {
+  trial = start_trial(even_teams(24, 2), Draft { trial_percent: 50 })
+  wait(1s)
+  trial
 }
 
 // `path` has to have a query already.

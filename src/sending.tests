@@ -1,19 +1,11 @@
 import tasks
 import server/scenarios { anonymous, kill, set_disk_fault, start, wait }
 import ./scenes {
-  Done, Draft, ServiceDesk, deliveries, even_teams, open_desk, put_roster, reminders_of,
-  server_time, signed_in, with_server,
+  Done, Draft, ServiceDesk, Trial, deliveries, even_teams, open_desk, put_roster, reminders_of,
+  server_time, signed_in, six_set_trial, with_server,
 }
 
 with scenarios
-
-// Twelve of 24 teams are in the trial, which makes the six sets that it takes to convince.
-fn post_trial() -> (ServiceDesk, Text) {
-  desk = open_desk(even_teams(24, 2))
-  id = desk.post(Draft {}).text_at("id")
-  wait(1s)
-  (desk, id)
-}
 
 fn records_for_group(desk: ServiceDesk, id: Str, wording: Str, at: Moment) -> List<Done> {
   deliveries(desk, id).filter(row => row.wording == wording).map(row => Done(row.employee, at))
@@ -29,7 +21,7 @@ fn count_with(desk: ServiceDesk, id: Str, wording: Str) -> Int {
 
 test "the winner fills the remaining inboxes after the whole wait, and the trial's stay the same" {
   with_server(() => {
-    (desk, id) = post_trial()
+    Trial { desk, id, .. } = six_set_trial()
     complete_group(desk, id, "urgent", server_time())
     in_trial = deliveries(desk, id)
     wait(59m)
@@ -80,8 +72,7 @@ test "close matches give a roster of uneven teams the six sets that it takes to 
   with_server(() => {
     var teams = even_teams(13, 100)
     for at, size in [1, 1, 2, 2, 3, 3, 5, 5, 10, 20, 80] { teams[at].members.truncate(size) }
-    desk = open_desk(teams)
-    id = desk.post(Draft { trial_percent: 100 }).text_at("id")
+    Trial { desk, id, .. } = scenes.start_trial(teams, Draft { trial_percent: 100 })
     wait(1s)
     complete_group(desk, id, "urgent", server_time())
     wait(61m)
@@ -95,26 +86,23 @@ test "close matches give a roster of uneven teams the six sets that it takes to 
 
 test "after an inconclusive trial, the default goes to all who still need it by the final date" {
   with_server(() => {
-    teams = even_teams(8, 1)
-    desk = open_desk(teams)
-    id = desk.post(Draft { send_in: 1h + 61s }).text_at("id")
-    in_trial = deliveries(desk, id).map(row => row.employee)
-    waiting = teams.flat_map(team => team.members).filter(employee => not in_trial.has(employee))
-    _ = desk.upload(id, [Done(waiting[0], server_time())])
+    Trial { desk, id, inside, outside, .. } =
+      scenes.start_trial(even_teams(8, 1), Draft { send_by: :after(1h + 61s), trial_percent: 50 })
+    _ = desk.upload(id, [Done(outside[0], server_time())])
     wait(1h + 60s)
 
     report = desk.author.get("/notices/{id}")
     expect report.json_at("verdict.is_convincing") == "false"
     expect report.json_at("verdict.winner") == "null" and report.text_at("verdict.sent") == "plain"
-    later = deliveries(desk, id).filter(row => not in_trial.has(row.employee))
-    expect later.map(row => row.employee) == waiting[1..]
+    later = deliveries(desk, id).filter(row => not inside.has(row.employee))
+    expect later.map(row => row.employee) == outside[1..]
       and later.all(row => row.wording == "plain")
   })
 }
 
 test "tasks completed before delivery win nothing, even if they're recorded again afterward" {
   with_server(() => {
-    (desk, id) = post_trial()
+    Trial { desk, id, .. } = six_set_trial()
     for age in [0s, 1h, 0s] { complete_group(desk, id, "urgent", server_time() - age) }
     wait(61m)
     report = desk.author.get("/notices/{id}")
@@ -126,8 +114,8 @@ test "tasks completed before delivery win nothing, even if they're recorded agai
 
 test "a verdict counts only its own notice's records, each against the wording that its owner got" {
   with_server(() => {
-    (desk, id) = post_trial()
-    other = desk.post(Draft {}).text_at("id")
+    Trial { desk, id, .. } = six_set_trial()
+    other = desk.post(Draft { trial_percent: 50 }).text_at("id")
     wait(1s)
     _ = desk.upload(other, records_for_group(desk, id, "plain", server_time()))
     _ = desk.upload(id, records_for_group(desk, id, "urgent", server_time())[..5])
@@ -140,7 +128,7 @@ test "a verdict counts only its own notice's records, each against the wording t
 
 test "records that arrive after the verdict don't change it" {
   with_server(() => {
-    (desk, id) = post_trial()
+    Trial { desk, id, .. } = six_set_trial()
     during_trial = server_time()
     wait(61m)
     report = desk.author.get("/notices/{id}").body
@@ -152,7 +140,7 @@ test "records that arrive after the verdict don't change it" {
 
 test "a server that was down past the final date sends when it's back, and says that it was late" {
   with_server(() => {
-    (desk, id) = post_trial()
+    Trial { desk, id, .. } = six_set_trial()
     kill()
     wait(25h)
     start([])
@@ -167,7 +155,7 @@ test "whatever fails, a notice that's retried is posted once, and reaches everyo
   with_server(() => {
     desk = open_desk(even_teams(4, 2))
     author = desk.author.with_header("idempotency-key", "laptops")
-    body = Draft { wait_seconds: 2, send_in: 1h }.body()
+    body = Draft { wait_seconds: 2, send_by: :after(1h) }.body()
     simulate(() => {
       _ = author.post("/notices", body)
       wait(5s)
@@ -188,7 +176,7 @@ fn teammates_agree(desk: ServiceDesk, id: Str) -> Bool {
 
 test "newcomers get their team's wording, until the final date" {
   with_server(() => {
-    (desk, id) = post_trial()
+    Trial { desk, id, .. } = six_set_trial()
     _ = put_roster(even_teams(24, 3))
     wait(5s)
     expect deliveries(desk, id).size == 24
@@ -211,7 +199,7 @@ test "newcomers get their team's wording, until the final date" {
 
 test "those who change teams keep what they got, and those who have left get nothing more" {
   with_server(() => {
-    (desk, id) = post_trial()
+    Trial { desk, id, .. } = six_set_trial()
     in_trial = deliveries(desk, id)
 
     // Each team's first member moves to another team, and its second leaves.
@@ -246,7 +234,7 @@ fn roster_agrees(desk: ServiceDesk, id: Str, teams: [scenes.Team]) -> Bool {
 test "a newcomer to a renamed team gets their teammates' wording, before or after the verdict" {
   (elapsed, takes_another_name) = (each(0s, 2h), each(false, true))
   with_server(() => {
-    (desk, id) = post_trial()
+    Trial { desk, id, .. } = six_set_trial()
     wait(elapsed)
 
     // The second roster brings newcomers to the first one's newcomers, too.
@@ -265,7 +253,7 @@ test "a newcomer to a renamed team gets their teammates' wording, before or afte
 
 test "after the verdict, a renamed team stays together however much it grows" {
   with_server(() => {
-    (desk, id) = post_trial()
+    Trial { desk, id, .. } = six_set_trial()
     wait(61m)
     var teams = even_teams(24, 5)
     for edit team in teams { team.name = "new-{team.name}" }
@@ -278,16 +266,12 @@ test "after the verdict, a renamed team stays together however much it grows" {
 test "someone who moves out of a trial only brings its wording to a team that they're half of" {
   (waiting, expected) = each((1, "urgent"), (2, "plain"))
   with_server(() => {
-    (desk, id) = post_trial()
+    Trial { desk, id, outside, .. } = six_set_trial()
     mover = records_for_group(desk, id, "urgent", server_time())[0].employee
-    others = even_teams(24, 2)
-      .flat_map(team => team.members)
-      .filter(employee => { wording_of(desk, id, employee) is none })
-
-    _ = put_roster([scenes.Team { name: "new", members: others[..waiting] + [mover] }])
+    _ = put_roster([scenes.Team { name: "new", members: outside[..waiting] + [mover] }])
     wait(61m)
     expect wording_of(desk, id, mover) == "urgent"
-    expect others[..waiting].all(employee => wording_of(desk, id, employee) == expected)
+    expect outside[..waiting].all(employee => wording_of(desk, id, employee) == expected)
   })
 }
 
@@ -295,7 +279,7 @@ test "a newcomer gets the wording that most of their team has, and not a lone mo
   ((most, lone), takes_movers_name) =
     (each(("plain", "urgent"), ("urgent", "plain")), each(false, true))
   with_server(() => {
-    (desk, id) = post_trial()
+    Trial { desk, id, .. } = six_set_trial()
     in_trial = deliveries(desk, id)
     teammates = in_trial.filter(row => row.wording == most).last_items(2).map(row => row.employee)
     mover = in_trial.filter(row => row.wording == lone)[0]
@@ -309,7 +293,7 @@ test "a newcomer gets the wording that most of their team has, and not a lone mo
 test "a team that's waiting gets the verdict's wording if its movers are evenly split" {
   sent = each("plain", "urgent")
   with_server(() => {
-    (desk, id) = post_trial()
+    Trial { desk, id, .. } = six_set_trial()
     complete_group(desk, id, sent, server_time())
     movers = ["plain", "urgent"].map(
       wording => records_for_group(desk, id, wording, server_time())[0].employee
@@ -323,13 +307,12 @@ test "a team that's waiting gets the verdict's wording if its movers are evenly 
 test "a roster, records and the verdict may all come at once" {
   set_time_limit(5m)
   with_server(() => {
-    desk = open_desk(even_teams(24, 2))
-    id = desk.post(Draft { wait_seconds: 2 }).text_at("id")
+    Trial { desk, id, ends, .. } =
+      scenes.start_trial(even_teams(24, 2), Draft { wait_seconds: 2, trial_percent: 50 })
     wait(1s)
     records = records_for_group(desk, id, "urgent", server_time())
-    trial_ends = deliveries(desk, id)[0].delivered_at + 2s
     simulate(only: [], () => {
-      wait(trial_ends - server_time())
+      wait(ends - server_time())
       _ = tasks.all(() => put_roster(even_teams(24, 3)), () => desk.upload(id, records))
       wait(5s)
     })
@@ -350,7 +333,7 @@ fn is_overdue(desk: ServiceDesk, id: Str) -> Bool {
 
 test "a reminder that can't be saved is overdue after a minute, until it's sent" {
   with_server(() => {
-    (desk, id) = post_trial()
+    Trial { desk, id, .. } = six_set_trial()
     wait(2h)
     at = server_time() + 1m
     for delay in [0s, 0s, 1s, 168h] { _ = desk.remind(id, at + delay, 0) }
@@ -370,10 +353,9 @@ test "a reminder that can't be saved is overdue after a minute, until it's sent"
 
 test "a sending that can't be saved is overdue after a minute, until it's made" {
   with_server(() => {
-    (desk, id) = post_trial()
-    trial_ends = deliveries(desk, id)[0].delivered_at + 1h
+    Trial { desk, id, ends, .. } = six_set_trial()
     set_disk_fault(:full)
-    wait(trial_ends + 30s - server_time())
+    wait(ends + 30s - server_time())
     expect not is_overdue(desk, id)
     wait(31s)
     expect is_overdue(desk, id) and deliveries(desk, id).size == 24
@@ -397,7 +379,9 @@ test "while nothing can be saved, just the notices that are a minute late are ov
     desk = open_desk(even_teams(4, 1))
     sent = desk.post(Draft { wait_seconds: 1 }).text_at("id")
     wait(2s)
-    ids = waits.map(wait_seconds => desk.post(Draft { wait_seconds, send_in: 181s }).text_at("id"))
+    ids = waits.map(
+      wait_seconds => desk.post(Draft { wait_seconds, send_by: :after(181s) }).text_at("id")
+    )
     set_disk_fault(:full, optional: true)
     wait(2s * stuck_seconds + 500ms)
 
@@ -415,11 +399,8 @@ test "while nothing can be saved, just the notices that are a minute late are ov
 test "a sending after the verdict is overdue a minute after it was called for" {
   is_for_newcomer = each(true, false)
   with_server(() => {
-    (desk, id) = post_trial()
-    left_out = even_teams(24, 2)
-      .flat_map(team => team.members)
-      .filter(employee => wording_of(desk, id, employee) is none)
-      .first_items(1)
+    Trial { desk, id, outside, .. } = six_set_trial()
+    left_out = outside[..1]
     _ = desk.upload(id, [Done(left_out[0], server_time())])
     wait(2h)
 

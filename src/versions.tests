@@ -1,8 +1,8 @@
 import tasks
 import server/scenarios { wait }
 import ./scenes {
-  Done, ServiceDesk, Team, Trial, deliveries, even_teams, open_desk, put_roster, server_time,
-  signed_in, start_trial, two_sites, with_server,
+  Done, Draft, ServiceDesk, Team, Trial, deliveries, even_teams, put_roster, server_time, signed_in,
+  start_trial, two_sites, with_server,
 }
 
 with scenarios
@@ -105,11 +105,9 @@ test "a newcomer to a mixed team gets the commonest text, and the newest on a ti
 test "a correction, a roster and the verdict may all come at once, and split no team" {
   set_time_limit(5m)
   with_server(() => {
-    desk = open_desk(even_teams(4, 1))
-    id = desk.post(scenes.Draft { wait_seconds: 2 }).text_at("id")
-    trial_ends = deliveries(desk, id)[0].delivered_at + 2s
+    Trial { desk, id, ends, .. } = start_trial(even_teams(4, 1), Draft { wait_seconds: 2 })
     simulate(only: [], () => {
-      wait(trial_ends - server_time())
+      wait(ends - server_time())
       _ = tasks.all(
         () => desk.correct(id, "plain", body: "Mended"),
         () => put_roster(even_teams(4, 2)),
