@@ -2,8 +2,8 @@ import tasks
 import server/saved_state
 import server/scenarios { Reply, kill, start, wait }
 import ./scenes {
-  Done, Draft, ServiceDesk, Trial, deliveries, even_teams, open_desk, put_roster, server_time,
-  signed_in, start_trial, with_server,
+  Done, Draft, ServiceDesk, Trial, deliveries, even_teams, inbox_of, open_desk, put_roster,
+  server_time, signed_in, start_trial, with_server,
 }
 import ./state { Employee, Role }
 
@@ -195,10 +195,6 @@ fn trial_with_mistake() -> Trial {
   trial
 }
 
-fn inbox_size(employee: Str) -> Int {
-  signed_in("portal").get("/inboxes/{employee}").int_at("items.size")
-}
-
 fn has_teammates_wording(desk: ServiceDesk, id: Str, employee: Str) -> Bool {
   rows = deliveries(desk, id)
   own = rows.first_where(row => row.employee == employee) else return false
@@ -211,7 +207,7 @@ test "someone whose record is withdrawn during the wait gets the notice with the
     ann = outside[0]
     expect desk.withdraw(id, [ann, ann, "nobody"]).body == `{"withdrawn":1,"not_recorded":2}`
     wait(59m)
-    expect inbox_size(ann) == 0
+    expect inbox_of(ann).is_empty()
 
     wait(1m + 5s)
     expect desk.author.get("/notices/{id}").int_at("delivered") == 80
@@ -233,7 +229,7 @@ test "someone whose record is withdrawn after the verdict gets the notice, despi
 
     after = desk.author.get("/notices/{id}")
     expect after.int_at("delivered") == 80 and after.json_at("verdict") == before.json_at("verdict")
-    expect inbox_size(ann) == 1 and has_teammates_wording(desk, id, ann)
+    expect inbox_of(ann).size == 1 and has_teammates_wording(desk, id, ann)
   })
 }
 
@@ -265,7 +261,7 @@ test "after the final date, a record is withdrawn but no sending starts" {
     wait(25h)
     expect desk.withdraw(id, [ann]).int_at("withdrawn") == 1
     wait(5m)
-    expect desk.author.get("/notices/{id}").int_at("delivered") == 79 and inbox_size(ann) == 0
+    expect desk.author.get("/notices/{id}").int_at("delivered") == 79 and inbox_of(ann).is_empty()
     expect desk.withdraw(id, [ann]).int_at("not_recorded") == 1
   })
 }
@@ -297,6 +293,6 @@ test "withdrawals and the verdict may come at once, and a record is only withdra
       wait(5s)
     })
 
-    expect inbox_size(ann) == 1 and has_teammates_wording(desk, id, ann)
+    expect inbox_of(ann).size == 1 and has_teammates_wording(desk, id, ann)
   })
 }

@@ -1,10 +1,10 @@
 import tasks
 import server/scenarios { Reply, kill, set_disk_fault, start, wait }
+import ./samples { sample_notice }
 import ./scenes {
-  Done, Draft, ServiceDesk, Team, Trial, admin, deliveries, even_teams, open_desk, put_roster,
-  two_sites, server_time, signed_in, start_trial, with_server,
+  Content, Done, Draft, ServiceDesk, Team, Trial, admin, deliveries, even_teams, inbox_of,
+  open_desk, put_roster, server_time, signed_in, start_trial, two_sites, with_server,
 }
-import ./state { Notice, Wording }
 
 with scenarios
 
@@ -13,23 +13,15 @@ fn lunch_trial() -> Trial {
   start_trial(two_sites(40), Draft { labels: ["plain", "lunch"] })
 }
 
-type Shown = (Text, Text)  // a subject and a body
+const plain = Content("plain subject", "plain body")
+const lunch = Content("lunch subject", "lunch body")
 
-const plain: Shown = ("plain subject", "plain body")
-const lunch: Shown = ("lunch subject", "lunch body")
-
-fn shown_at(reply: Reply, path: Str) -> Shown {
-  (reply.text_at("{path}.subject"), reply.text_at("{path}.body"))
+fn wordings_in(report: Reply) -> List<Content> {
+  json.try_decode<List<Content>>(report.json_at("wordings")) else panic("unreadable wordings")
 }
 
-fn reported(desk: ServiceDesk, id: Str) -> List<Shown> {
-  report = desk.author.get("/notices/{id}")
-  List.filled_by(report.int_at("wordings.size"), at => shown_at(report, "wordings.{at}"))
-}
-
-fn inbox_of(employee: Str) -> List<Shown> {
-  inbox = signed_in("portal").get("/inboxes/{employee}")
-  List.filled_by(inbox.int_at("items.size"), at => shown_at(inbox, "items.{at}"))
+fn reported(desk: ServiceDesk, id: Str) -> List<Content> {
+  wordings_in(desk.author.get("/notices/{id}"))
 }
 
 fn delivered(desk: ServiceDesk, id: Str) -> Int {
@@ -42,12 +34,11 @@ test "a correction sends nothing, and the rest of the staff get it after the ver
     (gus, mended) = (outside[0], "Please install the update.")
     reply = desk.correct(id, "plain", body: mended)
     expect reply.status() == 200 and reply.int_at("delivered") == 48
-    expect [shown_at(reply, "wordings.0"), shown_at(reply, "wordings.1")]
-      == [(plain.0, mended), lunch]
+    expect wordings_in(reply) == [Content(plain.subject, mended), lunch]
     wait(59m)
     expect delivered(desk, id) == 48 and inbox_of(gus).is_empty()
     wait(2m)
-    expect delivered(desk, id) == 160 and inbox_of(gus) == [(plain.0, mended)]
+    expect delivered(desk, id) == 160 and inbox_of(gus) == [Content(plain.subject, mended)]
   })
 }
 
@@ -70,7 +61,7 @@ test "a corrected wording only goes out if it wins" {
       expect report.json_at("verdict.groups.1.p_value") == "0.03125"
     }
 
-    expect inbox_of(outside[0]) == [if lunch_wins { ("A", "B") } else { plain }]
+    expect inbox_of(outside[0]) == [if lunch_wins { Content("A", "B") } else { plain }]
   })
 }
 
@@ -85,7 +76,7 @@ test "a correction after the verdict leaves it as it is, and reaches a new team"
     _ = put_roster(two_sites(40) + [Team { name: "new", members: ["ann", "bo"] }])
     wait(1s)
     expect delivered(desk, id) == 162 and inbox_of(outside[0]) == [plain]
-    for hire in ["ann", "bo"] { expect inbox_of(hire) == [(plain.0, "Mended")] }
+    for hire in ["ann", "bo"] { expect inbox_of(hire) == [Content(plain.subject, "Mended")] }
   })
 }
 
@@ -100,7 +91,7 @@ test "a message keeps the text that it came with, even when it's reminded" {
     _ = desk.correct(id, "plain", "C", "D")
     wait(1h)
     expect desk.author.get("/notices/{id}").int_at("reminders.0.reminded") == 160
-    expect inbox_of(ann) == [plain] and inbox_of(outside[0]) == [("A", "B")]
+    expect inbox_of(ann) == [plain] and inbox_of(outside[0]) == [Content("A", "B")]
   })
 }
 
@@ -115,7 +106,7 @@ test "a correction changes just the text that it gives, in its own notice's repo
     expect reported(desk, other) == [plain, lunch]
 
     _ = desk.author.post("/notices/{id}/corrections", `{"label":"lunch","subject":"A","body":null}`)
-    expect reported(desk, id) == [(plain.0, "Mended"), ("A", lunch.1)]
+    expect reported(desk, id) == [Content(plain.subject, "Mended"), Content("A", lunch.body)]
   })
 }
 
@@ -127,9 +118,9 @@ test "corrections build on each other, and survive a crash" {
     _ = desk.correct(id, "plain", subject: "C")
     kill()
     start([])
-    expect reported(desk, id) == [("C", "B"), lunch]
+    expect reported(desk, id) == [Content("C", "B"), lunch]
     wait(61m)
-    expect inbox_of(outside[0]) == [("C", "B")]
+    expect inbox_of(outside[0]) == [Content("C", "B")]
   })
 }
 
@@ -172,18 +163,10 @@ test "a correction that's refused changes nothing" {
 }
 
 test "a wording can be corrected at the very moment of send_by, and no later" {
-  (posted_at, send_by) = (Moment.epoch(), Moment.epoch() + 2h)
+  send_by = sample_notice().send_by
   var state = State {}
-  state.notices.insert("n", Notice {
-    title: "Laptops",
-    wordings: ["a", "b"].map(label => Wording { label, subject: label, body: label }),
-    sets: 1,
-    posted_at,
-    trial_ends: posted_at + 1h,
-    send_by,
-  })
-
-  new = NewCorrection { label: "b", subject: "Mended", body: none }
+  state.notices.insert("n", sample_notice())
+  new = NewCorrection { label: "urgent", subject: "Mended", body: none }
   expect correct(edit state, "n", new, send_by + 1us) fails error.Error { status: 409, .. }
   correct(edit state, "n", new, send_by)
   expect reports.report(state, "n", send_by).wordings[1].subject == "Mended"
@@ -196,7 +179,7 @@ test "a correction that's retried with its key doesn't undo a later one" {
     first = retrying.correct(id, "plain", "A")
     _ = desk.correct(id, "plain", "B")
     expect retrying.correct(id, "plain", "A").body == first.body
-    expect reported(desk, id)[0].0 == "B"
+    expect reported(desk, id)[0].subject == "B"
   })
 }
 
@@ -208,7 +191,7 @@ test "whatever fails, a correction is saved whole if it got its 200, and never i
     reply = simulate(() => desk.correct(id, "plain", "A", "B"))
     wait(2m)
     saved = reported(desk, id)[0]
-    expect saved == ("A", "B") or (saved == plain and reply.end is not :status(200))
+    expect saved == Content("A", "B") or (saved == plain and reply.end is not :status(200))
   })
 }
 
@@ -226,6 +209,6 @@ test "two authors may correct a subject and a body at once" {
       ),
     )
 
-    expect reported(desk, id)[0] == ("A", "B")
+    expect reported(desk, id)[0] == Content("A", "B")
   })
 }

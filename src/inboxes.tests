@@ -1,10 +1,11 @@
 import server/scenarios { TestClient, anonymous, wait }
 import server/two_worlds
+import ./samples { posted, sample_notice }
 import ./scenes {
   Done, Draft, Trial, admin, all_pages, server_time, deliveries, even_teams, open_desk, put_roster,
   reminders_of, signed_in, start_trial, with_server,
 }
-import ./state { Delivery, Employee, Notice, Wording }
+import ./state { Delivery, Employee }
 
 with scenarios
 
@@ -181,19 +182,10 @@ test "an inbox is in order of each message's latest delivery or reminder" {
 test "of messages that arrived at the same moment, the later posted comes first" {
   var state = State {}
   state.staff.insert("ann", Employee { team: "red", site: "north" })
-  (ids, posted_at) = (["1", "2", "3"].map(digit => digit.repeat(32)), Moment.epoch())
-  wordings = ["a", "b"].map(label => Wording { label, subject: label, body: label })
+  ids = ["1", "2", "3"].map(digit => digit.repeat(32))
   for id in ids {
-    state.notices.insert(id, Notice {
-      title: "Laptops",
-      wordings,
-      sets: 1,
-      posted_at,
-      trial_ends: posted_at + 1h,
-      send_by: posted_at + 2h,
-    })
-
-    state.deliveries.insert((id, "ann"), Delivery { team: "red", wording: 0, at: posted_at })
+    state.notices.insert(id, sample_notice())
+    state.deliveries.insert((id, "ann"), Delivery { team: "red", wording: 0, at: posted })
   }
 
   first = inbox(state, "ann", Wanted { limit: 1 })

@@ -109,6 +109,16 @@ pub fn deliveries(desk: ServiceDesk, id: Str) -> List<Delivered> {
   json.try_decode<List<Delivered>>(reply.json_at("items")) else panic("unreadable deliveries")
 }
 
+// What a wording or a message says.
+pub data Content is Json { subject: Text, body: Text }
+
+pub fn Content.new(subject: Str, body: Str) -> Content { Content { subject, body } }
+
+pub fn inbox_of(employee: Str) -> List<Content> {
+  items = signed_in("portal").get("/inboxes/{employee}").json_at("items")
+  json.try_decode<List<Content>>(items) else panic("unreadable inbox")
+}
+
 pub data Done is Json { employee: Text, completed_at: Moment }
 
 pub fn Done.new(employee: Str, completed_at: Moment) -> Done { Done { employee, completed_at } }

@@ -1,19 +1,6 @@
 // These tests break each rule in `State.rules` on purpose. The routes never do, so nothing else
 // would notice if a rule were weakened or removed.
-
-const posted = Moment.epoch()
-
-fn new_notice() -> Notice {
-  wording = Wording { label: "plain", subject: "Update", body: "Please update." }
-  Notice {
-    title: "Laptops",
-    wordings: [wording, Wording { ..wording, label: "urgent" }],
-    sets: 1,
-    posted_at: posted,
-    trial_ends: posted + 1h,
-    send_by: posted + 2h,
-  }
-}
+import ./samples { posted, sample_notice }
 
 const red_on_trial = TrialTeam { set: 0, wording: 1, site: "north", size: 1 }
 
@@ -25,7 +12,7 @@ fn on_trial() -> State {
     state.staff.insert(id, Employee { team, site: "north" })
   }
 
-  state.notices.insert("n", new_notice())
+  state.notices.insert("n", sample_notice())
   state.sendings.insert("n", posted + 1h)
   state.trial_teams.insert(("n", "red"), red_on_trial)
   state.hand_to("ann", "red", 1)
@@ -67,7 +54,7 @@ test "nobody's wording changes after delivery" {
   expect not is_allowed(0s, state => state.hand_to("ann", "red", 0))
   expect not is_allowed(0s, state => state.deliveries.remove(("n", "ann")))
   expect not is_allowed(0s, state => {
-    notice = new_notice()
+    notice = sample_notice()
     state.notices.put("n", Notice { ..notice, wordings: notice.wordings.reversed() })
   })
 }
@@ -125,7 +112,7 @@ test "a trial is judged after the whole wait" {
 test "a notice is due to be sent by its final date" {
   expect is_allowed(0s, state => state.sendings.put("n", posted + 2h))
   expect not is_allowed(0s, state => state.sendings.put("n", posted + 3h))
-  expect not is_allowed(0s, state => state.notices.insert("unscheduled", new_notice()))
+  expect not is_allowed(0s, state => state.notices.insert("unscheduled", sample_notice()))
 }
 
 fn State.send_to_all_but_cy(edit self) {
