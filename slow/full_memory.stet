@@ -2,19 +2,21 @@
 // each time makes room by removing notices, once by cancelling a reminder first. It takes about
 // four minutes, since a notice is open for over one. README.md says how to run it.
 import exec
-import json { Json }
+import json
 import web
-import /test/support/built { admin, put_roster, signed_in, start, wait_until_all_have_it, Wording }
+import /test/support/built {
+  Notice, Wording, admin, largest_roster, put_roster, signed_in, start, stop,
+  wait_until_all_have_it,
+}
 
 // Returns the notice's id, or none if it's refused for lack of memory.
-fn post_notice(author: web.Client, waiting_period: Duration) -> Text? {
-  body = json.object()
-    .put("title", "Update your laptop")
-    .put("wordings", ["a", "b"].map(label => Wording { label, subject: label, body: label }))
-    .put("wait_seconds", waiting_period.seconds())
-    .put("send_by", Clock.now() + waiting_period + 62s)
-    .finish()
-  call = web.Request { method: "POST", body: :json(body) }
+fn try_to_post(author: web.Client, waiting_period: Duration) -> Text? {
+  notice = Notice {
+    wait_seconds: waiting_period.seconds(),
+    send_by: Clock.now() + waiting_period + 62s,
+  }
+
+  call = web.Request { method: "POST", body: :json(json.encode(notice)) }
   sent = author.send("/notices", call)
   if sent.status() is some(500 | 503 | 507) { return none }
   json.parse(sent.require_success(call).body).at("id").text()
@@ -26,7 +28,7 @@ fn is_overdue(author: web.Client, id: Str) -> Bool {
 
 fn post_until_refused(author: web.Client, waiting_period: Duration, pause: Duration) -> List<Text> {
   var ids = List<Text>()
-  while post_notice(author, waiting_period) is some(id) {
+  while try_to_post(author, waiting_period) is some(id) {
     ids.push(id)
     if ids.size > 100 { panic("memory never filled") }
     _ = Timer.sleep(pause)
@@ -46,10 +48,10 @@ fn remove_all(ids: [Text]) {
 
 fn main() {
   server = start([exec.EnvVar { name: "STET_MEMORY", value: "200M" }])
-  put_roster(team_size: 4)
+  put_roster(largest_roster(team_size: 4))
   author = signed_in("author")
 
-  held_open = post_notice(author, 1s) else panic("there's no room for one notice")
+  held_open = try_to_post(author, 1s) else panic("there's no room for one notice")
   correction = json.encode(Wording { label: "a", subject: "a", body: "a".repeat(10_000) })
   for _ in 0..200 {
     _ = author.post("/notices/{held_open}/corrections", :json(correction))
@@ -67,7 +69,7 @@ fn main() {
   }
 
   remove_all([held_open] + finished[..finished.size / 2])
-  new = post_notice(author, 1s) else panic("the removals made no room for a new notice")
+  new = try_to_post(author, 1s) else panic("the removals made no room for a new notice")
   wait_until_all_have_it(author, new, 10s)
 
   // These fill memory before any of them is due, so there's no room to send them all.
@@ -80,6 +82,6 @@ fn main() {
     if is_overdue(author, id) { panic("a sending that was made is still overdue") }
   }
 
-  if exec.stop(server, :term, 10s) is not :exited(0) { panic("the server didn't stop cleanly") }
+  stop(server)
   Console.print("passed, with {finished.size} finished notices and {stuck.size} stuck")
 }

@@ -1,3 +1,8 @@
+import server/scenarios { wait }
+import ./scenes {
+  Draft, Trial, complete_group, deliveries, even_teams, server_time, start_trial, with_server,
+}
+
 type Site = Int where 0 <= it <= 4
 type SmallHeadcount = Int where 1 <= it <= 200
 type FewGroups = Int where 2 <= it <= 5
@@ -264,4 +269,21 @@ test "the larger team of a set is as likely to get either wording" {
   times_first =
     List.filled_by(1_000, seed => drawn(teams, 2, 100, seed)[0][0].size).count(size => size == 10)
   expect 450 <= times_first <= 550
+}
+
+test "close matches give a roster of uneven teams the six sets that it takes to win"
+    with scenarios {
+  with_server(() => {
+    var teams = even_teams(13, 100)
+    for at, size in [1, 1, 2, 2, 3, 3, 5, 5, 10, 20, 80] { teams[at].members.truncate(size) }
+    Trial { desk, id, .. } = start_trial(teams, Draft { trial_percent: 100 })
+    wait(1s)
+    complete_group(desk, id, "urgent", server_time())
+    wait(61m)
+
+    report = desk.author.get("/notices/{id}")
+    expect report.int_at("sets") == 6 and report.text_at("verdict.winner") == "urgent"
+    expect report.json_at("verdict.groups.1.p_value") == "0.03125"
+    expect deliveries(desk, id).count(row => row.team == "t10" and row.wording == "urgent") == 80
+  })
 }

@@ -127,6 +127,15 @@ pub fn ServiceDesk.upload(self, id: Str, records: [Done]) -> Reply {
   @technician.post("/notices/{id}/completions", json.object().put("records", records).finish())
 }
 
+// A record for everyone who has this wording.
+pub fn records_for_group(desk: ServiceDesk, id: Str, wording: Str, at: Moment) -> List<Done> {
+  deliveries(desk, id).filter(row => row.wording == wording).map(row => Done(row.employee, at))
+}
+
+pub fn complete_group(desk: ServiceDesk, id: Str, wording: Str, at: Moment) {
+  expect desk.upload(id, records_for_group(desk, id, wording, at)).int_at("rejected.size") == 0
+}
+
 pub fn ServiceDesk.withdraw(self, id: Str, employees: [Text]) -> Reply {
   body = json.object().put("employees", employees).finish()
   @technician.post("/notices/{id}/withdrawals", body)

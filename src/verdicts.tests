@@ -1,5 +1,7 @@
 import big
 import random { Rng }
+import server/scenarios { wait }
+import ./scenes { Done, Draft, even_teams, open_desk, server_time, with_server }
 
 fn team(successes: Size, eligible: Size) -> Score { Score { eligible, successes, already_done: 0 } }
 
@@ -107,6 +109,29 @@ test "a lead of under a percentage point counts" {
   rare = trial_of(300, [(30, 2, 4)])
   expect rare.p_value() == 1 and rare.winner == 1
   expect rare.groups.all(group => group.score.percent() == 1)
+}
+
+test "a verdict goes by real rates, though the report rounds them to the same percent"
+    with scenarios {
+  with_server(() => {
+    desk = open_desk(even_teams(12, 120))
+    id = desk.post(Draft { trial_percent: 100 }).text_at("id")
+    wait(1s)
+    teams = desk.author.get("/notices/{id}/teams")
+    var records = List<Done>()
+    for at in 0..12 {
+      team = teams.text_at("items.{at}.team")
+      successes = if teams.text_at("items.{at}.wording") == "urgent" { 4 } else { 3 }
+      for member in 0..successes { records.push(Done("{team}-{member}", server_time())) }
+    }
+
+    _ = desk.upload(id, records)
+    wait(61m)
+    report = desk.author.get("/notices/{id}")
+    expect report.text_at("verdict.winner") == "urgent"
+    expect report.json_at("verdict.groups.1.p_value") == "0.03125"
+    expect [0, 1].all(group => report.int_at("verdict.groups.{group}.percent") == 3)
+  })
 }
 
 test "a lead of one person in three counts the same, whatever the two rates are" {

@@ -5,28 +5,25 @@ import exec
 import json { Json }
 import web
 import ./support/built {
-  longest_name, people, put_roster, signed_in, start, wait_until_all_have_it, Wording,
+  Notice, Record, Wording, largest_roster, longest_name, people, post_notice, put_roster, signed_in,
+  start, stop, upload, wait_until, wait_until_all_have_it,
 }
 
 const waiting_period = 15s
 
-data Record is Json { employee: Text, completed_at: Moment }
-
-fn post_notice(author: web.Client) -> Text {
+fn largest_notice() -> Notice {
   wordings = List.filled_by(8, at => Wording {
     label: "w{at}",
     subject: "{at}".repeat(300),
     body: "{at}".repeat(10_000),
   })
 
-  body = json.object()
-    .put("title", "Update your laptop")
-    .put("wordings", wordings)
-    .put("wait_seconds", waiting_period.seconds())
-    .put("send_by", Clock.now() + 1h)
-    .put("trial_percent", 5)
-    .finish()
-  author.post_json<json.Tree>("/notices", body).at("id").text()
+  Notice {
+    wordings,
+    wait_seconds: waiting_period.seconds(),
+    send_by: Clock.now() + 1h,
+    trial_percent: 5,
+  }
 }
 
 data Delivery { employee: Text, wording: Text }
@@ -41,20 +38,14 @@ fn upload_records(id: Str, trial: [Delivery]) {
     completed_at: now,
   })
 
-  _ = technician.post(
-    "/notices/{id}/completions",
-    :json(json.object().put("records", records).finish()),
-  )
+  _ = upload(technician, id, records)
 }
 
 fn withdraw_wrong_export(id: Str) {
   technician = signed_in("technician")
   everyone = List.filled_by(people, at => longest_name(at))
   records = everyone.map(employee => Record { employee, completed_at: Clock.now() - 24h })
-  _ = technician.post(
-    "/notices/{id}/completions",
-    :json(json.object().put("records", records).finish()),
-  )
+  _ = upload(technician, id, records)
 
   body = json.object().put("employees", everyone).finish()
   receipt = technician.post_json<json.Tree>("/notices/{id}/withdrawals", body)
@@ -93,11 +84,9 @@ data Progress { done: Int, not_done: Int }
 data ProgressPage is Json { items: List<Progress> }
 
 fn check_reminders(author: web.Client, id: Str) {
-  deadline = Clock.now() + 30s
-  while author.get_json<Report>("/notices/{id}").reminders.any(one => one.reminded is none) {
-    if Clock.now() > deadline { panic("a reminder wasn't sent") }
-    _ = Timer.sleep(500ms)
-  }
+  wait_until("every reminder is sent", 30s, () => {
+    author.get_json<Report>("/notices/{id}").reminders.all(one => one.reminded is not none)
+  })
 
   sites = author.get_json<ProgressPage>("/notices/{id}/progress?by=site").items
   (done, not_done) = (sites.sum(site => site.done), sites.sum(site => site.not_done))
@@ -117,9 +106,9 @@ fn check_reminders(author: web.Client, id: Str) {
 
 fn main() {
   var server = start()
-  put_roster(team_size: 1)  // That makes the most rows and the largest body.
+  put_roster(largest_roster(team_size: 1))  // That makes the most rows and the largest body.
   author = signed_in("author")
-  id = post_notice(author)
+  id = post_notice(author, largest_notice())
   withdraw_wrong_export(id)
   trial = author.get_json<Deliveries>("/notices/{id}/deliveries?limit=1000").items
   upload_records(id, trial)
@@ -133,5 +122,5 @@ fn main() {
   if winner != "w5" { panic("the wrong wording won") }
   check_texts(trial)
   check_reminders(author, id)
-  if exec.stop(server, :term, 10s) is not :exited(0) { panic("the server didn't stop cleanly") }
+  stop(server)
 }
