@@ -162,6 +162,16 @@ test "a correction that's refused changes nothing" {
   })
 }
 
+test "after send_by, an unknown label is still unknown_wording" {
+  with_server(() => {
+    Trial { desk, id, .. } = start_trial(even_teams(40, 3))
+    wait(25h)
+    (unknown, known) = (desk.correct(id, "lunch", "A"), desk.correct(id, "plain", "A"))
+    expect unknown.status() == 400 and unknown.text_at("error") == "unknown_wording"
+    expect known.status() == 409 and known.text_at("error") == "too_late"
+  })
+}
+
 test "a wording can be corrected at the very moment of send_by, and no later" {
   send_by = sample_notice().send_by
   var state = State {}

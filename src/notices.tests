@@ -1,5 +1,7 @@
 import server/scenarios { day, kill, start }
-import ./scenes { Draft, Team, deliveries, even_teams, open_desk, with_server }
+import ./scenes {
+  Draft, Team, Trial, all_pages, deliveries, even_teams, open_desk, start_trial, with_server,
+}
 
 with scenarios
 
@@ -18,6 +20,33 @@ test "a new notice goes to whole teams, equally many for each wording, and survi
     }
 
     expect desk.technician.get("/notices/{id}/teams").int_at("items.size") == 6
+  })
+}
+
+test "a post's report shows its sets, how many it takes to convince, and who has it" {
+  with_server(() => {
+    desk = open_desk(even_teams(40, 3))
+    counts = ["sets", "sets_needed", "delivered"]
+    two = desk.post(Draft {})
+    expect counts.map(count => two.int_at(count)) == [6, 6, 36]
+    three = desk.post(Draft { labels: ["a", "b", "c"] })
+    expect counts.map(count => three.int_at(count)) == [4, 7, 36]
+  })
+}
+
+test "a trial takes 1 to 100 percent of the teams, and at most eight wordings" {
+  with_server(() => {
+    desk = open_desk(even_teams(40, 3))
+    for (draft, field) in [
+      (Draft { trial_percent: 0 }, "trial_percent"),
+      (Draft { trial_percent: 101 }, "trial_percent"),
+      (Draft { labels: List.filled_by(9, at => "w{at}") }, "wordings"),
+    ] {
+      refused = desk.post(draft)
+      expect refused.status() == 400 and refused.text_at("field") == field
+    }
+
+    expect desk.author.get("/notices").int_at("items.size") == 0
   })
 }
 
@@ -75,5 +104,20 @@ test "notices are listed newest first, a page at a time" {
     last = desk.author.get("/notices?limit=1&from={first.text_at("next")}")
     expect first.text_at("items.0.id") == newer and last.text_at("items.0.id") == older
     expect last.json_at("next") == "null"
+  })
+}
+
+test "a trial's teams and deliveries come in pages that add up to the whole list" {
+  with_server(() => {
+    Trial { desk, id, .. } = start_trial(even_teams(40, 3))
+    for (list, limit, sizes) in [("teams", 5, [5, 5, 2]), ("deliveries", 15, [15, 15, 6])] {
+      path = "/notices/{id}/{list}"
+      pages = all_pages<json.Tree>(desk.author, "{path}?limit={limit}")
+      expect pages.map(page => page.size) == sizes
+      expect json.encode(pages.flat_map(page => page)) == desk.author.get(path).json_at("items")
+      for refused in [0, 1_001] {
+        expect desk.author.get("{path}?limit={refused}").status() == 400
+      }
+    }
   })
 }

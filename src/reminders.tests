@@ -1,6 +1,6 @@
 import tasks
 import server/scenarios { Reply, wait }
-import ./scenes { Trial, admin, reminders_of, server_time, start_trial, with_server }
+import ./scenes { Trial, admin, even_teams, reminders_of, server_time, start_trial, with_server }
 
 with scenarios
 
@@ -72,6 +72,15 @@ test "a notice may have ten reminders, even if two authors ask for the last at o
 
     expect desk.author.delete("/notices/{id}/reminders/{listed[0].id}").status() == 204
     expect desk.remind(id, ends).status() == 201
+  })
+}
+
+test "a reminder that's both too early and one too many is trial_running" {
+  with_server(() => {
+    Trial { desk, id, ends, .. } = start_trial(even_teams(40, 3))
+    for _ in 0..10 { expect desk.remind(id, ends).status() == 201 }
+    expect is_conflict(desk.remind(id, ends - 1s), "trial_running")
+    expect is_conflict(desk.remind(id, ends), "too_many_reminders")
   })
 }
 

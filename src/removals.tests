@@ -1,7 +1,7 @@
 import tasks
 import server/scenarios { kill, set_disk_fault, start, stored_rows, wait }
 import ./scenes {
-  Done, Draft, ServiceDesk, Trial, admin, deliveries, even_teams, open_desk, put_roster,
+  Done, Draft, ServiceDesk, Trial, admin, deliveries, even_teams, inbox_of, open_desk, put_roster,
   server_time, signed_in, start_trial, with_server,
 }
 
@@ -228,5 +228,24 @@ test "a removal that's repeated with its idempotency key gets its first reply" {
     (_, id) = finished_notice()
     retrying = admin().with_header("idempotency-key", "tidy")
     for _ in 0..2 { expect retrying.delete("/notices/{id}").status() == 204 }
+  })
+}
+
+test "a post that's repeated after its removal gets its first reply, and brings nothing back" {
+  with_server(() => {
+    teams = even_teams(40, 3)
+    desk = open_desk(teams)
+    retrying = desk.author.with_header("idempotency-key", "laptops")
+    body = Draft { wait_seconds: 1, send_by: :after(62s) }.body()
+    first = retrying.post("/notices", body)
+    id = first.text_at("id")
+    wait(63s)
+    expect admin().delete("/notices/{id}").status() == 204
+
+    repeat = retrying.post("/notices", body)
+    expect repeat.status() == 201 and repeat.body == first.body
+    wait(5s)
+    expect desk.author.get("/notices").int_at("items.size") == 0 and is_gone(desk, id)
+    expect teams.all(team => team.members.all(person => inbox_of(person).is_empty()))
   })
 }

@@ -1,5 +1,7 @@
 import server/scenarios { anonymous }
-import ./scenes { Team, admin, even_teams, put_roster, with_server }
+import ./scenes {
+  Done, Team, Trial, admin, even_teams, people, put_roster, server_time, start_trial, with_server,
+}
 
 with scenarios
 
@@ -34,5 +36,28 @@ test "a new roster replaces the old one" {
     _ = put_roster(even_teams(3, 3))
     _ = put_roster(even_teams(2, 2))
     expect admin().get("/roster").json_at("teams") == json.encode(even_teams(2, 2))
+  })
+}
+
+test "names and ids are compared exactly" {
+  with_server(() => {
+    teams = [Team { name: "red", members: ["Ann"] }, Team { name: "Red", members: ["ann"] }]
+    expect put_roster(teams).body == `{"teams":2,"people":2}`
+
+    Trial { desk, id, .. } = start_trial(teams)
+    receipt = desk.upload(id, [Done("Ann", server_time()), Done("ANN", server_time())])
+    expect receipt.int_at("recorded") == 1
+    expect receipt.json_at("rejected") == `[{"index":1,"reason":"unknown_employee"}]`
+    expect people(desk, id).map(person => "{person.employee} {person.status}")
+      == ["Ann done", "ann not_done"]
+  })
+}
+
+test "a roster of 20,001 people is refused, and the old one stays" {
+  with_server(() => {
+    _ = put_roster(even_teams(2, 1))
+    refused = put_roster(even_teams(3, 6_667))
+    expect refused.status() == 400 and refused.text_at("error") == "roster_size"
+    expect admin().get("/roster").json_at("teams") == json.encode(even_teams(2, 1))
   })
 }

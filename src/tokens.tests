@@ -25,6 +25,20 @@ test "a token is shown once, and is never saved" {
   })
 }
 
+test "a repeat with the same key neither shows the token again nor issues another" {
+  with_server(() => {
+    retrying = admin().with_header("idempotency-key", "hire")
+    body = `{"role":"author","name":"ann"}`
+    (issued, repeat) = (retrying.post("/tokens", body), retrying.post("/tokens", body))
+    expect repeat.status() == 409 and repeat.text_at("error") == "already_done"
+    expect not repeat.contains(issued.text_at("token"))
+
+    listed = admin().get("/tokens")
+    expect listed.int_at("items.size") == 1 and listed.text_at("items.0.id") == issued.text_at("id")
+    expect anonymous().with_login(issued).get("/notices").status() == 200
+  })
+}
+
 test "only an admin issues tokens, and none of them makes another admin" {
   with_server(() => {
     expect signed_in("author").post("/tokens", `{"role":"author","name":"bo"}`).status() == 403

@@ -84,6 +84,26 @@ test "someone who moves out of a trial only brings its typo to a team that they'
   })
 }
 
+test "after the verdict, one person who moves brings their wording and its typo to a large team" {
+  with_server(() => {
+    var teams = even_teams(40, 3)
+    Trial { desk, id, .. } = start_trial(teams)
+    wait(61m)
+    expect desk.author.get("/notices/{id}").text_at("verdict.sent") == "plain"
+    correct_both(desk, id)
+
+    mover = deliveries(desk, id).filter(row => row.wording == "urgent")[0].employee
+    for edit team in teams { team.members.retain(member => member != mover) }
+    hires = List.filled_by(50, at => "new-{at}")
+    teams.push(Team { name: "large", members: hires + [mover] })
+    teams.push(Team { name: "small", members: ["ann", "bo"] })
+    _ = put_roster(teams)
+    wait(1s)
+    expect bodies(hires) == List.filled(50, "urgent body")
+    expect bodies(["ann", "bo"]) == List.filled(2, "plain mended")
+  })
+}
+
 test "a newcomer to a mixed team gets the commonest text, and the newest on a tie" {
   (with_typo, expected) = each((1, "First"), (2, "First"), (3, "plain body"))
   with_server(() => {
