@@ -1,34 +1,22 @@
 // An announcement service that tries several wordings of a notice on comparable groups of staff,
 // and then sends the one that got the task done to everyone else.
 //
-// What must never happen, and what stops it:
-// - Teammates get different wordings, or someone's wording changes. `State.rules` in state.stet
-//   refuses that, and `teammates_never_differ` shows that those rules are enough. renames.stet
-//   keeps a team together when its name changes.
-// - A correction changes a delivered message or anything but a text, or gives teammates different
-//   texts. It only adds a version (corrections.stet), and `State.rules` has the rest proved, from
-//   proved_rules.stet and versions.stet.
-// - A task that was done before delivery counts as a success. `State.rules` only allows the verdict
-//   that tallies.stet describes, from each person's own delivery and completion.
-// - Someone who needs a notice is left out. `State.rules` keeps a sending due until nobody is, and
-//   sending.stet makes it when its time comes. Only a technician's good record excuses anyone, by
-//   `State.rules` and the claims in completions.stet, and withdrawing it makes a sending due again.
-//   A record with no date isn't a good one, and by those claims it costs no other record. A sending
-//   that's stuck shows as overdue (reports.stet).
-// - A wording replaces the default by luck, or before the wait is over, or the best one is passed
-//   over. See the claims in verdicts.stet, and `State.rules`. No rate is rounded on the way to a
-//   p-value, and verdicts.tests compares that with a plain count of every lot.
-// - Trial groups differ by site or size. matching.stet builds them from matched sets, and
-//   balance.stet has the bounds that they're proved to keep. matching.tests tries every swap with
-//   a team that stayed out.
-// - Removing a notice costs someone a sending, or touches another notice. `State.rules` only lets a
-//   finished notice go, and other rows only once their notice has. See also removals.stet.
-// - A reminder goes twice, or before the verdict, or to someone who's done. `State.rules` refuses
-//   that. The rule at the top of reminding.stet says exactly whom it reaches, and that it changes
-//   no delivery, record or verdict.
-// - Someone reads another's inbox, or acts outside their role. access.stet admits every caller.
-// - An inbox shows the wrong wording, repeats or loses a message as it's paged, or gives away
-//   someone else's data. See the claims in inboxes.stet and privacy.stet.
+// NOTES.md has the rules that must always hold. Here's what enforces them, by subject. Each
+// `…_rules` function is in rules.stet, and applies to every change that's saved.
+// - Trials (rules 3, 5 and 6): `trial_rules`. matching.stet draws groups that are balanced, as
+//   balance.stet defines it. tallies.stet says which records count, and the claims in verdicts.stet
+//   say who wins. The p-value, the lot's fairness and the closeness of matches are only tested.
+// - Deliveries (1 and 2): `delivery_rules`. People who are listed under one team name are proved to
+//   have one wording. Teammates on today's roster can still differ, after moves and renames, so
+//   renames.stet and versions.stet say whom a latecomer follows.
+// - Corrections (13): `correction_rules`, and the claims in corrections.stet.
+// - Records (8): `record_rules`, and the claims in completions.stet.
+// - Sendings (4): `sending_rules` keeps one due until nobody is left out. sending.stet makes it
+//   when its time comes, and reports.stet shows one that's stuck as overdue.
+// - Reminders (10 and 11): `reminder_rules`. The top of reminding.stet says whom each one reaches.
+// - Removals (9): `removal_rules`, and the claims in removals.stet.
+// - Access and inboxes (7 and 12): access.stet admits every caller. The claims in inboxes.stet say
+//   what a page has, and privacy.stet proves that it gives away nothing about anyone else.
 
 import cores
 import settings

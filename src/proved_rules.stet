@@ -1,4 +1,4 @@
-// The rules that `State.rules` has proved for every route and job, but doesn't run. tallies.stet,
+// The rules that rules.stet has proved for every route and job, but doesn't run. tallies.stet,
 // renames.stet, versions.stet and reminding.stet have one more each.
 part of state
 
@@ -21,6 +21,7 @@ pub spec fn State.wordings_follow_teams(self) -> Bool {
 
 pub proof fn new_state_follows_teams() { claim State {}.wordings_follow_teams() }
 
+// This is about the team that a delivery is listed under, and not the one on today's roster.
 pub proof fn teammates_never_differ(state: State, notice: Text, one: Text, other: Text) {
   require state.wordings_follow_teams() and state.notices.has(notice)
   claim if state.deliveries.row((notice, one)) is some(ours)

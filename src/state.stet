@@ -1,5 +1,5 @@
-// The stored data, and the rules that every change to it has to follow.
-part proved_rules
+// The stored data. rules.stet has the rules that every change to it has to follow.
+part rules, proved_rules
 
 import error
 import json { Json }
@@ -239,244 +239,36 @@ pub State is saved_state.Stored {
     if @tokens.find(it => it.hash, hash) is none { fail error.new(401, code: "token_revoked") }
   }
 
-  // This runs after every change, and if a rule is broken, nothing is saved. Each `keeps_rule` is
-  // also proved for every route and job.
+  // This runs after every change, and if a rule is broken, nothing is saved.
   fn rules(before: State, after: State, edit tx: Tx) {
+    // A new table has to be listed here, as a prompt to give it its rules.
     State {
       tokens: _,
-      staff,
-      notices,
-      corrections,
-      trial_teams,
-      deliveries,
-      completions,
-      decisions,
-      sendings,
-      reminders,
-      reminded,
-      removals,
+      staff: _,
+      notices: _,
+      corrections: _,
+      trial_teams: _,
+      deliveries: _,
+      completions: _,
+      decisions: _,
+      sendings: _,
+      reminders: _,
+      reminded: _,
+      removals: _,
     } = after
 
-    deliveries_stay = deliveries.all_changes(before.deliveries, ((notice, _), old_row, new_row) => {
-      if new_row is none { not notices.has(notice) } else { old_row is none }
-    })
+    trial_rules(before, after, edit tx)
+    delivery_rules(before, after, edit tx)
+    correction_rules(before, after, edit tx)
+    record_rules(before, after, edit tx)
+    sending_rules(before, after, edit tx)
+    reminder_rules(before, after, edit tx)
+    removal_rules(before, after, edit tx)
 
-    versions_stay = corrections.all_changes(before.corrections, (key, old_row, new_row) => {
-      if new_row is none { not notices.has(key.0) } else { old_row is none }
-    })
-
-    is_unchanged = deliveries_stay
-      and versions_stay
-      and notices.all_changes(before.notices, (_, old_row, new_row) => {
-        old_row is none or new_row is none
-      })
-
-    kept_unchanged = tx.keeps_rule("nobody's wording changes after delivery", is_unchanged)
-    proved require kept_unchanged
-
-    is_in_time = corrections.all_changes(before.corrections, (key, _, new_row) => {
-      new_row is none or (notices.get(key.0) is some(notice) and tx.now <= notice.send_by)
-    })
-
-    kept_in_time = tx.keeps_rule("a wording is only corrected by its final date", is_in_time)
-    proved require kept_in_time
-
-    author_corrects = corrections.all_changes(before.corrections, (_, _, new_row) => {
-      new_row is none or access.may_correct_wordings(tx.role)
-    })
-
-    tx.guard_rule("only an author corrects a wording", author_corrects)
-
-    teams_are_fixed = trial_teams.all_changes(
-      before.trial_teams,
-      ((notice, _), old_team, new_team) => {
-        if new_team is none { return not notices.has(notice) }
-        old_team is none and notices.has(notice) and not before.notices.has(notice)
-      },
-    )
-
-    kept_teams = tx.keeps_rule("a trial's teams are fixed when it's posted", teams_are_fixed)
-    proved require kept_teams
-
-    // Only a sending may use a team's former name. Which name that is, is proved at the end.
-    has_team_wording = deliveries.all_changes(
-      before.deliveries,
-      ((notice, id), _, new_delivery) => {
-        delivery = new_delivery else return true
-        may_be_renamed = before.sendings.has(notice) and not sendings.has(notice)
-        staff.get(id) is some(employee)
-          and (delivery.team == employee.team or may_be_renamed)
-          and after.wording_for(notice, delivery.team) == delivery.wording
-      },
-    )
-
-    kept_team_wording = tx.keeps_rule("teammates get the same wording", has_team_wording)
-    proved require kept_team_wording
-
-    is_dated_now = deliveries.all_new_values(before.deliveries, row => row.at, at => at == tx.now)
-    kept_dates = tx.keeps_rule("a delivery can't be backdated", is_dated_now)
-    proved require kept_dates
-
-    // Otherwise a second record could turn a task that was done before delivery into a success. A
-    // mistaken one has to be withdrawn first.
-    keeps_earliest = completions.all_changes(before.completions, (_, old_time, new_time) => {
-      time = new_time else return true
-      time < tx.now + clock_tick and time <= (old_time else time)
-    })
-
-    kept_earliest =
-      tx.keeps_rule("a completion is in the past, and never moves later", keeps_earliest)
-    proved require kept_earliest
-
-    by_technician = completions.all_changes(before.completions, ((notice, _), _, new_time) => {
-      access.may_record_completions(tx.role) or (new_time is none and not notices.has(notice))
-    })
-
-    tx.guard_rule("only a technician says who has done a task", by_technician)
-
-    is_due_again = completions.all_changes(before.completions, ((id, employee), _, new_time) => {
-      notice = notices.get(id) else return true
-      new_time is not none
-        or not staff.has(employee)
-        or deliveries.has((id, employee))
-        or sendings.has(id)
-        or notice.send_by < tx.now
-    })
-
-    kept_due = tx.keeps_rule("someone whose record is withdrawn is due the notice", is_due_again)
-    proved require kept_due
-
-    is_judged_once = decisions.all_changes(before.decisions, (id, old_decision, new_decision) => {
-      if new_decision is none { return not notices.has(id) }
-      old_decision is none and notices.get(id) is some(notice) and notice.trial_ends <= tx.now
-    })
-
-    kept_wait = tx.keeps_rule("a trial is judged once, after the whole wait", is_judged_once)
-    proved require kept_wait
-
-    starts_due =
-      notices.all_changes(before.notices, (id, _, row) => row is none or sendings.has(id))
-    is_scheduled = starts_due and sendings.all_changes(before.sendings, (id, _, new_time) => {
-      time = new_time else return true
-      notices.get(id) is some(notice) and time <= notice.send_by
-    })
-
-    kept_schedule = tx.keeps_rule("a notice is due to be sent by its final date", is_scheduled)
-    proved require kept_schedule
-
-    reached_everyone = sendings.all_changes(before.sendings, (notice, _, new_time) => {
-      new_time is not none
-        or staff.all()
-          .keys()
-          .all(id => deliveries.has((notice, id)) or completions.has((notice, id)))
-    })
-
-    kept_everyone = tx.keeps_rule("a sending reaches everyone who still needs it", reached_everyone)
-    proved require kept_everyone
-
-    nobody_joined =
-      staff.all_changes(before.staff, (_, old_employee, _) => old_employee is not none)
-    reaches_newcomers = nobody_joined or notices.all().keys().all(id => {
-      sendings.has(id) or (notices.get(id) is some(notice) and notice.send_by < tx.now)
-    })
-
-    kept_newcomers =
-      tx.keeps_rule("a newcomer is due each notice that's still open", reaches_newcomers)
-    proved require kept_newcomers
-
-    spares_trial = reminders.all_changes(before.reminders, ((id, _), old_row, new_row) => {
-      reminder = new_row else return true
-      old_row?.at == reminder.at
-        or (notices.get(id) is some(notice) and notice.trial_ends <= reminder.at)
-    })
-
-    kept_trial = tx.keeps_rule("a reminder is set for after the wait", spares_trial)
-    proved require kept_trial
-
-    by_author = reminders.all_changes(before.reminders, (_, old_row, _) => {
-      old_row is not none or access.may_schedule_reminders(tx.role)
-    })
-
-    tx.guard_rule("only an author schedules a reminder", by_author)
-
-    by_author_or_admin = reminders.all_changes(before.reminders, ((notice, _), _, new_row) => {
-      new_row is not none or not notices.has(notice) or access.may_cancel_reminders(tx.role)
-    })
-
-    tx.guard_rule("only an author or an admin cancels a reminder", by_author_or_admin)
-
-    goes_once = reminders.all_changes(before.reminders, ((notice, _), old_row, new_row) => {
-      old_row?.sent is none or (new_row is none and not notices.has(notice))
-    })
-
-    kept_once = tx.keeps_rule("a reminder that's been sent stays sent", goes_once)
-    proved require kept_once
-
-    waits = reminders.all_changes(before.reminders, ((notice, _), _, new_row) => {
-      reminder = new_row else return true
-      sent = reminder.sent else return true
-      reminder.at <= sent.at == tx.now
-        and before.decisions.has(notice)
-        and not before.sendings.has(notice)
-    })
-
-    kept_waiting =
-      tx.keeps_rule("a reminder waits for its time, the verdict and any sending", waits)
-    proved require kept_waiting
-
-    // Which of those it reaches is proved at the end.
-    spares_the_done = reminded.all_changes(before.reminded, (key, _, new_row) => {
-      if new_row is none { return not notices.has(key.0) }
-      before.decisions.has(key.0) and before.deliveries.has(key) and not completions.has(key)
-    })
-
-    kept_done = tx.keeps_rule("only those who haven't done the task are reminded", spares_the_done)
-    proved require kept_done
-
-    was_finished = notices.all_changes(before.notices, (id, old_row, new_row) => {
-      if new_row is not none { return true }
-      old_row is some(notice)
-        and notice.send_by < tx.now
-        and not before.sendings.has(id)
-        and not before.has_unsent_reminder(id)
-    })
-
-    kept_open = tx.keeps_rule("a notice is only removed once it has nothing to send", was_finished)
-    proved require kept_open
-
-    starts_clearing = notices.all_changes(before.notices, (id, _, new_row) => {
-      new_row is not none or (removals.has(id) and not decisions.has(id))
-    })
-
-    goes_whole = starts_clearing and removals.all_changes(before.removals, (id, _, new_time) => {
-      new_time is not none or not after.has_rows_under(id)
-    })
-
-    kept_whole = tx.keeps_rule("a removed notice is cleared until no row is left", goes_whole)
-    proved require kept_whole
-
-    by_admin = notices.all_changes(before.notices, (_, _, new_row) => {
-      new_row is not none or access.may_remove_notices(tx.role)
-    })
-
-    tx.guard_rule("only an admin removes a notice", by_admin)
-
-    // These are proved, and never run. Only the tests that break a rule on purpose skip them.
+    // The proofs in `delivery_rules` assume this of the state before a change. Having a
+    // `proved require` here is also what passes on those above, for each route and job to prove.
     if not tx.skips_proof {
-      proved require if before.wordings_follow_teams() {
-        after.wordings_follow_teams() and renames.deliveries_follow_teammates(before, after)
-      }
-
-      proved require if before.wordings_follow_teams() {
-        versions.deliveries_have_right_versions(before, after)
-      }
-
-      proved require messages_keep_their_text(before, after)
-      proved require corrections_change_nothing_else(before, after)
-      proved require new_trials_are_balanced(before, after)
-      proved require new_trials_have_whole_teams(before, after)
-      proved require tallies.verdicts_follow_records(before, after)
-      proved require reminding.reminders_reach_those_due(before, after, tx.now)
+      proved require if before.wordings_follow_teams() { after.wordings_follow_teams() }
     }
   }
 }
