@@ -8,7 +8,7 @@
 //   say who wins. The p-value, the lot's fairness and the closeness of matches are only tested.
 // - Deliveries (1 and 2): `delivery_rules`. People who are listed under one team name are proved to
 //   have one wording. Teammates on today's roster can still differ, after moves and renames, so
-//   renames.stet and versions.stet say whom a latecomer follows.
+//   teammates.stet has a latecomer follow most of theirs.
 // - Corrections (13): `correction_rules`, and the claims in corrections.stet.
 // - Records (8): `record_rules`, and the claims in completions.stet.
 // - Sendings (4): `sending_rules` keeps one due until nobody is left out. sending.stet makes it

@@ -5,10 +5,12 @@ import server/saved_state { Tx }
 import ./matching { Team }
 import ./renames
 import ./state {
-  database, Decision, Delivery, Notice, State, TrialTeam, UnderNotice, new_trials_have_whole_teams,
+  Decision, Notice, State, TrialTeam, UnderNotice, database, new_trials_have_whole_teams,
   people_added, teams_added,
 }
 import ./tallies
+import ./teammates { Plan }
+import ./verdicts { Verdict }
 import ./versions
 
 // Saves a new notice, and delivers it to the teams in its trial.
@@ -45,7 +47,7 @@ pub fn start_trial(
     }
   }
 
-  deliver(edit state, id, Map(), Map(), now)
+  deliver(edit state, id, :by_lot, now)
 }
 
 // Whether the trial teams that were saved add up to these sets, and the start of one more.
@@ -84,35 +86,31 @@ pub fn run() {
 pub fn send(edit state: State, edit tx: Tx, id: Str) {
   notice = state.notices.get(id) else panic("a notice outlasts its sendings")
   if not state.sendings.has(id) { panic("only a sending that's due is made") }
-  with_verdict = not state.decisions.has(id)
-  if with_verdict {
-    // A sending that fails is tried again.
-    if tx.now < notice.trial_ends { fail error.other("the clock went back as a trial ended") }
-    verdict = tallies.verdict(state, id, notice)
-    state.decisions.insert(id, Decision { verdict, at: tx.now })
-  }
-
-  former_names = renames.former_names(state, id, with_verdict)
-  kept_versions = versions.kept_versions(state, id, former_names, with_verdict)
-  deliver(edit state, id, former_names, kept_versions, tx.now)
+  verdict = state.decisions.get(id)?.verdict else judge(state, id, notice, tx.now)
+  planned = teammates.deliveries_by_team(state, id, verdict.chosen(), tx.now)
+  if not state.decisions.has(id) { state.decisions.insert(id, Decision { verdict, at: tx.now }) }
+  deliver(edit state, id, :by_team(planned), tx.now)
   state.sendings.remove(id)
 }
 
-// Delivers a notice to everyone who needs it and whose team has a wording so far.
-fn deliver(
-  edit state: State,
-  id: Str,
-  former_names: Map<Text, Text>,
-  kept_versions: Map<Text, Size>,
-  now: Moment,
-) {
-  everyone = state.staff.all().keys()
-  for done, employee_id in everyone {
-    invariant every at in 0..done {
-      if state.staff.row(everyone[at]) is some(earlier)
-          and (state.decisions.has(id)
-            or state.trial_teams.has((id, former_names.get(earlier.team) else earlier.team))) {
-        not state.needs_notice(id, everyone[at])
+fn judge(state: State, id: Text, notice: Notice, now: Moment) -> Verdict {
+  // A sending that fails is tried again.
+  if now < notice.trial_ends { fail error.other("the clock went back as a trial ended") }
+  tallies.verdict(state, id, notice)
+}
+
+// Delivers a notice to everyone who needs it and whose team is in the plan.
+fn deliver(edit state: State, id: Str, plan: Plan, now: Moment) {
+  claim every person: Text {
+    if state.staff.row(person) is some(member) and state.needs_notice(id, person) {
+      not plan.covers(state, id, member.team) and (old state).needs_notice(id, person)
+    }
+  }
+
+  for row in state.staff.all() {
+    invariant every person: Text {
+      if state.staff.row(person) is some(earlier) and plan.covers(state, id, earlier.team) {
+        _rest.rows_left().has(person) or not state.needs_notice(id, person)
       }
     }
 
@@ -120,19 +118,11 @@ fn deliver(
       if state.deliveries.row(key) is some(delivery) and not (old state).deliveries.has(key) {
         key.0 == id
           and state.staff.row(key.1) is some(recipient)
-          and delivery.team == (former_names.get(recipient.team) else recipient.team)
-          and state.wording_for(id, delivery.team) == delivery.wording
-          and delivery.version
-            == (kept_versions.get(recipient.team)
-              else state.corrections.count_in(:under((id, delivery.wording))))
+          and plan.gives(state, id, recipient.team, now, delivery)
       }
     }
 
-    if not state.needs_notice(id, employee_id) { continue }
-    employee = state.staff.get(employee_id) else panic("the id came from this table")
-    team = former_names.get(employee.team) else employee.team
-    wording = state.wording_for(id, team) else continue
-    version = kept_versions.get(employee.team) else state.latest_version(id, wording)
-    state.deliveries.insert((id, employee_id), Delivery { team, wording, at: now, version })
+    delivery = plan.delivery_to(state, id, row.value().team, now) else continue
+    if state.needs_notice(id, row.key()) { state.deliveries.insert((id, row.key()), delivery) }
   }
 }

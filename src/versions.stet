@@ -1,31 +1,46 @@
 // Decides which version of a corrected wording a team gets. That's the latest, unless teammates
 // already have that wording, since teammates get the same text. Then it's the version that most of
-// those have, and the newest on a tie. As in renames.stet, one person who moves out of a trial
-// can't bring its typo to the whole of a team that's waiting for the verdict.
-import ./renames
+// those have, and the newest on a tie. A team outside the trial that's awaiting the verdict gets
+// the latest regardless.
 import ./state { Delivery, State, UnderNotice }
+import ./teammates { deliveries_to, is_awaiting_verdict }
 
 pub spec fn deliveries_have_right_versions(before: State, after: State) -> Bool {
   every key: UnderNotice {
     if after.deliveries.row(key) is some(delivery) and not before.deliveries.has(key) {
       before.staff.row(key.1) is some(employee)
-        and is_right_version(
-          delivery.version,
-          before.corrections.count_in(:under((key.0, delivery.wording))),
-          teammates_versions(
-            before,
-            key.0,
-            employee.team,
-            delivery.wording,
-            not before.decisions.has(key.0),
-          ),
-        )
+        and is_right_version(before, key.0, employee.team, delivery.wording, delivery.version)
     }
   }
 }
 
-spec fn is_right_version(version: Size, latest: Int, held: [Size]) -> Bool {
-  if held.size == 0 { version == latest } else { is_commonest(held, version) }
+pub spec fn is_right_version(
+  state: State,
+  notice: Text,
+  team: Text,
+  wording: Size,
+  version: Size,
+) -> Bool {
+  goes_by_latest =
+    is_awaiting_verdict(state, notice, team) and not state.trial_teams.has((notice, team))
+  received = if goes_by_latest { [] } else { deliveries_to(state, notice, team) }
+  is_version_among(state, notice, wording, received, version)
+}
+
+// A notice that was never corrected has no earlier version for anyone to hold.
+spec fn is_version_among(
+  state: State,
+  notice: Text,
+  wording: Size,
+  received: [Delivery],
+  version: Size,
+) -> Bool {
+  held = versions_of(received, wording)
+  if state.corrections.count_in(:under(notice)) == 0 or held.size == 0 {
+    version == state.corrections.count_in(:under((notice, wording)))
+  } else {
+    is_commonest(held, version)
+  }
 }
 
 spec fn is_commonest(held: [Size], version: Size) -> Bool {
@@ -36,19 +51,6 @@ spec fn is_commonest(held: [Size], version: Size) -> Bool {
 }
 
 spec fn count_of(held: [Size], version: Size) -> Int { held.count(one => one == version) }
-
-// A notice that was never corrected has no earlier version for anyone to hold.
-spec fn teammates_versions(
-  state: State,
-  notice: Text,
-  team: Text,
-  wording: Size,
-  with_verdict: Bool,
-) -> List<Size> {
-  if state.corrections.count_in(:under(notice)) == 0 { return [] }
-  was_waiting = with_verdict and not state.trial_teams.has((notice, team))
-  versions_of(renames.deciding_deliveries(state, notice, team, was_waiting), wording)
-}
 
 spec fn versions_of(received: [Delivery], wording: Size) -> List<Size> {
   received.filter(row => row.wording == wording).map(row => row.version)
@@ -72,64 +74,13 @@ pub proof fn teammates_get_one_version(
   }
 }
 
-// Whether `kept` is right for a team whose deliveries are to be listed under `name`.
-spec fn is_kept_for(
-  state: State,
-  notice: Text,
-  team: Text,
-  name: Text,
-  with_verdict: Bool,
-  kept: Size?,
-) -> Bool {
-  wording = state.wording_for(notice, name) else return true
-  held = teammates_versions(state, notice, team, wording, with_verdict)
-  if kept is some(version) { is_commonest(held, version) } else { held.size == 0 }
-}
+// `received` is what the teammates to be followed have.
+pub fn version_for(state: State, notice: Text, wording: Size, received: [Delivery]) -> Size {
+  claim is_version_among(state, notice, wording, received, result)
 
-// Returns the version for each team that follows its people, by its present name.
-pub fn kept_versions(
-  state: State,
-  notice: Text,
-  former_names: Map<Text, Text>,
-  with_verdict: Bool,
-) -> Map<Text, Size> {
-  claim every team: Text {
-    is_kept_for(
-      state,
-      notice,
-      team,
-      former_names.get(team) else team,
-      with_verdict,
-      result.get(team),
-    )
-  }
-
-  var kept = Map<Text, Size>()
-  if state.corrections.count_under(notice) == 0 { return kept }
-  teams = renames.by_team(state)
-  for team, members in teams {
-    invariant every other: Text {
-      if _rest.has(other) {
-        not kept.has(other)
-      } else {
-        is_kept_for(
-          state,
-          notice,
-          other,
-          former_names.get(other) else other,
-          with_verdict,
-          kept.get(other),
-        )
-      }
-    }
-
-    wording = state.wording_for(notice, former_names.get(team) else team) else continue
-    was_waiting = with_verdict and not state.trial_teams.has((notice, team))
-    received = renames.deciding(state, notice, team, members, was_waiting)
-    if commonest_version(received, wording) is some(version) { kept[team] = version }
-  }
-
-  kept
+  is_corrected = state.corrections.count_under(notice) > 0
+  if is_corrected and commonest_version(received, wording) is some(version) { return version }
+  state.latest_version(notice, wording)
 }
 
 fn commonest_version(received: [Delivery], wording: Size) -> Size? {
