@@ -11,13 +11,28 @@ pub type TrialPercent = Int where 1 <= it <= 100
 
 pub data Team { name: Text, site: Text, size: Headcount }
 
+// No group may have over a quarter more people than another, rounded up, even if it gets the
+// largest team of every set, and the other gets the smallest. The lot can then be free, as the
+// p-value assumes. Drawing it again until the groups looked even could make false alarms likelier
+// than the report says. To keep to whole numbers, this limit is counted in quarters of a person.
+const quarters_per_person = 4
+
+// Rounding up allows anything short of one more person.
+const rounding_room = quarters_per_person - 1
+
+// How far a set goes past that limit. Each person in its smallest team allows the largest a quarter
+// of a person more. It's negative for a close match, which makes room for a worse one.
+fn excess_between(smallest: Headcount, largest: Headcount) -> Int {
+  (largest - smallest) * quarters_per_person - smallest
+}
+
 // How alike the sizes in a set are, from best to worst. The first two are balanced on their own.
 type Fit = tight | near | close | loose | poor
 
 fn Fit.allows(self, smallest: Headcount, largest: Headcount) -> Bool {
   match self {
-    :tight => largest * 4 <= smallest * 5
-    :near => largest * 4 <= smallest * 5 + 3
+    :tight => excess_between(smallest, largest) <= 0
+    :near => excess_between(smallest, largest) <= rounding_room
     :close => largest <= smallest * 2
     :loose => largest <= smallest * 4
     :poor => true
@@ -43,25 +58,18 @@ fn gap(set: [Team]) -> Int {
   largest - smallest
 }
 
-// No group may have over a quarter more people than another, rounded up, even if it gets the
-// largest team of every set, and the other gets the smallest. The lot can then be free, as the
-// p-value assumes. Drawing it again until the groups looked even could make false alarms likelier
-// than the report says.
-//
-// This is how far a set goes past that quarter, in quarters of a person. It's negative for a close
-// match, which makes room for a worse one.
 fn excess(set: [Team]) -> Int {
   claim result == excess_of(set)
 
   (smallest, largest) = size_range(set)
-  largest * 4 - smallest * 5
+  excess_between(smallest, largest)
 }
 
-// How much more excess a trial can take. Rounding up gives an empty one three quarters.
+// How much more excess a trial can take.
 fn room_in(sets: [List<Team>]) -> Int {
   claim result == 3 - total_excess(sets)
 
-  3 - sets.sum(set => excess(set))
+  rounding_room - sets.sum(set => excess(set))
 }
 
 // Returns sets that hold about `percent` of the teams, or as many as can be matched and keep the
@@ -75,24 +83,41 @@ pub fn draw_sets(
   claim every set in result { set.size == groups }
   claim is_balanced(result, groups)
 
-  // Closer matches can make room for more sets, and those may have closer matches too.
-  var full_trial = List<List<Team>>()
-  loop {
-    invariant every set in full_trial { set.size == groups }
-    invariant has_lone_strays(full_trial)
-
-    added = more_sets(full_trial, left_out(teams, full_trial), groups, edit rng)
-    if added.is_empty() { break }
-    full_trial.append(added)
-    swap_in_closer(edit full_trial, teams, edit rng)
-  }
-
-  wanted = max(teams.size * percent / 100 / groups, 1)
-  var chosen = sets_that_fit(best_first(full_trial, edit rng), room_in([]), wanted)
+  full_trial = largest_trial(teams, groups, edit rng)
+  var chosen = best_share(full_trial, max(teams.size * percent / 100 / groups, 1), edit rng)
   swap_in_closer(edit chosen, teams, edit rng)
   drawn = draw_lots(chosen, edit rng)
   proof balanced_by_any_lot(drawn, groups)
   drawn
+}
+
+// Matches as many sets as it can, in rounds. Swapping in closer matches can make room for more
+// sets, and those may have closer matches too.
+fn largest_trial(teams: [Team], groups: GroupCount, edit rng: Rng) -> List<List<Team>> {
+  claim every set in result { set.size == groups }
+  claim has_lone_strays(result)
+
+  // The first round makes sets of any excess, since the room isn't known until it has found the
+  // close matches. After that, a set that won't fit mustn't take teams from one that would.
+  var trial = List<List<Team>>()
+  var added = more_sets(trial, teams, groups, most_excess: none, rng: edit rng)
+  while not added.is_empty() {
+    invariant every set in trial { set.size == groups }
+    invariant every set in added { set.size == groups }
+    invariant has_lone_strays(trial)
+    invariant every site: Text { total_strays(trial, site) + total_strays(added, site) <= 1 }
+
+    trial.append(added)
+    swap_in_closer(edit trial, teams, edit rng)
+    added = more_sets(trial, left_out(teams, trial), groups, room_in(trial), edit rng)
+  }
+
+  trial
+}
+
+// Takes up to `wanted` of a trial's sets, the best matched first, that are balanced on their own.
+fn best_share(take trial: List<List<Team>>, wanted: Size, edit rng: Rng) -> List<List<Team>> {
+  sets_that_fit(best_first(trial, edit rng), room_in([]), at_most: wanted)
 }
 
 // Returns the sets of `spares` that can join a trial and keep it balanced.
@@ -100,29 +125,26 @@ fn more_sets(
   trial: [List<Team>],
   spares: [Team],
   groups: GroupCount,
+  most_excess: Int?,
   edit rng: Rng,
 ) -> List<List<Team>> {
   proved require has_lone_strays(trial)
   claim every set in result { set.size == groups }
   claim every site: Text { total_strays(trial, site) + total_strays(result, site) <= 1 }
 
-  // A set that won't fit mustn't take teams from one that would. But at first the room isn't known,
-  // since it's the close matches that make it.
-  room = room_in(trial)
-  most_excess = if trial.is_empty() { Int.max_value() } else { room }
   var sets = List<List<Team>>()
   by_site = spares.group_by(team => team.site)
   for _, at_site in by_site { add_sets(edit sets, at_site, groups, most_excess, edit rng) }
 
   // A team that has no usable match at its own site may have one at another.
-  usable = sets_that_fit(best_first(sets, edit rng), room, sets.size)
+  room = room_in(trial)
+  usable = sets_that_fit(best_first(sets, edit rng), room)
   mixed = mixed_sets(trial, left_out(spares, usable), groups, edit rng)
   taken = names_in(mixed)
   sets.retain(set => not set.any(team => taken.has(team.name)))
   prove every site: Text { total_strays(sets, site) == 0 }
 
-  candidates = best_first(sets + mixed, edit rng)
-  sets_that_fit(candidates, room, candidates.size)
+  sets_that_fit(best_first(sets + mixed, edit rng), room)
 }
 
 // Swaps teams of the sets for others of their site, until no swap could shrink a set's gap and keep
@@ -216,7 +238,7 @@ fn draw_lots(take sets: List<List<Team>>, edit rng: Rng) -> List<List<Team>> {
 }
 
 // Takes the first sets whose excess there's room for.
-fn sets_that_fit(sets: [List<Team>], room: Int, wanted: Size) -> List<List<Team>> {
+fn sets_that_fit(sets: [List<Team>], room: Int, at_most: Size? = none) -> List<List<Team>> {
   claim every set in result { sets.has(set) }
   claim total_excess(result) <= max(room, 0)
   claim every site: Text { total_strays(result, site) <= total_strays(sets, site) }
@@ -228,7 +250,7 @@ fn sets_that_fit(sets: [List<Team>], room: Int, wanted: Size) -> List<List<Team>
       total_strays(chosen, site) <= total_strays(sets[..done], site)
     }
 
-    if chosen.size == wanted or used + excess(set) > room { continue }
+    if chosen.size == at_most or used + excess(set) > room { continue }
     used += excess(set)
     chosen.push(set)
   }
@@ -250,7 +272,7 @@ fn add_sets(
   edit sets: List<List<Team>>,
   at_site: [Team],
   groups: GroupCount,
-  most_excess: Int,
+  most_excess: Int?,
   edit rng: Rng,
 ) {
   proved require is_one_site(at_site)
@@ -266,11 +288,9 @@ fn add_sets(
     for team in teams {
       unmatched.push(team)
       start = unmatched.size - groups
-      if start >= 0
-          and fit.allows(unmatched[start].size, team.size)
-          and excess(unmatched[start..]) <= most_excess {
-        sets.push(unmatched.split_off(start))
-      }
+      if start < 0 or not fit.allows(unmatched[start].size, team.size) { continue }
+      if most_excess is some(most) and excess(unmatched[start..]) > most { continue }
+      sets.push(unmatched.split_off(start))
     }
 
     teams = unmatched
