@@ -3,11 +3,10 @@
 import error
 import json { Json }
 import server/http { Request, Response }
-import server/saved_state { Tx }
 import server/verbs { Verbs }
 import ./access { Author, AuthorOrAdmin }
 import ./reports { ShownTime }
-import ./state { database, max_reminders, QuietSeconds, Reminder, State }
+import ./state { QuietSeconds, Reminder, database, max_reminders, write_even_when_full }
 
 pub fn add_routes(edit router: http.Router<Text>) {
   router.write("POST /notices/:id/reminders", schedule)
@@ -42,26 +41,16 @@ fn schedule(author: Author, request: Request, id: Str, new: NewReminder) -> Resp
 }
 
 fn cancel(by: AuthorOrAdmin, request: Request, id: Str, reminder: Str) -> Response {
-  database.write(
-    request,
-    by.caller,
-    (state, tx) => cancel_now(edit state, edit tx, id, reminder),
-  ) catch error.Error { status: 507, .. } {
-    // There may be room for the cancellation, and none to remember its idempotency key.
-    database.change(by.caller, (state, tx) => cancel_now(edit state, edit tx, id, reminder))
-  }
-}
+  write_even_when_full(request, by.caller, (state, tx) => {
+    // A removed notice's reminders outlast it for a moment.
+    if not state.notices.has(id) { fail error.not_found() }
+    if error.found(state.reminders.get((id, reminder))).sent is not none {
+      fail error.conflict("This reminder has already been sent.", code: "already_sent")
+    }
 
-fn cancel_now(edit state: State, edit tx: Tx, id: Str, reminder_id: Str) -> Response {
-  // A removed notice's reminders outlast it for a moment.
-  if not state.notices.has(id) { fail error.not_found() }
-  reminder = error.found(state.reminders.get((id, reminder_id)))
-  if reminder.sent is not none {
-    fail error.conflict("This reminder has already been sent.", code: "already_sent")
-  }
-
-  // An unsent reminder keeps its notice from being removed, which is how room is made.
-  tx.allow_when_full()
-  state.reminders.remove((id, reminder_id))
-  http.empty(204)
+    // An unsent reminder keeps its notice from being removed, which is how room is made.
+    tx.allow_when_full()
+    state.reminders.remove((id, reminder))
+    http.empty(204)
+  })
 }

@@ -9,7 +9,7 @@ import server/jobs
 import server/saved_state { Tx }
 import server/verbs { Verbs }
 import ./access { Admin }
-import ./state { database, State, UnderNotice, VersionKey }
+import ./state { State, UnderNotice, VersionKey, database, write_even_when_full }
 
 pub fn add_routes(edit router: http.Router<Text>) {
   router.write("DELETE /notices/:id", remove)
@@ -19,23 +19,14 @@ pub fn add_routes(edit router: http.Router<Text>) {
 }
 
 fn remove(admin: Admin, request: Request, id: Str) -> Response {
-  response = database.write(
-    request,
-    admin.caller,
-    (state, tx) => remove_now(edit state, edit tx, id),
-  ) catch error.Error { status: 507, .. } {
-    // There may be room for the removal, and none to remember its idempotency key.
-    database.change(admin.caller, (state, tx) => remove_now(edit state, edit tx, id))
-  }
+  response = write_even_when_full(request, admin.caller, (state, tx) => {
+    tx.allow_when_full()
+    remove_notice(edit state, id, tx.now)
+    http.empty(204)
+  })
 
   wait_for_room(id)
   response
-}
-
-fn remove_now(edit state: State, edit tx: Tx, id: Str) -> Response {
-  tx.allow_when_full()
-  remove_notice(edit state, id, tx.now)
-  http.empty(204)
 }
 
 fn remove_notice(edit state: State, id: Text, now: Moment) {

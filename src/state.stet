@@ -3,6 +3,7 @@ part rules, proved_rules
 
 import error
 import json { Json }
+import server/http { Request, Response, SignedIn }
 import server/saved_state { Tx }
 import server/store
 import ./access
@@ -158,6 +159,18 @@ pub type State {
 pub State is store.Tables
 
 pub const database = saved_state.Database<State>.new()
+
+// For a route whose change helps to make room. When memory is full, there may be room for the
+// change and none to remember its idempotency key, and it then goes ahead without the key.
+pub fn write_even_when_full(
+  request: Request,
+  caller: SignedIn<Text>,
+  change: saved_state.Edit<State, Response>,
+) -> Response {
+  database.write(request, caller, change) catch error.Error { status: 507, .. } {
+    database.change(caller, change)
+  }
+}
 
 // A team that isn't in the trial has no wording until the trial has been judged.
 pub fn State.wording_for(self, notice: Str, team: Str) -> Size? {
