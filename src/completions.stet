@@ -151,6 +151,6 @@ fn take_back(edit state: State, id: Text, employees: [Text], now: Moment) -> Int
 
   is_needed =
     employees.any(employee => state.staff.has(employee) and state.needs_notice(id, employee))
-  if is_needed and state.would_miss_newcomers(id, now) { state.sendings.insert(id, now) }
+  if is_needed and state.is_open_and_unscheduled(id, now) { state.sendings.insert(id, now) }
   withdrawn
 }

@@ -3,7 +3,7 @@ import error
 import server/jobs
 import server/saved_state { Tx }
 import ./sending
-import ./state { database, QuietSeconds, Reminded, Reminder, Sent, State, UnderNotice }
+import ./state { database, due_again, QuietSeconds, Reminded, Reminder, Sent, State, UnderNotice }
 
 // Nobody is reminded but by a reminder that the same change marks as sent, and that's sent rightly.
 pub spec fn reminders_reach_those_due(before: State, after: State, now: Moment) -> Bool {
@@ -101,7 +101,7 @@ fn take_turn(edit state: State, edit tx: Tx, key: UnderNotice) {
   }
 
   _ = state.reminders.update(key, reminder => {
-    if reminder.sent is none { reminder.next_try += 1ms }
+    if reminder.sent is none { reminder.next_try = due_again(reminder.next_try) }
   })
 }
 

@@ -9,7 +9,7 @@ import server/jobs
 import server/saved_state { Tx }
 import server/verbs { Verbs }
 import ./access { Admin }
-import ./state { State, UnderNotice, VersionKey, database, write_even_when_full }
+import ./state { State, UnderNotice, VersionKey, database, due_again, write_even_when_full }
 
 pub fn add_routes(edit router: http.Router<Text>) {
   router.write("DELETE /notices/:id", remove)
@@ -77,7 +77,7 @@ fn clear_some_rows(edit state: State, edit tx: Tx, id: Str) {
   _ = state.reminded.remove_range(:under(id), rows_at_once)
   if state.has_rows_under(id) {
     due = state.removals.get(id) else panic("a row that's due is there")
-    state.removals.put(id, due + 1ms)
+    state.removals.put(id, due_again(due))
   } else {
     state.removals.remove(id)
   }

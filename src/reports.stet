@@ -2,7 +2,7 @@
 import error
 import json { Json }
 import time
-import ./state { sending_time, Decision, Notice, Reminder, State, Wording }
+import ./state { Decision, Notice, Reminder, State, Wording }
 import ./verdicts { Finding, Group }
 
 const year_10000 = Moment.from_ms(time.max_millis + 1)
@@ -102,12 +102,14 @@ pub fn reminder_view(id: Str, reminder: Reminder) -> ReminderView {
   }
 }
 
+const overdue_after = 60s
+
 // A sending's time stays as it is while it's retried, and its row goes when it's made. An unsent
 // reminder counts as a sending.
 pub fn is_overdue(state: State, id: Str, now: Moment) -> Bool {
-  if state.sendings.get(id) is some(due) and now - due > sending_time { return true }
+  if state.sendings.get(id) is some(due) and now - due > overdue_after { return true }
   reminders = state.reminders.all().under(id).values()
-  reminders.any(reminder => reminder.sent is none and now - reminder.at > sending_time)
+  reminders.any(reminder => reminder.sent is none and now - reminder.at > overdue_after)
 }
 
 fn verdict_view(notice: Notice, decision: Decision) -> VerdictView {

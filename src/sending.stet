@@ -68,12 +68,12 @@ spec fn are_added(before: State, after: State, sets: [List<Team>], next: [Team])
 pub fn schedule_for_newcomers(edit state: State, now: Moment) {
   ids = state.notices.all().keys()
   for done, id in ids {
-    invariant every at in 0..done { not state.would_miss_newcomers(ids[at], now) }
+    invariant every at in 0..done { not state.is_open_and_unscheduled(ids[at], now) }
     invariant every other: Text {
       if (old state).sendings.has(other) { state.sendings.has(other) }
     }
 
-    if state.would_miss_newcomers(id, now) { state.sendings.insert(id, now) }
+    if state.is_open_and_unscheduled(id, now) { state.sendings.insert(id, now) }
   }
 }
 

@@ -68,6 +68,11 @@ fn has_distinct_labels(wordings: [Wording]) -> Bool {
 // `tx.now` is rounded down to this, so a finer time may be a little later and still have passed.
 pub const clock_tick = 1ms
 
+// The next time for a row of `jobs.when_due` whose step has more to do. A step is only saved if it
+// changes its row's time. That time has come already, so one tick later is still due, or all but,
+// and the next step follows at once, after any writers that are waiting.
+pub fn due_again(time: Moment) -> Moment { time + clock_tick }
+
 // A trial ends at least this long before the final sending date, since sending isn't instant.
 pub const sending_time = 60s
 
@@ -106,7 +111,7 @@ pub const max_reminders = 10
 pub type QuietSeconds = Int where it >= 0
 
 // It skips those who got the notice, or a reminder of it, less than 99% of `quiet_seconds` before.
-// `next_try` starts as `at`, and moves a millisecond whenever it gives way (see reminding.stet).
+// `next_try` starts as `at`, and moves by `due_again` whenever it gives way (see reminding.stet).
 pub data Reminder { at: Moment, quiet_seconds: QuietSeconds, next_try: Moment, sent: Sent? }
 pub data Sent { at: Moment, people: Size }
 pub data ReminderIndexes { due: store.Due }
@@ -222,7 +227,9 @@ pub fn State.latest_arrival(self, notice: Str, employee: Str) -> Moment? {
   max(delivery.at, @reminded.get((notice, employee))?.at else delivery.at)
 }
 
-pub fn State.would_miss_newcomers(self, id: Str, now: Moment) -> Bool {
+// Whether anyone who came to need this notice now, by joining or by having their record withdrawn,
+// would need a new sending to get it.
+pub fn State.is_open_and_unscheduled(self, id: Str, now: Moment) -> Bool {
   @notices.get(id) is some(notice) and now <= notice.send_by and not @sendings.has(id)
 }
 
