@@ -5,9 +5,10 @@ import random
 import server/http { Request, Response }
 import server/verbs { Verbs }
 import ./access { Author, Desk }
+import ./api_times { ApiTime, shown }
 import ./matching { TrialPercent }
 import ./paging { Page, Wanted }
-import ./reports { Report, ShownTime, report, shown }
+import ./reports { Report, report }
 import ./roster
 import ./sending
 import ./state { database, sending_time, Notice, Title, Wordings }
@@ -26,7 +27,7 @@ data NewNotice is Json {
   title: Title,
   wordings: Wordings,
   wait_seconds: WaitSeconds,
-  send_by: ShownTime,
+  send_by: ApiTime,
   trial_percent: TrialPercent = 30,
 }
 
@@ -66,8 +67,8 @@ fn post(author: Author, request: Request, new: NewNotice) -> Response {
 data Summary is Json {
   id: Text,
   title: Text,
-  trial_ends: ShownTime,
-  send_by: ShownTime,
+  trial_ends: ApiTime,
+  send_by: ApiTime,
   is_overdue: Bool,
 }
 

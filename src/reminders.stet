@@ -5,7 +5,8 @@ import json { Json }
 import server/http { Request, Response }
 import server/verbs { Verbs }
 import ./access { Author, AuthorOrAdmin }
-import ./reports { ShownTime }
+import ./api_times { ApiTime }
+import ./reports
 import ./state { QuietSeconds, Reminder, database, max_reminders, write_even_when_full }
 
 pub fn add_routes(edit router: http.Router<Text>) {
@@ -13,7 +14,7 @@ pub fn add_routes(edit router: http.Router<Text>) {
   router.write("DELETE /notices/:id/reminders/:reminder", cancel)
 }
 
-data NewReminder is Json { at: ShownTime?, quiet_seconds: QuietSeconds = 43_200 }
+data NewReminder is Json { at: ApiTime?, quiet_seconds: QuietSeconds = 43_200 }
 
 fn schedule(author: Author, request: Request, id: Str, new: NewReminder) -> Response {
   database.write(request, author.caller, (state, tx) => {

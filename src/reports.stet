@@ -1,27 +1,17 @@
 // What the service desk is told about a notice and its trial.
 import error
 import json { Json }
-import time
+import ./api_times { ApiTime, shown }
 import ./state { Decision, Notice, Reminder, State, Wording }
 import ./verdicts { Finding, Group }
-
-const year_10000 = Moment.from_ms(time.max_millis + 1)
-
-// RFC 3339 has no later years, though an offset can carry a time into one.
-pub type ShownTime = Moment where it < year_10000, "can't be after the year 9999 in UTC"
-
-// Later times are refused now, but saved data may have them.
-pub fn shown(saved: Moment) -> ShownTime {
-  if saved < year_10000 { saved } else { year_10000 - 1ms }
-}
 
 pub data Report {
   id: Text,
   title: Text,
   wordings: List<Wording>,
   posted_at: Moment,
-  trial_ends: ShownTime,
-  send_by: ShownTime,
+  trial_ends: ApiTime,
+  send_by: ApiTime,
   sets: Int,
   sets_needed: Int,
   delivered: Int,
@@ -51,7 +41,7 @@ pub data GroupView {
 
 pub data ReminderView {
   id: Text,
-  at: ShownTime,
+  at: ApiTime,
   quiet_seconds: Int,
   sent_at: Moment?,
   reminded: Int?,
