@@ -1,138 +1,159 @@
 # Which Notice Gets Action
 
-An HTTP service that tries several wordings of a notice on comparable groups of staff, and then sends the one that got the task done to everyone else.
+A service desk asks its staff to do a task, such as updating their laptops, and most ignore the notice. This HTTP service tries several wordings of the notice on a few teams, and then sends the one that got the task done to everyone else. [NOTES.md](NOTES.md) has the finer rules.
 
-## Run it
-Build it with `stet build`, and start it with at least one admin, as `name:token` pairs with commas between them:
+## How a trial works
+1. **An admin uploads the roster,** which lists each team with its site and its people.
+2. **An author posts a notice** with two to eight wordings, of which the first is the *default*. The service matches some of the teams into *sets*. A set has one team for each wording, and its teams are close in size and usually from one site. A lot decides which team gets which wording, and those teams get the notice at once. The teams that got one wording are its *group*.
+3. **Technicians upload records** of who has done the task, during a wait that the author chose. A *success* is a task done after delivery and within the wait. People who had already done it are left out of the rates.
+4. **The service gives its verdict** when the wait ends. It compares each wording with the default, set by set. Of those that did convincingly better, the one with the best rate wins. The default wins if it convincingly beat them all, and otherwise there's no winner.
+5. **The winner, or else the default, goes out** to everyone who has neither got the notice nor done the task. That's called a *sending*. Until the notice's final date, `send_by`, there's another sending whenever someone joins the roster or has a mistaken record withdrawn. They get what their teammates have.
+
+An author can also correct a typo until `send_by`, and remind those who haven't done the task. A message that's been delivered keeps its text, and so the verdict is on the text that was tried.
+
+## Run a trial
+The server needs at least one admin in `ADMIN_TOKENS`, as `name:token` pairs with commas between them. It listens on `HOST` and `PORT` (127.0.0.1:8080), and saves its data in the folder `DATA` (data/).
+
+Paste this into a shell in the project's folder. It tries two wordings on half of 24 teams, for five seconds.
 
 ```sh
+stet build
 ADMIN=$(od -An -N24 -tx1 /dev/urandom | tr -d ' \n')
-ADMIN_TOKENS=root:$ADMIN tmp/main &
-```
+DATA=$(mktemp -d) ADMIN_TOKENS=root:$ADMIN tmp/main > tmp/log 2>&1 &
+SERVER=$!
+curl -s --retry 10 --retry-connrefused -o /dev/null 127.0.0.1:8080/healthz
 
-It listens on `HOST` and `PORT` (127.0.0.1:8080), and saves its data in the folder `DATA` (data/). This runs a five-second trial on four teams:
-
-```sh
 call() { token=$1 route=$2; shift 2; curl -s -H "authorization: Bearer $token" "127.0.0.1:8080$route" "$@"; echo; }
 field() { sed "s/.*\"$1\":\"\([^\"]*\)\".*/\1/"; }
 
-call $ADMIN /roster -X PUT --json '{"teams": [
-  {"name": "sales",   "site": "Leeds", "members": ["ann", "bo"]},
-  {"name": "legal",   "site": "Leeds", "members": ["cy", "di"]},
-  {"name": "design",  "site": "York",  "members": ["ed", "flo"]},
-  {"name": "finance", "site": "York",  "members": ["gus", "hal"]}]}'
+TEAMS=$(seq 24 | sed 's/.*/{"name": "team&", "site": "Leeds", "members": ["ann&", "bo&"]}/' | paste -sd, -)
+call $ADMIN /roster -X PUT --json "{\"teams\": [$TEAMS]}"
 AUTHOR=$(call $ADMIN /tokens --json '{"role": "author", "name": "Priya"}' | field token)
 TECH=$(call $ADMIN /tokens --json '{"role": "technician", "name": "Tom"}' | field token)
-ANN=$(call $ADMIN /tokens --json '{"role": "employee", "name": "ann"}' | field token)
+ANN=$(call $ADMIN /tokens --json '{"role": "employee", "name": "ann1"}' | field token)
 
 ID=$(call $AUTHOR /notices --json '{
-  "title": "Laptop update", "wait_seconds": 5, "send_by": "2099-01-01T00:00:00Z",
+  "title": "Laptop update", "wait_seconds": 5, "send_by": "2099-01-01T00:00:00Z", "trial_percent": 50,
   "wordings": [
     {"label": "plain", "subject": "Update your laptop", "body": "Please install the update."},
     {"label": "lunch", "subject": "Start it before lunch", "body": "It will be done when you get back."}
   ]}' | field id)
 
+# Everyone who got "lunch" does the task, and nobody else does.
 sleep 2
-call $TECH /notices/$ID/completions --json '{"records": [
-  {"employee": "bo", "completed_at": "'$(date -u +%FT%TZ)'"}]}'
+RECORDS=$(call $TECH /notices/$ID/deliveries | tr '{' '\n' | grep '"lunch"' | field employee |
+  sed 's/.*/{"employee": "&", "completed_at": "'$(date -u +%FT%TZ)'"}/' | paste -sd, -)
+call $TECH /notices/$ID/completions --json "{\"records\": [$RECORDS]}"
+
 sleep 5
-call $AUTHOR /notices/$ID   # Four teams can't be convincing, so the rest were sent "plain".
-call $ANN /inboxes/ann
+call $AUTHOR /notices/$ID
+call $ANN /inboxes/ann1
+kill $SERVER; wait $SERVER
 ```
 
-## How a trial works
-1. **Posting.** A notice is for everyone on the roster, and its first wording is the default. Teams are matched into *sets*, with as many teams as there are wordings, from one site and close in size. A set is left out if it could give one group over a quarter more people than another, rounded up. Within that limit, no team stays out that could take the place of one from its site, and shrink the gap between that set's largest and smallest. A `trial_percent` under 100 takes its share of the sets, the best matched first. Teams with no usable match at their own site may go in sets that mix sites, but only one from each site. A notice is refused as `too_few_teams` only if no set at all could be made. Each wording gets one team of each set, by lot, and those teams get the notice at once.
-2. **Waiting.** Technicians upload records, and each person's earliest is the one that counts. A success is a task completed after delivery and within the waiting period. People who had already done it are left out of the rates. A mistaken record can be withdrawn, and it's then as if none had been uploaded.
-3. **The verdict.** When the wait ends, each wording is compared with the default, from the records uploaded by then. Later ones don't change it. Teammates act alike, so the test compares teams' real rates, set by set (a two-sided paired randomization test). Only the report's `percent` is rounded. A difference is convincing if `p_value` is at most 0.05 divided by the number of wordings besides the default, and the rate by people points the same way. The winner has the best rate of those that convincingly beat the default. The default wins if it convincingly beats them all.
-4. **Sending.** The winner, or else the default, goes to everyone who has neither got the notice nor done the task. People who join the roster by `send_by` get their team's wording too, even if it has been renamed. So do those whose record is withdrawn by then. If the server is down or can't save when a sending is due, it sends as soon as it can, and a verdict after `send_by` has `is_late`.
-5. **Reminding.** An author may schedule up to ten reminders, for any time from the wait's end, even after `send_by`. Each reaches everyone who's `not_done` as it's sent, except those who got the notice, or a reminder of it, less than 99% of `quiet_seconds` before. It delivers the notice to nobody. It waits for the verdict and any sending that's due, and after an outage, reminders go in the report's order. The quiet period is measured from the moment of sending, which can be a little late. The 1% of slack lets reminders that are set `quiet_seconds` apart each reach people, unless one is later than that.
+The last two lines that it prints are the notice's report and Ann's inbox. The report has this verdict:
 
-It takes 6 sets to convince with two wordings, and 9 with eight. A report shows `sets` beside `sets_needed`, so on a small roster, raise `trial_percent` or try fewer wordings.
+```json
+"verdict": {
+  "decided_at": "…", "is_late": false, "is_convincing": true, "winner": "lunch", "sent": "lunch",
+  "groups": [
+    {"wording": "plain", "eligible": 12, "successes": 0, "already_done": 0, "percent": 0, "versus_default": null, "p_value": null},
+    {"wording": "lunch", "eligible": 12, "successes": 12, "already_done": 0, "percent": 100, "versus_default": "better", "p_value": 0.03125}]}
+```
 
-With up to 20 sets, `p_value` is exact, rounded up to a millionth. With more, it may be an estimate, which is never too low. It errs by also counting lots that fall short of the real difference by under 1/500 of the difference's standard deviation over all lots. In tests on random trials, that added under 0.001, and about 0.0001 near 0.05. It can add more if most teams are tiny and many others are all but tied.
+- `winner` is null if the trial was inconclusive, and `sent` is the wording that went to everyone else. `is_late` means that the verdict came after `send_by`, because the server was down or couldn't save.
+- In each group, `eligible` people still had the task to do, and `successes` of them did it in time. Here that's none of the 12 who got "plain", and all 12 who got "lunch".
+- `p_value` is the chance of so large a difference if the wordings were equally good. It has to be at most 0.05, divided by the number of wordings besides the default. Then `versus_default` is `better` or `worse`, if the teams' rates and the group's overall rate agree on which. Otherwise it's `unclear`.
 
-## Correcting a typo
-Until `send_by`, an author may correct a wording's subject or body, as often as they like. The report shows the latest text, and the notice goes out with it, but:
-- **A delivered message keeps its text,** even when it's reminded. So the verdict is on the text that the trial's teams got.
-- **Teammates get the same text.** Someone who gets the notice after their teammates, such as a new hire, gets the text that those have, typo and all. NOTES.md says what happens when people have changed teams.
-
-## Keeping the roster
-Teams have no ids, so a renamed team is recognized by its people. That has two limits:
-- A trial team that's renamed during the trial can be split, if its newcomers then outnumber those on it who have the notice. That can happen because it grew, or because people were replaced. Its newcomers get the wording for its new name.
-- A waiting team that takes over a trial team's name gets that name's wording, even if it lost.
-
-**Never give an employee's id to another person, and revoke a leaver's token** with `DELETE /tokens/:id`. The token stops working when they leave the roster, but works again if their id returns, and so would open the inbox of whoever has that id.
+It takes at least 6 sets to convince with two wordings, and 9 with eight. The report shows `sets` beside `sets_needed`, so if there are too few, raise `trial_percent` or try fewer wordings.
 
 ## Routes
-Send `authorization: Bearer TOKEN`, and JSON with RFC 3339 times. A `send_by` or a reminder's `at` that's after the end of 9999 in UTC is 400. An error is `{"error": CODE, "message": …}`. To retry a write safely, send an `idempotency-key` header. A list takes `?limit=` (100, up to 1,000) and `?from=`, and returns its `items` and the `next` page's `from`.
+Send `authorization: Bearer TOKEN`, and JSON with RFC 3339 times up to the end of 9999 in UTC. An error is `{"error": CODE, "message": …}`. A `DELETE` that works returns 204. To retry a write safely, send an `idempotency-key` header. A list takes `?limit=` (100, up to 1,000) and `?from=`, and returns its `items` and the `next` page's `from`. "Desk" means any admin, author or technician.
 
 | Route | Who | What it does |
 |-|-|-|
-| `POST /tokens` | admin | Issues a token, shown once, for `{role, name}`. The roles are `author`, `technician`, `employee` (named by their id) and `portal` (an intranet that shows people their inboxes) |
+| `POST /tokens` | admin | Issues a token for `{role, name}`, and shows it once |
 | `GET /tokens`, `DELETE /tokens/:id` | admin | Lists tokens, or revokes one |
-| `PUT /roster` | admin | Replaces the roster with `{teams: [{name, site, members}]}`, of up to 20,000 people |
-| `GET /roster` | desk | Shows it |
-| `POST /notices` | author | Starts a trial from `{title, wordings, wait_seconds, send_by, trial_percent}`, and returns its report. It takes 2 to 8 wordings. The wait has to end a minute or more before `send_by`. `trial_percent` is the share of teams to try, and is 30 if left out |
-| `GET /notices` | desk | Lists notices, newest first, each with `is_overdue` |
-| `GET /notices/:id` | desk | The report. Its `verdict` is null until the wait ends, and then has `is_convincing`, `winner`, `sent` and each group's results. `reminders` lists those in order of `at`, and then of scheduling. `is_overdue` is true while a sending or a reminder has been due for over 60 seconds and hasn't been made |
-| `POST /notices/:id/corrections` | author | Corrects a wording from `{label, subject, body}`, and returns the report. The limits are as when posting. A `subject` or a `body` that's left out stays as it is, and leaving out both is 400. It's 400 `unknown_wording` for an unknown label, and 409 `too_late` after `send_by`. It sends nothing |
-| `DELETE /notices/:id` | admin | Removes a notice with its corrections, teams, deliveries, records, verdict and reminders, from every list and inbox, and returns 204. It's 409 `still_open` until `send_by` has passed and no sending or reminder is left to make |
-| `GET /notices/:id/teams` | desk | Lists the trial's teams, with their site, size, set and wording |
+| `PUT /roster` | admin | Replaces the roster with `{teams: [{name, site, members}]}` |
+| `GET /roster` | desk | Shows the roster |
+| `POST /notices` | author | Starts a trial, as above, and returns its report |
+| `GET /notices` | desk | Lists notices, newest first |
+| `GET /notices/:id` | desk | Shows the report, whose `verdict` is null during the wait |
+| `DELETE /notices/:id` | admin | Removes a notice and all its data, for good |
+| `GET /notices/:id/teams` | desk | Lists the trial's teams, with their sets and wordings |
 | `GET /notices/:id/deliveries` | desk | Lists who got which wording and when, and when they did the task |
-| `GET /notices/:id/people` | desk | Lists everyone on today's roster by id, with `team`, `site`, `status`, `completed_at` and how many `reminders` they've had. `status` is `done` (has the notice and a record), `left_out` (only a record), `not_done` (only the notice) or `unsent` (neither). `?status=`, `?team=` and `?site=` filter it, and combine |
-| `GET /notices/:id/progress` | desk | With `?by=team` or `?by=site`, lists today's teams or sites by `name`, with a count of each status |
-| `POST /notices/:id/completions` | technician | Saves up to 20,000 `{records: [{employee, completed_at}]}`. It lists as `rejected` those for unknown people (`unknown_employee`), those whose date is null, "", left out or no later than 1 January 1970 (`placeholder_date`), and those dated later than now (`in_the_future`), and saves the rest. Any other `completed_at` that isn't a time is 400 |
-| `POST /notices/:id/withdrawals` | technician | Removes the records of up to 20,000 `{employees: [ids]}`, and returns `{withdrawn, not_recorded}`. An id with no record, an unknown id and a repeat are `not_recorded`. A verdict that's been made stays as it is, and so does a message that's been delivered |
-| `POST /notices/:id/reminders` | author | Schedules a reminder from `{at, quiet_seconds}`, and returns `{id, at, quiet_seconds, sent_at, reminded}`, of which the last two are null until it's sent. An `at` that's missing or past means now, and `quiet_seconds` is 43,200 if left out. It's 409 `trial_running` for an `at` before the wait's end, and 409 `too_many_reminders` if the notice has ten |
-| `DELETE /notices/:id/reminders/:reminder` | author or admin | Cancels a reminder, even when memory is full, and returns 204. It's 409 `already_sent` once it's been sent |
-| `GET /inboxes/:employee` | that employee, or a portal | Lists their notices by latest arrival, whether delivery or reminder, newest first, and the later posted first on a tie. Each has how many `reminders` they've had, and `reminded_at` for the latest |
+| `GET /notices/:id/people` | desk | Lists today's roster by id, with each person's status, record and count of reminders |
+| `GET /notices/:id/progress` | desk | Counts each status, `?by=team` or `?by=site` |
+| `POST /notices/:id/completions` | technician | Saves `{records: [{employee, completed_at}]}` |
+| `POST /notices/:id/withdrawals` | technician | Removes the records of `{employees: [ids]}` |
+| `POST /notices/:id/corrections` | author | Corrects a wording from `{label, subject, body}` |
+| `POST /notices/:id/reminders` | author | Schedules a reminder from `{at, quiet_seconds}`, and returns it with its `id` |
+| `DELETE /notices/:id/reminders/:reminder` | author or admin | Cancels a reminder |
+| `GET /inboxes/:employee` | that employee, or a portal | Lists their messages, the last delivered or reminded first |
 | `GET /healthz` | anyone | Says whether the server is ready |
 
-"Desk" is any admin, author or technician.
+**Tokens.** The roles are `author`, `technician`, `employee` (named by their id) and `portal`, which is an intranet that shows people their inboxes. Revoke a leaver's token, and never give their id to someone else, since the token works again if the id returns to the roster.
+
+**Notices.** `trial_percent` is the share of teams to try, and is 30 if it's left out. The wait has to end at least a minute before `send_by`. A post is 409 `too_few_teams` if no set can be made. A removal is 409 `still_open` until `send_by` has passed and no sending or reminder is left to make.
+
+**People.** A roster, an upload and a withdrawal each take up to 20,000. A person's `status` is `done` if they have the notice and a record, `left_out` with only a record, `not_done` with only the notice, and `unsent` with neither. Filter the list by any of `?status=`, `?team=` and `?site=`.
+
+**Records.** Each person's earliest record counts. An upload saves its good records, and lists the rest as `rejected`, for `unknown_employee`, `placeholder_date` (no date, or one up to 1 January 1970) or `in_the_future`. A withdrawal returns `{withdrawn, not_recorded}`. Neither changes a verdict that's been made.
+
+**Corrections.** Give a subject, a body or both, and the report comes back with the new text. A correction is 400 `unknown_wording` for an unknown label, and 409 `too_late` after `send_by`.
+
+**Reminders.** A reminder goes to everyone who's `not_done`, unless they've had the notice or a reminder of it in about the last `quiet_seconds`, which is 43,200 if it's left out. Its `at` may be any time from the wait's end, even after `send_by`, and an earlier one is 409 `trial_running`. An eleventh is 409 `too_many_reminders`, and cancelling one that has gone is 409 `already_sent`. The report lists them by `at`, each with its `sent_at` and how many it `reminded`.
 
 ## When memory is full
-A notice stays in memory until it's removed, at up to about 14 MB for 20,000 people with the longest ids. Reminding them all adds about a fifth, however many reminders it has. Each correction keeps its text too, of up to about 10 KB. The limit is `STET_MEMORY` (such as `2G`), or else the machine's. Keep the notices under half of it, since posting and sending need room to work in. The log warns when half is used.
+A notice stays in memory until it's removed, and takes up to about 14 MB for 20,000 people. Keep the notices under half of `STET_MEMORY` (such as `2G`), or else of the machine's memory. The log warns when half is used.
 
-**To notice it,** watch `GET /notices`, on every page, for `is_overdue`. A sending or a reminder that has no room waits, and so does one that the disk can't save. The log says which. Posts start to fail too, with 507, 503 or 500. `/healthz` still says that the server is ready.
+Watch every page of `GET /notices` for `is_overdue`. It's true once a sending or a reminder is over 60 seconds late, and the log says whether memory or the disk is at fault. Posts start to fail too, with 507, 503 or 500, and `PUT /roster` can fail before they do. `/healthz` shows none of this.
 
-**To make room:**
-1. As an admin, `DELETE` notices whose `send_by` has passed. That works when memory is full, and so does cancelling an unsent reminder that keeps one open. It's for good, so first save any report that you want to keep.
-2. Wait a minute. A stuck sending is retried by itself, even after `send_by`, and `is_overdue` turns false once it's made. If it doesn't, remove more.
-3. If every notice that's left is `still_open`, or the limit was lowered so far that removals free nothing, restart the server with a higher `STET_MEMORY`.
+To make room, save the reports that you want, and remove notices whose `send_by` has passed. That works when memory is full, and so does cancelling a reminder that keeps one open. A stuck sending is retried within a minute. If nothing can be removed, or removals free nothing, restart the server with a higher `STET_MEMORY`.
 
-## What's proved, and what's tested
-The proofs take the store's library on trust, and don't rule out a request that panics and saves nothing.
+## What's proved, and what's only tested
+`stet prove` checks the proofs, and `stet test --scripts` runs the tests. The proofs trust the store's library, and don't rule out a request that panics and saves nothing. Those marked † are about one function, and it's only tested that its route passes it the request and sends its answer. The rest cover every route and job.
 
-Proved for every route and job:
-- Teammates who get a notice at the same time get the same wording, in the same text.
-- Someone who gets it later than their teammates gets the wording that's commonest among them, whatever the team is now called. The exception is at the verdict, when a team where more need the notice than have it gets the wording for its name.
-- They get the text of that wording that's commonest among their teammates, and the newest on a tie. They get the latest text if no teammate has that wording, or if the exception above applies and their team's name isn't in the trial.
-- So it isn't proved that teammates always match. They can differ if people change teams, or if a trial team is renamed and takes on newcomers (see "Keeping the roster"). People listed under one team in a notice's deliveries always have the same wording, but its text can differ if the team's members have changed.
-- A delivered message's subject and body never change. A correction is saved no later than `send_by`, and the change that saves it changes nothing else.
-- A saved notice, correction, delivery or verdict is never changed, and no verdict is saved before the wait ends. A correction, a delivery, a trial's team or a verdict only goes once its notice has.
-- A notice only goes after `send_by`, with no sending or reminder left to make. Its verdict goes with it, and the rest of its data stays scheduled for clearing until it's all gone. That the clearing runs is only tested.
-- A saved verdict is made from its own notice's records. Each person counts for the team that they got it in, and is a success exactly if their saved completion is after their own delivery and within the wait.
-- A person's time of completion is never moved later, though it may be withdrawn and then recorded afresh.
-- In a new trial, no group has over a quarter more people than another, rounded up, or two more of a site's teams. Everyone in the trial's teams who needs the notice gets it at once. That the saved sizes and sites are the roster's, that the lot is fair, that a trial is found when there is one, and that no closer match stays out, are only tested.
-- A sending is scheduled for no later than `send_by`, when a notice is posted and whenever someone joins by then, or needs it again because their record is withdrawn by then. It's only marked as done once everyone on the roster has the notice or has done the task. That it runs on time is only tested.
-- A reminder is set for no earlier than the wait's end. It's never sent before its time, the verdict, a sending of its notice that's due, or an unsent reminder that's ahead of it (by `at`, and then by id). Once sent, it stays as it is until its notice goes.
-- The change that marks a reminder as sent gives one more reminder to exactly those who are due it, and saves how many they were. It changes no notice, correction, delivery, record or verdict. Nobody is reminded in any other way, or while they're recorded as done. That a reminder is sent on time is only tested.
+### Trials and verdicts
+It's proved that:
+- No group has over a quarter more people than another, rounded up, or two more of a site's teams. Everyone in the trial's teams who needs the notice gets it at once.
+- A verdict is made once, after the wait, from its own notice's records. Each person counts for the team that they got the notice in, and is a success exactly if their saved record is after their own delivery and within the wait.
+- Given the p-values, the winner is the one that this page describes.†
 
-Proved of single functions, where it's only tested that the routes pass them the request and send their answer:
-- A wording beats the default exactly if its p-value is within the limit and it's ahead both in the average of its teams' real rates and in the rate of all its people. If any does, the one with the best rate wins, and the first listed on a tie. The default wins exactly if it beats them all, and otherwise there's no winner. The p-value is worked out from those real rates. That it's worked out rightly is only tested.
-- A correction is accepted exactly when its notice has that label and `send_by` hasn't passed. The wording's latest text then has the subject or body that was given, and the rest as it was, and no other wording's changes. One that's refused changes nothing. The limits on its text, and that the report shows it, are only tested.
-- An upload saves each good record unless an earlier time is known, and marks nobody else as done. A record with no date isn't good. That null, "" and a missing field are read as no date is only tested.
-- A withdrawal removes just the named people's records for that notice. It moves no sending, and starts none after `send_by`. The counts in its reply are only tested.
-- A removal is allowed exactly when its notice is past `send_by` and has no sending or unsent reminder left. Neither it nor the clearing changes another notice's rows, the roster or any sending.
-- An inbox lists just its owner's deliveries of notices that haven't been removed, by latest arrival and then by id, newest first, each with the version of the wording and the reminders that were saved for them. A page skips none of those, and its `next` leads to the one that follows, given that ids have 32 hex digits. Paging while an inbox changes, and telling a cursor from nonsense, are only tested.
-- An inbox's reply or refusal depends only on whether its owner is on the roster, and on what their own messages show, including when they arrived. Which wording they got does, of course, depend on the draw and the verdict, and its version on their teammates'. The proof says nothing of how long a reply takes.
-- Only an inbox's owner or a portal is admitted to it. That a token signs in the right person is only tested.
+It's only tested that the saved sizes and sites are the roster's, that the lot is fair, and that a trial is found when there is one, with no closer match left out. The p-value's arithmetic and the rate of false alarms are only tested too.
 
-Checked on every change: only a technician says who has done a task or withdraws a record, only an admin removes a notice, only an author corrects a wording or schedules a reminder, and only an author or an admin cancels one.
+### Wordings and sendings
+It's proved that:
+- Teammates who get a notice together get the same wording and text. Someone who gets it later gets their teammates' commonest wording, in its commonest text, with one exception at the verdict, which NOTES.md gives. People who are listed under one team in the deliveries have the same wording.
+- A delivered message's subject and body never change. A correction is saved no later than `send_by`, and changes nothing else.
+- A correction is accepted exactly when its label is known and it's in time, and it changes just the text that it gives.†
+- A sending is scheduled for no later than `send_by` when a notice is posted, and whenever someone joins or needs it again by then. It's only marked as done once everyone on the roster has the notice or a record.
 
-Only tested:
-- The rate of false alarms, what reports and lists show (including `is_overdue`, statuses and progress), the limits of ten reminders and of the year 9999, and who may call the other routes.
-- That no reply on any route lets an employee tell who else is on the roster, has got a notice or a reminder, or has done the task.
-- Recovery from crashes and disk faults, and a trial with corrections and ten reminders at the largest size.
-- That a reminder can be cancelled when memory is full, and that removals make room then. That test takes minutes, so run it by hand, after `stet build`: `DATA=$(mktemp -d) PROGRAM=$PWD/tmp/main PORT=8091 URL=http://127.0.0.1:8091 stet run slow/full_memory.stet`.
-- That generated histories of hires, moves, renames, records, withdrawals, reminders, corrections and crashes end as a plain model says.
+It isn't proved that teammates always match, and after moves or renames they may not. It's only tested that sendings run on time.
+
+### Records, reminders and removals
+It's proved that:
+- A record never moves later, unless it's withdrawn first.
+- An upload saves each good record unless an earlier one is known, and marks nobody else as done. A withdrawal removes just the records that it names, moves no sending, and starts none after `send_by`.†
+- A reminder goes once, to exactly those who are due it, and changes no delivery, record or verdict. It never goes before its time, the verdict, a sending that's due or a reminder that's ahead of it. Nobody is reminded in any other way.
+- A notice only goes after `send_by`, with no sending or reminder left. Until then its saved wordings, teams, deliveries and verdict stay as they are. Its other rows stay scheduled for clearing until they're gone.
+- Such a notice can always be removed, and that changes no other notice.†
+
+It's only tested that reminders and clearing run on time, and that null, "" and a missing field are read as no date.
+
+### Inboxes and access
+It's proved that:
+- An inbox lists just its owner's messages, in order, and a page's `next` leads to the message that follows, given that ids have 32 hex digits.†
+- An inbox's reply depends only on whether its owner is on the roster, and on what their own messages show. This says nothing of how long a reply takes.†
+- Only its owner or a portal is admitted to an inbox.†
+
+Some roles are checked again on every change that's saved: who may upload or withdraw a record, correct a wording, schedule or cancel a reminder, or remove a notice. Who may call the other routes is only tested. It's also only tested that a token signs in the right person, that no other reply tells an employee about anyone else, and that paging keeps its place while an inbox changes.
+
+### Everything else
+What reports, lists and receipts show is only tested, and so are the limits on input, recovery from crashes and disk faults, and a trial at the largest size. Generated histories of hires, moves, renames, records, reminders, corrections and crashes are compared with a plain model.
+
+The test of full memory takes minutes, so run it by hand, after `stet build`:
+
+```sh
+DATA=$(mktemp -d) PROGRAM=$PWD/tmp/main PORT=8091 URL=http://127.0.0.1:8091 stet run slow/full_memory.stet
+```
