@@ -114,8 +114,9 @@ pub data Content is Json { subject: Text, body: Text }
 
 pub fn Content.new(subject: Str, body: Str) -> Content { Content { subject, body } }
 
-pub fn inbox_of(employee: Str) -> List<Content> {
-  items = signed_in("portal").get("/inboxes/{employee}").json_at("items")
+// It signs in as a new portal, unless it's given one.
+pub fn inbox_of(employee: Str, portal: TestClient? = none) -> List<Content> {
+  items = (portal else signed_in("portal")).get("/inboxes/{employee}").json_at("items")
   json.try_decode<List<Content>>(items) else panic("unreadable inbox")
 }
 

@@ -2,12 +2,15 @@ import tasks
 import server/scenarios { wait }
 import ./scenes {
   Done, Draft, ServiceDesk, Team, Trial, deliveries, even_teams, inbox_of, put_roster, server_time,
-  start_trial, two_sites, with_server,
+  signed_in, start_trial, two_sites, with_server,
 }
 
 with scenarios
 
-fn bodies(people: [Text]) -> List<Text> { people.map(person => inbox_of(person)[0].body) }
+fn bodies(people: [Text]) -> List<Text> {
+  portal = signed_in("portal")
+  people.map(person => inbox_of(person, portal)[0].body)
+}
 
 // The first team that got this wording.
 fn team_with(desk: ServiceDesk, id: Str, wording: Str) -> Team {
